@@ -1,0 +1,23 @@
+# Notes
+
+## Open questions about the spec
+- **Does giving back the player's own push count as delivering energy?** Taken as no, or no wall
+  could spring back. The receiver may return what it absorbed, up to `storage`, and all beyond that
+  needs credit. For the strict reading, where every push outward needs credit, set `storage` to 0.
+- **How fast can the handle move?** A force is chosen before the motion that it will act over is
+  known, so no receiver can bound its energy without a bound on speed. The caller gives one,
+  `max_speed`. A handle that exceeds it can overdraw the account for a tick. That's counted and
+  recorded, and the force is then zero until credit covers the debt.
+- **What does the sender credit?** Taken as an opening amount, what the simulation gives out beyond
+  what the player put into it, and whatever the game grants.
+- **What does the link do?** Taken to lose, delay, repeat and reorder whole messages, but not to
+  alter them, as with UDP. There's no checksum or authentication.
+
+## Rules that must always hold
+1. The handle never gives me more energy than the sender has credited.
+2. The handle never pushes me harder than the force limit.
+3. When I touch something or let go of it, an update is sent on that very tick.
+4. If messages stop, the handle goes limp within the configured number of ticks.
+5. A change that's big enough for me to notice is sent, and one that isn't waits for the heartbeat.
+6. The force doesn't jump, unless a safety limit makes it.
+7. Whenever a limit changes what I feel, the record says so.
