@@ -1,0 +1,91 @@
+// Integer vectors, for forces and for the handle's motion.
+
+must only panic explicitly
+
+// At this bound, a dot product of any two vectors still fits in an Int.
+pub const max_component = 1_000_000_000
+
+pub type Component = Int where -max_component <= it <= max_component
+
+pub data Vector { x: Component = 0, y: Component = 0, z: Component = 0 }
+
+pub const zero = Vector {}
+
+pub fn Vector.dot(self, other: Vector) -> Int { @x * other.x + @y * other.y + @z * other.z }
+
+// Returns the length, rounded down.
+pub fn Vector.size(self) -> Int { @dot(self).isqrt() }
+
+// Says whether the exact length is at most `limit`.
+pub fn Vector.is_within(self, limit: Component) -> Bool { @dot(self) <= limit * limit }
+
+// Says whether each axis, taken alone, is at most `limit` from zero.
+pub fn Vector.fits(self, limit: Int) -> Bool {
+  @x.abs() <= limit and @y.abs() <= limit and @z.abs() <= limit
+}
+
+pub fn Vector.plus(self, other: Vector) -> Vector {
+  require @fits(max_component / 2), other.fits(max_component / 2)
+
+  Vector { x: @x + other.x, y: @y + other.y, z: @z + other.z }
+}
+
+pub fn Vector.minus(self, other: Vector) -> Vector {
+  require @fits(max_component / 2), other.fits(max_component / 2)
+
+  Vector { x: @x - other.x, y: @y - other.y, z: @z - other.z }
+}
+
+// Shrinks the vector to `part / whole` of itself. It rounds toward zero, so that scaling a force to
+// meet a limit never leaves it just over.
+pub fn Vector.scaled(self, part: Int, whole: Int) -> Vector {
+  require 0 <= part <= whole, 1 <= whole <= 1 << 32
+
+  Vector { x: scale(@x, part, whole), y: scale(@y, part, whole), z: scale(@z, part, whole) }
+}
+
+fn scale(n: Component, part: Int, whole: Int) -> Component {
+  require 0 <= part <= whole, 1 <= whole <= 1 << 32
+  claim if n >= 0 { 0 <= result <= n } else { n <= result <= 0 }
+  claim result.abs() * whole <= n.abs() * part
+
+  n * part / whole
+}
+
+// Shortens the vector to `limit` if it's longer, and keeps its direction.
+pub fn Vector.limited(self, limit: Component) -> Vector {
+  require limit >= 0
+  claim result.x * result.x + result.y * result.y + result.z * result.z <= limit * limit
+  claim if @is_within(limit) { result == self }
+
+  if @is_within(limit) { return self }
+  size_rounded_up = (@dot(self) - 1).isqrt() + 1
+  shorter = @scaled(limit, size_rounded_up)
+  proof square_shrinks(@x, shorter.x, limit, size_rounded_up)
+  proof square_shrinks(@y, shorter.y, limit, size_rounded_up)
+  proof square_shrinks(@z, shorter.z, limit, size_rounded_up)
+  proof ratio_bounds(
+    shorter.dot(shorter),
+    @dot(self),
+    limit * limit,
+    size_rounded_up * size_rounded_up,
+  )
+  shorter
+}
+
+proof fn square_shrinks(before: Int, after: Int, part: Int, whole: Int) {
+  require part >= 0, whole >= 1, max(after, -after) * whole <= max(before, -before) * part
+  claim (after * after) * (whole * whole) <= (before * before) * (part * part)
+
+  square_grows(max(after, -after) * whole, max(before, -before) * part)
+}
+
+proof fn square_grows(low: Int, high: Int) {
+  require 0 <= low <= high
+  claim low * low <= high * high
+}
+
+proof fn ratio_bounds(after: Int, before: Int, part: Int, whole: Int) {
+  require part >= 0, whole >= 1, before <= whole, after * whole <= before * part
+  claim after <= part
+}
