@@ -1,0 +1,60 @@
+// The message that carries an update. It's 14 bytes, and its numbers are little-endian.
+//
+//   byte 0       the session
+//   bytes 1-4    the sender's tick
+//   bytes 5-8    from the lowest bit: contact (1), size (11), u + 511 (10) and v + 511 (10)
+//   bytes 9-13   all the energy credited in this session, in units of 1024
+//
+// Every field is a whole value and not a difference, so a message makes up for any that were lost
+// before it, and one that arrives twice can't credit anything twice.
+
+must only panic explicitly
+
+import ./polar { Coordinate, Polar, radius }
+
+pub const message_size = 14
+pub const credit_unit = 1024
+pub const max_credit = (1 << 40) * credit_unit - 1
+
+pub type Message = [u8; message_size]
+pub type Credit = Int where 0 <= it <= max_credit
+
+pub data Update { session: u8, tick: u32, is_in_contact: Bool, force: Polar, credit: Credit }
+
+// Rounds the credit down to a whole unit, so that the receiver never sees more than there is.
+pub fn encode(update: Update) -> Message {
+  force = update.force
+  word = Int(update.is_in_contact)
+    + force.size * (1 << 1)
+    + (force.u + radius) * (1 << 12)
+    + (force.v + radius) * (1 << 22)
+  units = update.credit / credit_unit
+
+  var message = [u8(0); message_size]
+  message[0] = update.session
+  message.store_le32(1, update.tick)
+  message.store_le32(5, u32(word))
+  message[9] = u8(units % 256)
+  message.store_le32(10, u32(units / 256))
+  message
+}
+
+// Returns none if the bytes have the wrong length, or a direction that doesn't exist.
+pub fn decode(bytes: [u8]) -> Update? {
+  if bytes.size != message_size { return none }
+  word = Int(bytes.load_le32(5))
+  u = try Coordinate.of((word >> 12) % 1024 - radius)
+  v = try Coordinate.of((word >> 22) - radius)
+  Update {
+    session: bytes[0],
+    tick: bytes.load_le32(1),
+    is_in_contact: word % 2 == 1,
+    force: Polar { size: (word >> 1) % 2048, u, v },
+    credit: (Int(bytes[9]) + Int(bytes.load_le32(10)) * 256) * credit_unit,
+  }
+}
+
+pub proof fn updates_read_back(update: Update) {
+  claim decode(encode(update))
+    == Update { ..update, credit: update.credit - update.credit % credit_unit }
+}
