@@ -39,13 +39,13 @@ pub fn Vector.minus(self, other: Vector) -> Vector {
 // Shrinks the vector to `part / whole` of itself. It rounds toward zero, so that scaling a force to
 // meet a limit never leaves it just over.
 pub fn Vector.scaled(self, part: Int, whole: Int) -> Vector {
-  require 0 <= part <= whole, 1 <= whole <= 1 << 32
+  require 0 <= part <= whole, 1 <= whole <= 1 << 33
 
   Vector { x: scale(@x, part, whole), y: scale(@y, part, whole), z: scale(@z, part, whole) }
 }
 
 fn scale(n: Component, part: Int, whole: Int) -> Component {
-  require 0 <= part <= whole, 1 <= whole <= 1 << 32
+  require 0 <= part <= whole, 1 <= whole <= 1 << 33
   claim if n >= 0 { 0 <= result <= n } else { n <= result <= 0 }
   claim result.abs() * whole <= n.abs() * part
 
@@ -56,6 +56,7 @@ fn scale(n: Component, part: Int, whole: Int) -> Component {
 pub fn Vector.limited(self, limit: Component) -> Vector {
   require limit >= 0
   claim result.x * result.x + result.y * result.y + result.z * result.z <= limit * limit
+  claim result.fits(limit)
   claim if @is_within(limit) { result == self }
 
   if @is_within(limit) { return self }

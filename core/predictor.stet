@@ -1,0 +1,69 @@
+// Guesses the force between updates, by carrying on the line through the last two.
+//
+// Both ends run one of these on the same updates, so the sender knows what the receiver will guess,
+// and a force that's rising steadily needs no more messages than one that's still.
+
+must only panic explicitly
+
+import ./polar { max_unpacked }
+import ./vector { Vector, zero }
+import ./wire { Update }
+
+// A guess stays within half of the latest force, so it's less than twice the largest.
+pub const max_predicted = 2 * max_unpacked
+
+pub type Predictor {
+  // The sender's tick for the latest update, or none before the first.
+  pub readonly tick: u32? = none,
+  pub readonly is_in_contact: Bool = false,
+
+  // The ticks that have passed at this end since the latest update.
+  pub readonly age: Size = 0,
+  latest: Vector = zero,
+
+  // The guess moves by `trend` over `span` ticks, and then holds.
+  trend: Vector = zero,
+  span: Int = 1,
+  max_drift: Int = 0,
+} where latest.fits(max_unpacked), 1 <= span <= 1 << 33, 0 <= max_drift <= max_unpacked
+
+pub fn Predictor.new() -> Predictor { Predictor {} }
+
+// Says whether an update from this tick would be newer than all so far.
+pub fn Predictor.is_before(self, tick: u32) -> Bool {
+  if @tick is some(last) { last < tick } else { true }
+}
+
+pub fn Predictor.apply(edit self, update: Update) {
+  require @is_before(update.tick)
+
+  force = update.force.unpack()
+
+  // The forces on either side of a contact don't lie on one line.
+  if @tick is some(last) and update.is_in_contact == @is_in_contact {
+    // A slope that was measured over a short gap is mostly noise, so it's followed only for twice
+    // as long as it was seen.
+    change = force.minus(@latest)
+    @trend = change.plus(change)
+    @span = 2 * Int(update.tick - last)
+  } else {
+    @trend = zero
+  }
+
+  @tick = update.tick
+  @is_in_contact = update.is_in_contact
+  @age = 0
+  @latest = force
+  @max_drift = force.size() / 2
+}
+
+pub fn Predictor.advance(edit self) { @age += 1 }
+
+// The guess never strays by more than half of the latest force. So when the update that ends a push
+// is lost, a wall doesn't start to pull.
+pub fn Predictor.force(self) -> Vector {
+  claim result.fits(max_predicted)
+
+  drift = @trend.scaled(min(@age, @span), @span)
+  @latest.plus(drift.limited(@max_drift))
+}
