@@ -3,7 +3,23 @@
 
 pub module
 
+import ./core/sender
+import ./core/settings
 import ./core/vector
+import ./core/wire
+import ./core/zone
 
 pub type Vector = vector.Vector
 pub type Component = vector.Component
+
+pub type Settings = settings.Settings
+pub type ForceSize = settings.ForceSize
+pub type Speed = settings.Speed
+pub type Timeout = settings.Timeout
+
+pub type Sender = sender.Sender
+pub type SessionOver = sender.SessionOver
+pub type Zone = zone.Zone
+pub type PerMille = zone.PerMille
+
+pub type Message = wire.Message

@@ -1,0 +1,64 @@
+const usual = Settings { force_limit: 20_000, max_speed: 1000 }
+const still = Vector {}
+
+// Returns the positions of the forces that were sent.
+fn Sender.sent_of(edit self, forces: [Int], motion: Vector = still) -> List<Int> {
+  var sent = List<Int>()
+  for at, x in forces {
+    if @tick(Vector { x }, motion, true) is not none { sent.push(at) }
+  }
+
+  sent
+}
+
+test "a steady force is sent at once, and then only on the heartbeat" {
+  var sender = Sender.new(usual)
+  expect sender.sent_of(List.filled(80, 5000)) == [0, 25, 50, 75]
+}
+
+test "a change is sent when it leaves the zone" {
+  var sender = Sender.new(usual)
+  expect sender.sent_of([1000, 1100, 900, 1133, 1134]) == [0, 4]
+}
+
+test "the same change is skipped on a strong force, or in a quick movement" {
+  var weak = Sender.new(usual), strong = Sender.new(usual), quick = Sender.new(usual)
+  expect weak.sent_of([1000, 1200]) == [0, 1]
+  expect strong.sent_of([8000, 8200]) == [0]
+  expect quick.sent_of([1000, 1200], Vector { y: 800 }) == [0]
+}
+
+test "the zone can be narrowed while the link is running" {
+  var sender = Sender.new(usual)
+  expect sender.sent_of([1000, 1050]) == [0]
+  sender.zone = Zone { share: 10 }
+  expect sender.sent_of([1050]) == [0]
+}
+
+test "a steady rise is left to the prediction" {
+  var sender = Sender.new(Settings { ..usual, timeout: 4000 })
+  expect sender.sent_of(List.filled_by(100, i => 4000 + 20 * i)) == [0, 24]
+}
+
+test "a change of contact is sent however wide the zone is" (contacts: List<Bool>) {
+  var sender = Sender.new(Settings { ..usual, timeout: 1 << 32 }, Zone { floor: max_force })
+  for at, is_in_contact in contacts {
+    message = sender.tick(still, still, is_in_contact)
+    expect (message is not none) == (at == 0 or is_in_contact != contacts[at - 1])
+    if message is some(bytes) { expect wire.decode(bytes)?.is_in_contact == is_in_contact }
+  }
+}
+
+test "a runaway force is sent as the largest, in its own direction" {
+  var sender = Sender.new(usual)
+  message = sender.tick(Vector { y: -1_000_000_000 }, still, true) else panic("not sent")
+  update = wire.decode(message) else panic("not valid")
+  expect update.force.unpack() == Vector { y: -999_424 }
+}
+
+test "a session ends before its ticks would wrap around" {
+  var sender = Sender.new(usual)
+  sender.ticks = (1 << 32) - 1
+  expect sender.tick(still, still, true) is not none
+  expect sender.tick(still, still, false) fails :out_of_ticks
+}

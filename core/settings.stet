@@ -1,0 +1,32 @@
+// What the two ends of a link have to agree on.
+//
+// Nothing here depends on a unit, but the defaults suit millinewtons, micrometers and a tick of one
+// millisecond. Energy is force times distance, which makes it nanojoules.
+
+must only panic explicitly
+
+import ./polar { max_force }
+
+pub type ForceSize = Int where 0 <= it <= max_force
+pub type Speed = Int where 1 <= it <= 1_000_000
+
+// Below four ticks, there's no room for a heartbeat and a fade.
+pub type Timeout = Int where 4 <= it <= 1 << 32
+
+pub data Settings {
+  // No command is longer than this.
+  force_limit: ForceSize,
+
+  // The farthest that the handle can move along one axis in one tick.
+  max_speed: Speed,
+
+  // The force is zero by this many ticks after the latest message.
+  timeout: Timeout = 100,
+
+  // A receiver ignores other sessions. Use a new number whenever the ends are made again, so that a
+  // late message from the last session can't bring its credit with it.
+  session: u8 = 0,
+}
+
+// The sender is never quiet for longer than this, so that silence means a broken link.
+pub fn Settings.heartbeat(self) -> Int { @timeout / 4 }
