@@ -3,6 +3,8 @@
 
 pub module
 
+import ./core/receiver
+import ./core/record
 import ./core/sender
 import ./core/settings
 import ./core/vector
@@ -14,6 +16,8 @@ pub type Component = vector.Component
 
 pub type Settings = settings.Settings
 pub type ForceSize = settings.ForceSize
+pub type ForceChange = settings.ForceChange
+pub type BlendTicks = settings.BlendTicks
 pub type Speed = settings.Speed
 pub type Timeout = settings.Timeout
 
@@ -23,3 +27,8 @@ pub type Zone = zone.Zone
 pub type PerMille = zone.PerMille
 
 pub type Message = wire.Message
+
+pub type Receiver = receiver.Receiver
+pub type Receipt = receiver.Receipt
+pub type Command = receiver.Command
+pub type Limits = record.Limits

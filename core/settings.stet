@@ -8,6 +8,8 @@ must only panic explicitly
 import ./polar { max_force }
 
 pub type ForceSize = Int where 0 <= it <= max_force
+pub type ForceChange = Int where 1 <= it <= 2 * max_force
+pub type BlendTicks = Int where 1 <= it <= 1 << 32
 pub type Speed = Int where 1 <= it <= 1_000_000
 
 // Below four ticks, there's no room for a heartbeat and a fade.
@@ -23,6 +25,12 @@ pub data Settings {
   // The force is zero by this many ticks after the latest message.
   timeout: Timeout = 100,
 
+  // The step that an update brings is spread over this many ticks. With 1, it's taken at once.
+  blend_ticks: BlendTicks = 3,
+
+  // The most that a command differs from the one before, unless a safety limit cuts it.
+  max_change: ForceChange = 1000,
+
   // A receiver ignores other sessions. Use a new number whenever the ends are made again, so that a
   // late message from the last session can't bring its credit with it.
   session: u8 = 0,
@@ -30,3 +38,6 @@ pub data Settings {
 
 // The sender is never quiet for longer than this, so that silence means a broken link.
 pub fn Settings.heartbeat(self) -> Int { @timeout / 4 }
+
+// The force starts to fade after this many quiet ticks. One lost heartbeat isn't enough.
+pub fn Settings.patience(self) -> Int { @timeout / 2 }

@@ -1,0 +1,86 @@
+// The handle's end of the link, which turns occasional updates into a force for every tick.
+
+must only panic explicitly
+
+import ./polar { max_force }
+import ./predictor { Predictor }
+import ./record { Limits }
+import ./settings { Settings }
+import ./vector { Vector, zero }
+import ./wire
+
+// What became of a message. Only one that's accepted changes anything, or counts as a sign of life.
+pub type Receipt = accepted | stale | other_session | malformed
+
+pub data Command {
+  // The force to apply until the next tick.
+  force: Vector,
+
+  // The guess at the simulation's force, before any blending or limit.
+  wanted: Vector,
+
+  // What the latest update said, or false once messages have stopped.
+  is_in_contact: Bool,
+  limits: Limits,
+}
+
+pub unique type Receiver {
+  settings: Settings,
+  predictor: Predictor,
+
+  // The latest command, which the handle is applying now.
+  applied: Vector = zero,
+} where applied.fits(max_force)
+
+pub fn Receiver.new(settings: Settings) -> Receiver {
+  Receiver { settings, predictor: Predictor.new() }
+}
+
+// Takes one message from the link. Call it for each that has arrived, and then call `tick`.
+pub fn Receiver.receive(edit self, message: [u8]) -> Receipt {
+  claim if result != :accepted { identical(self, old self) }
+
+  update = wire.decode(message) else return :malformed
+  if update.session != @settings.session { return :other_session }
+  if not @predictor.is_before(update.tick) { return :stale }
+  @predictor.apply(update)
+  :accepted
+}
+
+// Returns the force for the coming tick. Call it on every tick, whether or not a message came.
+pub fn Receiver.tick(edit self) -> Command {
+  claim result.force.is_within(@settings.force_limit)
+  claim if @predictor.age >= @settings.timeout { result.force == zero }
+
+  wanted = @predictor.force()
+  var limits = Limits { silence: @predictor.age >= @settings.patience() }
+  smooth = if limits.silence { @faded() } else { @step_toward(wanted, edit limits) }
+
+  // Both ends of a step are within the limit, but rounding can leave the step itself just outside.
+  force = smooth.limited(@settings.force_limit)
+  if force != smooth { limits.force = true }
+
+  @applied = force
+  is_in_contact = @predictor.is_in_contact and not limits.silence
+  @predictor.advance()
+  Command { force, wanted, is_in_contact, limits }
+}
+
+// Returns the next force on a straight line that reaches zero at the timeout.
+fn Receiver.faded(self) -> Vector {
+  ticks_left = max(@settings.timeout - @predictor.age, 1)
+  @applied.scaled(ticks_left - 1, ticks_left)
+}
+
+// Returns the next force on the way to `wanted`. Once an update has been blended in, that's the
+// guess itself, so the blending adds no lag between updates.
+fn Receiver.step_toward(self, wanted: Vector, edit limits: Limits) -> Vector {
+  target = wanted.limited(@settings.force_limit)
+  limits.force = target != wanted
+
+  ticks_left = max(@settings.blend_ticks - @predictor.age, 1)
+  step = target.minus(@applied).scaled(1, ticks_left)
+  allowed = step.limited(@settings.max_change)
+  limits.change = allowed != step
+  @applied.plus(allowed)
+}

@@ -1,0 +1,17 @@
+// Where limits overrode fidelity.
+
+must only panic explicitly
+
+// The limits that acted on one tick. Several can act at once.
+pub data Limits {
+  // The force was cut to `force_limit`.
+  force: Bool = false,
+
+  // The force would have changed by more than `max_change`.
+  change: Bool = false,
+
+  // Messages had stopped, so the force was fading or gone.
+  silence: Bool = false,
+}
+
+pub fn Limits.is_clear(self) -> Bool { self == Limits {} }
