@@ -3,6 +3,7 @@
 
 pub module
 
+import ./core/meter
 import ./core/receiver
 import ./core/record
 import ./core/sender
@@ -20,6 +21,7 @@ pub type ForceChange = settings.ForceChange
 pub type BlendTicks = settings.BlendTicks
 pub type Speed = settings.Speed
 pub type Timeout = settings.Timeout
+pub type Energy = meter.Energy
 
 pub type Sender = sender.Sender
 pub type SessionOver = sender.SessionOver

@@ -2,18 +2,25 @@
 
 must only panic explicitly
 
+import ./meter { Energy, Meter }
 import ./polar { max_force }
 import ./predictor { Predictor }
 import ./settings { Settings }
-import ./vector { Vector }
+import ./vector { Vector, zero }
 import ./wire { Message, Update }
 import ./zone { Zone }
 
-// A message has no room for a later tick. Make both ends again, with a new session number.
-pub type SessionOver = out_of_ticks
+// A message has no room for a later tick, or for more credit. Make both ends again, with a new
+// session number.
+pub type SessionOver = out_of_ticks | out_of_credit
 
 SessionOver is Shown {
-  fn text(self) -> Text { "the session has used all of its 2^32 ticks" }
+  fn text(self) -> Text {
+    match self {
+      :out_of_ticks => "the session has used all of its 2^32 ticks"
+      :out_of_credit => "the session can't credit 2^50 units of energy or more"
+    }
+  }
 }
 
 // It's unique because a copy would send different updates under the same tick.
@@ -21,14 +28,34 @@ pub unique type Sender {
   // This may be changed at any time, and the receiver needn't know.
   pub zone: Zone,
   pub readonly ticks: Size = 0,
+
+  // The opening credit, the grants, and what the simulation has given out of its own.
+  pub readonly credited: Energy,
   settings: Settings,
+  meter: Meter,
+  last_force: Vector = zero,
 
   // What the receiver is guessing, if it has had every update.
   mirror: Predictor,
-} where if mirror.tick is some(last) { last < ticks }
+}
+  where last_force.fits(max_force),
+    meter.given <= credited,
+    if mirror.tick is some(last) { last < ticks }
 
 pub fn Sender.new(settings: Settings, zone: Zone = Zone {}) -> Sender {
-  Sender { zone, settings, mirror: Predictor.new() }
+  Sender {
+    zone,
+    credited: settings.opening_credit,
+    settings,
+    meter: Meter.new(),
+    mirror: Predictor.new(),
+  }
+}
+
+// Credits energy that the simulation hasn't given out yet, such as for a kick that's coming. It
+// goes with the next message.
+pub fn Sender.grant(edit self, energy: Energy) fails SessionOver {
+  @credited = Energy.of(@credited + energy) else fail :out_of_credit
 }
 
 // Takes the simulation's force for the coming tick, and how far the handle moved in the last one.
@@ -41,12 +68,18 @@ pub fn Sender.tick(edit self, force: Vector, motion: Vector, is_in_contact: Bool
     result is some(bytes) and wire.decode(bytes)?.is_in_contact == is_in_contact
   }
 
-  claim fails == (old @ticks >= 1 << 32)
+  // It fails only at the end of a session, and then changes nothing.
+  claim if fails {
+    identical(self, old self)
+      and (@ticks >= 1 << 32
+        or @credited + @work(force.limited(max_force), motion) > meter.max_energy)
+  }
 
   tick = u32.of(@ticks) else fail :out_of_ticks
 
   // No force limit is higher than this, so the receiver would cut off the rest anyway.
   wanted = force.limited(max_force)
+  @credit_work(wanted, motion)
   is_due = @needs_update(wanted, motion, is_in_contact)
   @ticks += 1
   var message: Message? = none
@@ -56,7 +89,7 @@ pub fn Sender.tick(edit self, force: Vector, motion: Vector, is_in_contact: Bool
       tick,
       is_in_contact,
       force: polar.pack(wanted),
-      credit: 0,
+      credit: @credited,
     }
 
     @mirror.apply(update)
@@ -65,6 +98,24 @@ pub fn Sender.tick(edit self, force: Vector, motion: Vector, is_in_contact: Bool
 
   @mirror.advance()
   message
+}
+
+// Returns the simulation's work over the last tick. Taking the mean of the forces at its two ends
+// is exact for a spring, which would otherwise seem to give back more than it took.
+fn Sender.work(self, force: Vector, motion: Vector) -> Int {
+  require force.fits(max_force)
+
+  (@last_force.dot(motion) + force.dot(motion)).floor_div(2)
+}
+
+fn Sender.credit_work(edit self, force: Vector, motion: Vector) fails SessionOver {
+  require force.fits(max_force)
+
+  var counted = @meter
+  counted.count(@work(force, motion), @settings.storage)
+  @credited = Energy.of(@credited + counted.given - @meter.given) else fail :out_of_credit
+  @meter = counted
+  @last_force = force
 }
 
 fn Sender.needs_update(self, force: Vector, motion: Vector, is_in_contact: Bool) -> Bool {

@@ -62,3 +62,34 @@ test "a session ends before its ticks would wrap around" {
   expect sender.tick(still, still, true) is not none
   expect sender.tick(still, still, false) fails :out_of_ticks
 }
+
+test "a spring earns no credit, however it's pressed" (depths: List<u8>) {
+  var sender = Sender.new(usual), last = 0
+  for depth in depths {
+    _ = sender.tick(Vector { x: 6 * Int(depth) }, Vector { x: last - depth }, depth > 0)
+    last = depth
+  }
+
+  expect sender.credited == usual.opening_credit
+}
+
+test "a motor earns the work that it does, and the next message carries it" {
+  var sender = Sender.new(Settings { ..usual, opening_credit: 0 })
+  _ = sender.tick(Vector { x: 1024 }, still, false)
+  for _ in 0..10 {
+    expect sender.tick(Vector { x: 1024 }, Vector { x: 50 }, false) is none
+  }
+
+  sender.grant(2048 + 7)
+  expect sender.credited == 10 * 50 * 1024 + 2048 + 7
+  message = sender.tick(Vector { x: 1024 }, still, true) else panic("not sent")
+  expect wire.decode(message)?.credit == 10 * 50 * 1024 + 2048
+}
+
+test "a session ends before its credit would wrap around" {
+  var sender = Sender.new(Settings { ..usual, opening_credit: meter.max_energy - 5 })
+  expect sender.grant(6) fails :out_of_credit
+  expect sender.tick(Vector { x: 12 }, Vector { x: 1 }, true) fails :out_of_credit
+  sender.grant(5)
+  expect sender.credited == meter.max_energy and sender.ticks == 0
+}

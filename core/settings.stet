@@ -5,6 +5,7 @@
 
 must only panic explicitly
 
+import ./meter { Energy }
 import ./polar { max_force }
 
 pub type ForceSize = Int where 0 <= it <= max_force
@@ -24,6 +25,12 @@ pub data Settings {
 
   // The force is zero by this many ticks after the latest message.
   timeout: Timeout = 100,
+
+  // The credit that a session starts with. The receiver needs some before it can push at all.
+  opening_credit: Energy = 50_000_000,
+
+  // How much of the player's own energy can be kept, and given back without credit.
+  storage: Energy = 1_000_000_000,
 
   // The step that an update brings is spread over this many ticks. With 1, it's taken at once.
   blend_ticks: BlendTicks = 3,

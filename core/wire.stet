@@ -10,16 +10,15 @@
 
 must only panic explicitly
 
+import ./meter { Energy }
 import ./polar { Coordinate, Polar, radius }
 
 pub const message_size = 14
 pub const credit_unit = 1024
-pub const max_credit = (1 << 40) * credit_unit - 1
 
 pub type Message = [u8; message_size]
-pub type Credit = Int where 0 <= it <= max_credit
 
-pub data Update { session: u8, tick: u32, is_in_contact: Bool, force: Polar, credit: Credit }
+pub data Update { session: u8, tick: u32, is_in_contact: Bool, force: Polar, credit: Energy }
 
 // Rounds the credit down to a whole unit, so that the receiver never sees more than there is.
 pub fn encode(update: Update) -> Message {

@@ -1,0 +1,39 @@
+// Counts the energy that a force gives to the player. The sender meters the simulation and the
+// receiver meters the handle, both with this, so that their readings can be compared.
+
+must only panic explicitly
+
+// The most credit that a message has room for. In nanojoules it's 1.1 MJ.
+pub const max_energy = (1 << 50) - 1
+
+pub type Energy = Int where 0 <= it <= max_energy
+
+// More than any force here can do over any motion.
+pub const max_work = 1 << 52
+
+pub type Meter {
+  // What the player has put in and not had back, as when a spring is pressed.
+  pub readonly stored: Energy = 0,
+
+  // All that the player has been given, apart from what came out of `stored`. It never falls.
+  pub readonly given: Int = 0,
+} where given >= 0
+
+pub fn Meter.new() -> Meter { Meter {} }
+
+// Counts one tick's work, which is positive if the force pushed the way that the handle moved.
+// What the player puts in beyond `storage` is forgotten, as heat is. Otherwise an hour of pushing
+// through honey would pay for one violent kick.
+pub fn Meter.count(edit self, work: Int, storage: Energy) {
+  require -max_work <= work <= max_work, @given <= 2 * max_work
+
+  // No energy goes uncounted.
+  claim @given - @stored >= old @given - old @stored + work
+
+  if work <= @stored {
+    @stored = min(@stored - work, storage)
+  } else {
+    @given += work - @stored
+    @stored = 0
+  }
+}
