@@ -3,6 +3,7 @@
 
 pub module
 
+import ./core/account
 import ./core/meter
 import ./core/receiver
 import ./core/record
@@ -33,4 +34,5 @@ pub type Message = wire.Message
 pub type Receiver = receiver.Receiver
 pub type Receipt = receiver.Receipt
 pub type Command = receiver.Command
+pub type Account = account.Account
 pub type Limits = record.Limits

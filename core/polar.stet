@@ -27,7 +27,7 @@ pub data Polar { size: SizeCode, u: Coordinate, v: Coordinate }
 pub fn pack(force: Vector) -> Polar {
   require force.fits(max_force)
 
-  span = force.x.abs() + force.y.abs() + force.z.abs()
+  span = force.span()
   if span == 0 { return Polar { size: 0, u: 0, v: 0 } }
   u = project(force.x, span)
   v = project(force.y, span)

@@ -2,6 +2,7 @@
 
 must only panic explicitly
 
+import ./account { Account }
 import ./polar { max_force }
 import ./predictor { Predictor }
 import ./record { Limits }
@@ -25,15 +26,17 @@ pub data Command {
 }
 
 pub unique type Receiver {
+  pub readonly account: Account,
   settings: Settings,
   predictor: Predictor,
 
   // The latest command, which the handle is applying now.
   applied: Vector = zero,
 } where applied.fits(max_force)
+  claim @account.covers(@applied, @settings.max_speed)
 
 pub fn Receiver.new(settings: Settings) -> Receiver {
-  Receiver { settings, predictor: Predictor.new() }
+  Receiver { account: Account.new(), settings, predictor: Predictor.new() }
 }
 
 // Takes one message from the link. Call it for each that has arrived, and then call `tick`.
@@ -44,21 +47,36 @@ pub fn Receiver.receive(edit self, message: [u8]) -> Receipt {
   if update.session != @settings.session { return :other_session }
   if not @predictor.is_before(update.tick) { return :stale }
   @predictor.apply(update)
+  @account.raise_credit(update.credit)
   :accepted
 }
 
-// Returns the force for the coming tick. Call it on every tick, whether or not a message came.
-pub fn Receiver.tick(edit self) -> Command {
+// Takes how far the handle moved in the last tick, and returns the force for the coming one. Call
+// it on every tick, whether or not a message came.
+pub fn Receiver.tick(edit self, motion: Vector) -> Command {
+  claim if motion.fits(@settings.max_speed) {
+    @account.delivered() <= max(old @account.delivered(), @account.credited)
+  }
+
   claim result.force.is_within(@settings.force_limit)
   claim if @predictor.age >= @settings.timeout { result.force == zero }
 
   wanted = @predictor.force()
-  var limits = Limits { silence: @predictor.age >= @settings.patience() }
+  var limits = Limits {
+    speed: not motion.fits(@settings.max_speed),
+    silence: @predictor.age >= @settings.patience(),
+  }
+
   smooth = if limits.silence { @faded() } else { @step_toward(wanted, edit limits) }
 
   // Both ends of a step are within the limit, but rounding can leave the step itself just outside.
-  force = smooth.limited(@settings.force_limit)
-  if force != smooth { limits.force = true }
+  allowed = smooth.limited(@settings.force_limit)
+  if allowed != smooth { limits.force = true }
+
+  @account.settle(@applied, motion, @settings)
+  force = @account.affordable(allowed, motion, @settings)
+  proof vector.part_is_no_longer(force, allowed)
+  limits.energy = force != allowed
 
   @applied = force
   is_in_contact = @predictor.is_in_contact and not limits.silence

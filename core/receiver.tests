@@ -1,10 +1,12 @@
+import ./meter { Energy }
 import ./wire { Message, Update }
 
 const usual = Settings { force_limit: 20_000, max_speed: 1000 }
+const still = Vector {}
 const direct = Settings { ..usual, blend_ticks: 1, max_change: 2_000_000 }
 
-fn update_at(tick: u32, force: Vector) -> Message {
-  wire.encode(Update { session: 0, tick, is_in_contact: true, force: polar.pack(force), credit: 0 })
+fn update_at(tick: u32, force: Vector, credit: Energy = usual.opening_credit) -> Message {
+  wire.encode(Update { session: 0, tick, is_in_contact: true, force: polar.pack(force), credit })
 }
 
 fn receiver_given(settings: Settings, force: Vector) -> Receiver {
@@ -15,25 +17,25 @@ fn receiver_given(settings: Settings, force: Vector) -> Receiver {
 
 fn Receiver.next_forces(edit self, count: Size) -> List<Int> {
   var forces = List<Int>()
-  for _ in 0..count { forces.push(@tick().force.x) }
+  for _ in 0..count { forces.push(@tick(still).force.x) }
   forces
 }
 
 test "an update is blended in over a few ticks" {
   var receiver = receiver_given(usual, Vector { x: 240 })
   expect receiver.next_forces(4) == [80, 160, 240, 240]
-  expect receiver.tick().limits.is_clear()
+  expect receiver.tick(still).limits.is_clear()
 }
 
 test "a large step is taken at the rate that's allowed" {
   var receiver = receiver_given(usual, Vector { x: 4096 })
-  expect receiver.tick().limits == Limits { change: true }
+  expect receiver.tick(still).limits == Limits { change: true }
   expect receiver.next_forces(5) == [2000, 3000, 4000, 4096, 4096]
 }
 
 test "a force over the limit is cut to it, in the same direction" {
   var receiver = receiver_given(Settings { ..direct, force_limit: 100 }, Vector { x: 300, y: -400 })
-  expect receiver.tick() == Command {
+  expect receiver.tick(still) == Command {
     force: Vector { x: 60, y: -80 },
     wanted: Vector { x: 300, y: -400 },
     is_in_contact: true,
@@ -44,7 +46,7 @@ test "a force over the limit is cut to it, in the same direction" {
 test "when messages stop, the force holds for half of the timeout, and then fades" {
   var receiver = receiver_given(Settings { ..direct, timeout: 8 }, Vector { x: 200 })
   expect receiver.next_forces(9) == [200, 200, 200, 200, 150, 100, 50, 0, 0]
-  command = receiver.tick()
+  command = receiver.tick(still)
   expect command.limits == Limits { silence: true } and not command.is_in_contact
 }
 
@@ -60,9 +62,61 @@ test "repeats, stragglers and junk don't keep the force alive" {
   var foreign = update_at(11, Vector { x: 50 })
   foreign[0] = 1
   for expected in [200, 200, 100, 0] {
-    expect receiver.tick().force.x == expected
+    expect receiver.tick(still).force.x == expected
     expect receiver.receive(update_at(each(9, 10), Vector { x: 50 })) == :stale
     expect receiver.receive(foreign) == :other_session
     expect receiver.receive("hello") == :malformed
   }
+}
+
+// The opening credit just covers the worst tick at a force of 200.
+const frugal = Settings { ..direct, max_speed: 10, opening_credit: 2048, timeout: 10_000 }
+
+fn receiver_with_credit(settings: Settings, credit: Energy) -> Receiver {
+  var receiver = Receiver.new(settings)
+  expect receiver.receive(update_at(10, Vector { x: 200 }, credit)) == :accepted
+  receiver
+}
+
+test "a force is allowed only if the worst motion could be paid for" {
+  var broke = receiver_with_credit(frugal, 0), short = receiver_with_credit(frugal, 1024)
+  var covered = receiver_with_credit(frugal, 2048)
+  expect broke.next_forces(2) == [0, 0]
+  expect short.next_forces(2) == [102, 102]
+  expect short.tick(still).limits == Limits { energy: true }
+  expect covered.next_forces(2) == [200, 200]
+}
+
+test "the account counts what the handle did, and returning a push needs no credit" {
+  var receiver = receiver_with_credit(frugal, 102_400)
+  _ = receiver.tick(still)
+  _ = receiver.tick(Vector { x: -10, y: 7 })
+  expect receiver.account.stored() == 2000 and receiver.account.delivered() == 0
+  _ = receiver.tick(Vector { x: 9 })
+  expect receiver.account.stored() == 200 and receiver.account.delivered() == 0
+  _ = receiver.tick(Vector { x: 4 })
+  expect receiver.account.stored() == 0 and receiver.account.delivered() == 600
+  expect receiver.account.balance() == 102_400 - 600
+}
+
+test "a force that runs out of credit tapers off, and can still resist" {
+  var receiver = receiver_with_credit(frugal, 102_400), last = 200
+  for _ in 0..500 {
+    force = receiver.tick(Vector { x: 10 }).force.x
+    expect last - 26 <= force <= last
+    last = force
+  }
+
+  expect last == 0 and 1024 <= receiver.account.balance() < 1200
+  expect receiver.tick(Vector { x: -10 }).force.x >= 102
+}
+
+test "a handle that's too fast is charged in full, and gets nothing until the debt is covered" {
+  var receiver = receiver_with_credit(frugal, 2048)
+  expect receiver.tick(still).force.x == 200
+  expect receiver.tick(Vector { x: 50 }).limits == Limits { energy: true, speed: true }
+  expect receiver.account.balance() == 2048 - 10_000
+  expect receiver.next_forces(2) == [0, 0]
+  expect receiver.receive(update_at(11, Vector { x: 200 }, 12_288)) == :accepted
+  expect receiver.next_forces(1) == [200]
 }

@@ -10,6 +10,12 @@ pub data Limits {
   // The force would have changed by more than `max_change`.
   change: Bool = false,
 
+  // The force was cut to what the energy account could pay for.
+  energy: Bool = false,
+
+  // The handle had gone faster than `max_speed`, so the account may have been overdrawn.
+  speed: Bool = false,
+
   // Messages had stopped, so the force was fading or gone.
   silence: Bool = false,
 }

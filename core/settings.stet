@@ -48,3 +48,6 @@ pub fn Settings.heartbeat(self) -> Int { @timeout / 4 }
 
 // The force starts to fade after this many quiet ticks. One lost heartbeat isn't enough.
 pub fn Settings.patience(self) -> Int { @timeout / 2 }
+
+// The part of its balance that the receiver never plans to spend.
+pub fn Settings.reserve(self) -> Energy { @opening_credit / 2 }

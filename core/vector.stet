@@ -16,6 +16,12 @@ pub fn Vector.dot(self, other: Vector) -> Int { @x * other.x + @y * other.y + @z
 // Returns the length, rounded down.
 pub fn Vector.size(self) -> Int { @dot(self).isqrt() }
 
+// Returns the sum of the axes' sizes.
+pub fn Vector.span(self) -> Int { @x.abs() + @y.abs() + @z.abs() }
+
+// Returns the largest of the axes' sizes.
+pub fn Vector.peak(self) -> Int { max(@x.abs(), max(@y.abs(), @z.abs())) }
+
 // Says whether the exact length is at most `limit`.
 pub fn Vector.is_within(self, limit: Component) -> Bool { @dot(self) <= limit * limit }
 
@@ -36,10 +42,21 @@ pub fn Vector.minus(self, other: Vector) -> Vector {
   Vector { x: @x - other.x, y: @y - other.y, z: @z - other.z }
 }
 
+// Says whether each axis is between zero and the other vector's.
+pub spec fn Vector.is_part_of(self, other: Vector) -> Bool {
+  is_between_zero_and(@x, other.x)
+    and is_between_zero_and(@y, other.y)
+    and is_between_zero_and(@z, other.z)
+}
+
+spec fn is_between_zero_and(n: Int, end: Int) -> Bool { 0 <= n <= end or end <= n <= 0 }
+
 // Shrinks the vector to `part / whole` of itself. It rounds toward zero, so that scaling a force to
 // meet a limit never leaves it just over.
 pub fn Vector.scaled(self, part: Int, whole: Int) -> Vector {
   require 0 <= part <= whole, 1 <= whole <= 1 << 33
+  claim result.is_part_of(self)
+  claim result.span() * whole <= @span() * part
 
   Vector { x: scale(@x, part, whole), y: scale(@y, part, whole), z: scale(@z, part, whole) }
 }
@@ -89,4 +106,13 @@ proof fn square_grows(low: Int, high: Int) {
 proof fn ratio_bounds(after: Int, before: Int, part: Int, whole: Int) {
   require part >= 0, whole >= 1, before <= whole, after * whole <= before * part
   claim after <= part
+}
+
+internal proof fn part_is_no_longer(part: Vector, whole: Vector) {
+  require part.is_part_of(whole)
+  claim part.dot(part) <= whole.dot(whole)
+
+  square_grows(part.x.abs(), whole.x.abs())
+  square_grows(part.y.abs(), whole.y.abs())
+  square_grows(part.z.abs(), whole.z.abs())
 }

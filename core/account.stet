@@ -1,0 +1,69 @@
+// The receiver's account of energy, and the force that it can pay for.
+//
+// A force has to be chosen before the motion that it will act over is known. So it's allowed only
+// if the balance would cover the worst motion, and the real cost is counted a tick later.
+
+must only panic explicitly
+
+import ./meter { Energy, Meter, max_work }
+import ./polar { max_force }
+import ./settings { Settings }
+import ./vector { Vector, zero }
+
+// A force may spend an eighth of the spare balance in a tick, so that it tapers and doesn't snap.
+const taper_ticks = 8
+
+pub type Account { pub readonly credited: Energy = 0, meter: Meter }
+  where meter.given <= 2 * max_work
+
+pub fn Account.new() -> Account { Account { meter: Meter.new() } }
+
+// The energy that the handle has given to the player, apart from returning the player's own.
+pub fn Account.delivered(self) -> Int { @meter.given }
+
+// The player's own energy that the handle can still return.
+pub fn Account.stored(self) -> Energy { @meter.stored }
+
+// This is negative only after the handle has gone faster than `max_speed`.
+pub fn Account.balance(self) -> Int { @credited + @meter.stored - @meter.given }
+
+// Takes the sender's total, and not an amount to add.
+internal fn Account.raise_credit(edit self, total: Energy) { @credited = max(@credited, total) }
+
+// Counts the work that `force` did over `motion`.
+internal fn Account.settle(edit self, force: Vector, motion: Vector, settings: Settings) {
+  require force.fits(max_force)
+  proved require @covers(force, settings.max_speed)
+  claim if motion.fits(settings.max_speed) { @delivered() <= max(old @delivered(), @credited) }
+
+  @meter.count(force.dot(motion), settings.storage)
+}
+
+// Says whether the balance covers `force` over any motion that's within `speed` on each axis.
+internal spec fn Account.covers(self, force: Vector, speed: Int) -> Bool {
+  force == zero or force.span() * speed <= @balance()
+}
+
+// Returns as much of `force` as can be paid for, given the handle's latest motion.
+internal fn Account.affordable(self, force: Vector, motion: Vector, settings: Settings) -> Vector {
+  require force.fits(max_force)
+  claim @covers(result, settings.max_speed)
+  claim result.is_part_of(force)
+
+  balance = @balance()
+  if balance <= 0 { return zero }
+
+  // A handle that's already too fast will probably stay so.
+  speed = max(settings.max_speed, motion.peak())
+  covered = if force.span() * speed <= balance {
+    force
+  } else {
+    force.scaled(balance / speed, force.span())
+  }
+
+  // An empty account couldn't push back at all, so it could never absorb energy again, and every
+  // wall would be gone for good. So a force that's giving energy out leaves a reserve.
+  outflow = covered.dot(motion)
+  allowance = max(balance - settings.reserve(), 0) / taper_ticks
+  if outflow <= allowance { covered } else { covered.scaled(allowance * 1024 / outflow, 1024) }
+}
