@@ -36,3 +36,4 @@ pub type Receipt = receiver.Receipt
 pub type Command = receiver.Command
 pub type Account = account.Account
 pub type Limits = record.Limits
+pub type Override = record.Override

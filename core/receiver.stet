@@ -5,7 +5,7 @@ must only panic explicitly
 import ./account { Account }
 import ./polar { max_force }
 import ./predictor { Predictor }
-import ./record { Limits }
+import ./record { Limits, Override, Record }
 import ./settings { Settings }
 import ./vector { Vector, zero }
 import ./wire
@@ -27,8 +27,10 @@ pub data Command {
 
 pub unique type Receiver {
   pub readonly account: Account,
+  pub readonly ticks: Size = 0,
   settings: Settings,
   predictor: Predictor,
+  record: Record,
 
   // The latest command, which the handle is applying now.
   applied: Vector = zero,
@@ -36,11 +38,12 @@ pub unique type Receiver {
   claim @account.covers(@applied, @settings.max_speed)
 
 pub fn Receiver.new(settings: Settings) -> Receiver {
-  Receiver { account: Account.new(), settings, predictor: Predictor.new() }
+  Receiver { account: Account.new(), settings, predictor: Predictor.new(), record: Record.new() }
 }
 
 // Takes one message from the link. Call it for each that has arrived, and then call `tick`.
 pub fn Receiver.receive(edit self, message: [u8]) -> Receipt {
+  claim never allocates
   claim if result != :accepted { identical(self, old self) }
 
   update = wire.decode(message) else return :malformed
@@ -54,6 +57,7 @@ pub fn Receiver.receive(edit self, message: [u8]) -> Receipt {
 // Takes how far the handle moved in the last tick, and returns the force for the coming one. Call
 // it on every tick, whether or not a message came.
 pub fn Receiver.tick(edit self, motion: Vector) -> Command {
+  claim never allocates
   claim if motion.fits(@settings.max_speed) {
     @account.delivered() <= max(old @account.delivered(), @account.credited)
   }
@@ -77,12 +81,18 @@ pub fn Receiver.tick(edit self, motion: Vector) -> Command {
   force = @account.affordable(allowed, motion, @settings)
   proof vector.part_is_no_longer(force, allowed)
   limits.energy = force != allowed
-
   @applied = force
+
+  if not limits.is_clear() { @record.note(@ticks, limits, wanted.minus(force).size()) }
   is_in_contact = @predictor.is_in_contact and not limits.silence
   @predictor.advance()
+  @ticks += 1
   Command { force, wanted, is_in_contact, limits }
 }
+
+// Returns where limits overrode fidelity since the last call, oldest first. A run that's still
+// going carries on in a new entry. This is the only call that allocates.
+pub fn Receiver.take_overrides(edit self) -> List<Override> { @record.take_all() }
 
 // Returns the next force on a straight line that reaches zero at the timeout.
 fn Receiver.faded(self) -> Vector {

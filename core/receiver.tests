@@ -120,3 +120,20 @@ test "a handle that's too fast is charged in full, and gets nothing until the de
   expect receiver.receive(update_at(11, Vector { x: 200 }, 12_288)) == :accepted
   expect receiver.next_forces(1) == [200]
 }
+
+test "the record says when each limit acted, and by how much" {
+  settings = Settings { ..direct, force_limit: 150, max_change: 100, timeout: 8 }
+  var receiver = receiver_given(settings, Vector { x: 200 })
+  expect receiver.next_forces(9) == [100, 150, 150, 150, 112, 74, 37, 0, 0]
+  expect receiver.take_overrides() == [
+    Override {
+      limits: Limits { force: true, change: true },
+      first_tick: 0,
+      last_tick: 0,
+      worst_error: 100,
+    },
+    Override { limits: Limits { force: true }, first_tick: 1, last_tick: 3, worst_error: 50 },
+    Override { limits: Limits { silence: true }, first_tick: 4, last_tick: 8, worst_error: 200 },
+  ]
+  expect receiver.take_overrides() == []
+}

@@ -21,3 +21,61 @@ pub data Limits {
 }
 
 pub fn Limits.is_clear(self) -> Bool { self == Limits {} }
+
+fn Limits.union(self, other: Limits) -> Limits {
+  Limits {
+    force: @force or other.force,
+    change: @change or other.change,
+    energy: @energy or other.energy,
+    speed: @speed or other.speed,
+    silence: @silence or other.silence,
+  }
+}
+
+// A run of the receiver's ticks on which the same limits acted. Ticks are numbered from 0.
+pub data Override {
+  limits: Limits,
+  first_tick: Size,
+  last_tick: Size,
+
+  // The largest distance between the force that was wanted and the one that was commanded.
+  worst_error: Size,
+
+  // The record was full, so this entry stands for several runs, and for any gaps between them.
+  is_merged: Bool = false,
+}
+
+pub const capacity = 128
+
+const unused = Override { limits: Limits {}, first_tick: 0, last_tick: 0, worst_error: 0 }
+
+// It has a fixed size, so that the loop that drives the handle never allocates.
+pub type Record { entries: [Override; capacity] = [unused; capacity], size: Size = 0 }
+  where size <= capacity
+
+pub fn Record.new() -> Record { Record {} }
+
+// Notes a tick on which limits acted. A full record loses detail, but never a tick or a limit.
+pub fn Record.note(edit self, tick: Size, limits: Limits, error: Size) {
+  if @size > 0 {
+    edit last = @entries[@size - 1]
+    is_same_run = last.limits == limits and last.last_tick + 1 == tick
+    if is_same_run or @size == capacity {
+      last.limits = last.limits.union(limits)
+      last.last_tick = tick
+      last.worst_error = max(last.worst_error, error)
+      if not is_same_run { last.is_merged = true }
+      return
+    }
+  }
+
+  @entries[@size] = Override { limits, first_tick: tick, last_tick: tick, worst_error: error }
+  @size += 1
+}
+
+// Returns the entries, oldest first, and empties the record.
+pub fn Record.take_all(edit self) -> List<Override> {
+  taken = copy @entries[..@size]
+  @size = 0
+  taken
+}

@@ -62,6 +62,8 @@ pub fn Sender.grant(edit self, energy: Energy) fails SessionOver {
 // Returns a message if there's one to send.
 pub fn Sender.tick(edit self, force: Vector, motion: Vector, is_in_contact: Bool) -> Message?
     fails SessionOver {
+  claim never allocates
+
   // Making or breaking contact always sends an update that says so.
   claim if succeeds { @mirror.is_in_contact == is_in_contact }
   claim if succeeds and is_in_contact != old @mirror.is_in_contact {
