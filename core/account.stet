@@ -7,11 +7,8 @@ must only panic explicitly
 
 import ./meter { Energy, Meter, max_work }
 import ./polar { max_force }
-import ./settings { Settings }
+import ./settings { ForceSize, Settings }
 import ./vector { Vector, zero }
-
-// A force may spend an eighth of the spare balance in a tick, so that it tapers and doesn't snap.
-const taper_ticks = 8
 
 pub type Account { pub readonly credited: Energy = 0, meter: Meter }
   where meter.given <= 2 * max_work
@@ -53,17 +50,25 @@ internal fn Account.affordable(self, force: Vector, motion: Vector, settings: Se
   balance = @balance()
   if balance <= 0 { return zero }
 
+  // An empty account couldn't push back at all, so it could never absorb energy again, and every
+  // wall would be gone for good. So the reserve is left alone, apart from backing a light force
+  // that resists the motion, which starts to refill the account.
+  least = if force.dot(motion) <= 0 { settings.force_limit.ceil_div(64) } else { 0 }
+  spare = max(balance - settings.reserve(), 0)
+  eased = force.limited(max(spring_force(spare, settings), least))
+
   // A handle that's already too fast will probably stay so.
   speed = max(settings.max_speed, motion.peak())
-  covered = if force.span() * speed <= balance {
-    force
-  } else {
-    force.scaled(balance / speed, force.span())
-  }
+  if eased.span() * speed <= balance { eased } else { eased.scaled(balance / speed, eased.span()) }
+}
 
-  // An empty account couldn't push back at all, so it could never absorb energy again, and every
-  // wall would be gone for good. So a force that's giving energy out leaves a reserve.
-  outflow = covered.dot(motion)
-  allowance = max(balance - settings.reserve(), 0) / taper_ticks
-  if outflow <= allowance { covered } else { covered.scaled(allowance * 1024 / outflow, 1024) }
+// Returns the force of a spring that holds this energy. The spring reaches the force limit in four
+// ticks at top speed.
+//
+// Under this cap, a force that's short of energy relaxes as the spring would. A cap that went by
+// the handle's speed would switch on and off at each reversal, and make the handle buzz.
+fn spring_force(energy: Size, settings: Settings) -> ForceSize {
+  full_energy = 2 * settings.force_limit * settings.max_speed
+  if energy >= full_energy { return settings.force_limit }
+  (energy * settings.force_limit / (2 * settings.max_speed)).isqrt()
 }

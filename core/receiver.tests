@@ -99,16 +99,30 @@ test "the account counts what the handle did, and returning a push needs no cred
   expect receiver.account.balance() == 102_400 - 600
 }
 
+// Its spring is 0.5 for each unit of distance.
+const gentle = Settings { ..frugal, force_limit: 200, max_speed: 100, opening_credit: 102_400 }
+
 test "a force that runs out of credit tapers off, and can still resist" {
-  var receiver = receiver_with_credit(frugal, 102_400), last = 200
+  var receiver = receiver_with_credit(gentle, 102_400), last = 200
   for _ in 0..500 {
     force = receiver.tick(Vector { x: 10 }).force.x
-    expect last - 26 <= force <= last
+    expect last - 10 <= force <= last
     last = force
   }
 
-  expect last == 0 and 1024 <= receiver.account.balance() < 1200
-  expect receiver.tick(Vector { x: -10 }).force.x >= 102
+  expect last == 0 and 51_100 <= receiver.account.balance() <= 51_200
+  for _ in 0..60 { last = receiver.tick(Vector { x: -10 }).force.x }
+  expect last == 200
+}
+
+test "a trembling hand doesn't make a force that's short of credit buzz" {
+  var receiver = receiver_with_credit(gentle, each(51_200, 52_224, 61_440))
+  var last = receiver.tick(still).force.x
+  for at in 0..200 {
+    force = receiver.tick(Vector { x: if at % 2 == 0 { 3 } else { -3 } }).force.x
+    expect (force - last).abs() <= 4
+    last = force
+  }
 }
 
 test "a handle that's too fast is charged in full, and gets nothing until the debt is covered" {

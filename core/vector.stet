@@ -73,7 +73,7 @@ fn scale(n: Component, part: Int, whole: Int) -> Component {
 pub fn Vector.limited(self, limit: Component) -> Vector {
   require limit >= 0
   claim result.x * result.x + result.y * result.y + result.z * result.z <= limit * limit
-  claim result.fits(limit)
+  claim result.fits(limit) and result.is_part_of(self)
   claim if @is_within(limit) { result == self }
 
   if @is_within(limit) { return self }
