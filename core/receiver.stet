@@ -25,6 +25,8 @@ pub data Command {
   limits: Limits,
 }
 
+type Timespan = Int where 0 <= it <= 1 << 32
+
 pub unique type Receiver {
   pub readonly account: Account,
   pub readonly ticks: Size = 0,
@@ -34,6 +36,9 @@ pub unique type Receiver {
 
   // The latest command, which the handle is applying now.
   applied: Vector = zero,
+
+  // The ticks that it will take to undo a fade.
+  recovery: Timespan = 0,
 } where applied.fits(max_force)
   claim @account.covers(@applied, @settings.max_speed)
 
@@ -66,12 +71,13 @@ pub fn Receiver.tick(edit self, motion: Vector) -> Command {
   claim if @predictor.age >= @settings.timeout { result.force == zero }
 
   wanted = @predictor.force()
+  is_silent = @predictor.age >= @settings.patience()
   var limits = Limits {
     speed: not motion.fits(@settings.max_speed),
-    silence: @predictor.age >= @settings.patience(),
+    silence: is_silent or @recovery > 0,
   }
 
-  smooth = if limits.silence { @faded() } else { @step_toward(wanted, edit limits) }
+  smooth = if is_silent { @faded() } else { @step_toward(wanted, edit limits) }
 
   // Both ends of a step are within the limit, but rounding can leave the step itself just outside.
   allowed = smooth.limited(@settings.force_limit)
@@ -84,7 +90,15 @@ pub fn Receiver.tick(edit self, motion: Vector) -> Command {
   @applied = force
 
   if not limits.is_clear() { @record.note(@ticks, limits, wanted.minus(force).size()) }
-  is_in_contact = @predictor.is_in_contact and not limits.silence
+  is_in_contact = @predictor.is_in_contact and not is_silent
+
+  // The hand may have sunk deep into a wall that faded, so it comes back as slowly as it went.
+  @recovery = if is_silent {
+    min(@recovery + 1, @settings.patience())
+  } else {
+    max(@recovery - 1, 0)
+  }
+
   @predictor.advance()
   @ticks += 1
   Command { force, wanted, is_in_contact, limits }
@@ -106,7 +120,7 @@ fn Receiver.step_toward(self, wanted: Vector, edit limits: Limits) -> Vector {
   target = wanted.limited(@settings.force_limit)
   limits.force = target != wanted
 
-  ticks_left = max(@settings.blend_ticks - @predictor.age, 1)
+  ticks_left = max(@settings.blend_ticks - @predictor.age, @recovery + 1)
   step = target.minus(@applied).scaled(1, ticks_left)
   allowed = step.limited(@settings.max_change)
   limits.change = allowed != step

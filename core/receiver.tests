@@ -50,11 +50,14 @@ test "when messages stop, the force holds for half of the timeout, and then fade
   expect command.limits == Limits { silence: true } and not command.is_in_contact
 }
 
-test "the force comes back smoothly when messages do" {
-  var receiver = receiver_given(Settings { ..usual, timeout: 8 }, Vector { x: 240 })
+test "the force comes back as slowly as it faded" {
+  var receiver = receiver_given(Settings { ..direct, timeout: 8 }, Vector { x: 240 })
   expect receiver.next_forces(20).last() == 0
   expect receiver.receive(update_at(30, Vector { x: 240 })) == :accepted
-  expect receiver.next_forces(3) == [80, 160, 240]
+  expect receiver.next_forces(3) == [48, 96, 144]
+  expect receiver.receive(update_at(33, Vector { x: 240 })) == :accepted
+  expect receiver.next_forces(3) == [192, 240, 240]
+  expect receiver.take_overrides().map(entry => (entry.first_tick, entry.last_tick)) == [(4, 23)]
 }
 
 test "repeats, stragglers and junk don't keep the force alive" {

@@ -16,7 +16,7 @@ pub data Limits {
   // The handle had gone faster than `max_speed`, so the account may have been overdrawn.
   speed: Bool = false,
 
-  // Messages had stopped, so the force was fading or gone.
+  // Messages had stopped, so the force was fading, gone or on its way back.
   silence: Bool = false,
 }
 
