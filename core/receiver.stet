@@ -86,7 +86,12 @@ pub fn Receiver.tick(edit self, motion: Vector) -> Command {
   @account.settle(@applied, motion, @settings)
   force = @account.affordable(allowed, motion, @settings)
   proof vector.part_is_no_longer(force, allowed)
-  limits.energy = force != allowed
+  if force != allowed {
+    // The step wasn't taken, so its size isn't what held the force back.
+    limits.change = false
+    limits.energy = true
+  }
+
   @applied = force
 
   if not limits.is_clear() { @record.note(@ticks, limits, wanted.minus(force).size()) }

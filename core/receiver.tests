@@ -90,6 +90,11 @@ test "a force is allowed only if the worst motion could be paid for" {
   expect covered.next_forces(2) == [200, 200]
 }
 
+test "a step that can't be paid for is put down to energy alone" {
+  var receiver = receiver_with_credit(Settings { ..frugal, max_change: 150 }, 1024)
+  expect receiver.tick(still).limits == Limits { energy: true }
+}
+
 test "the account counts what the handle did, and returning a push needs no credit" {
   var receiver = receiver_with_credit(frugal, 102_400)
   _ = receiver.tick(still)
