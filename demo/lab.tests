@@ -1,0 +1,50 @@
+// These close the loop through a hand, which the tests of each end can't.
+
+fn run(conditions: Conditions, seconds: Int) -> List<Sample> {
+  var lab = Lab.new(conditions), samples = List<Sample>()
+  for tick in 0..seconds * 1000 { samples.push(lab.step(pressing(tick, 22_000.0))) }
+  samples
+}
+
+// Returns the most that the hand was ever ahead by, from the commands and motions alone.
+fn peak_energy_gained(samples: [Sample]) -> Int {
+  var total = 0, peak = 0
+  for at in 1..samples.size {
+    total += samples[at - 1].command.force.x * samples[at].motion
+    peak = max(peak, total)
+  }
+
+  peak
+}
+
+test "on a good link, few messages give a faithful force and no limit acts" {
+  samples = run(Conditions {}, 10)
+  expect samples.count(sample => sample.is_sent) < samples.size / 12
+  expect samples.all(sample => sample.command.limits.is_clear())
+
+  error = samples.sum(sample => (sample.command.force.x - sample.simulated).abs())
+  expect error < samples.sum(sample => sample.simulated) / 12
+}
+
+test "a stiff wall behind a long delay can't pump energy into the hand, and stays solid" {
+  conditions = Conditions {
+    delay: each(10, 25),
+    loss: each(0.0, 0.3),
+    stiffness: 2.0,
+    damping: 0.0,
+  }
+
+  samples = run(conditions, 10)
+  expect samples.any(sample => sample.command.limits.energy)
+  expect peak_energy_gained(samples) <= conditions.settings.opening_credit
+  expect samples[9000..].any(sample => sample.command.force.x > 4000)
+}
+
+test "a wall that's short of energy doesn't buzz" {
+  forces =
+    run(Conditions { delay: 25, stiffness: 2.0, damping: 0.0 }, 5).map(it => it.command.force.x)
+  for at in 2..forces.size {
+    (first, second) = (forces[at - 1] - forces[at - 2], forces[at] - forces[at - 1])
+    expect first * second >= 0 or min(first.abs(), second.abs()) <= 250
+  }
+}

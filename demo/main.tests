@@ -1,0 +1,9 @@
+import system { FakeLog, FakeStdout }
+
+test "the demo shows the force limit and the broken link" {
+  var stdout = FakeStdout.new()
+  code = with Console = edit stdout, Log = FakeLog.new() { main() }
+  printed = stdout.out.utf8_lossy()
+  expect code == 0
+  expect printed.contains("limited by force") and printed.contains("limited by silence")
+}
