@@ -1,0 +1,202 @@
+// Whole sessions, through the public calls alone. Each rule is checked from what goes in and comes
+// out, with plain arithmetic of this file's own.
+
+import deadband { Command, Limits, Message, Receiver, Sender, Settings, Vector, Zone }
+import random
+
+fn length(x: Int, y: Int, z: Int) -> F64 { F64(x * x + y * y + z * z).sqrt() }
+
+fn distance(a: Vector, b: Vector) -> F64 { length(a.x - b.x, a.y - b.y, a.z - b.z) }
+
+fn work(force: Vector, motion: Vector) -> Int {
+  force.x * motion.x + force.y * motion.y + force.z * motion.z
+}
+
+fn any_vector(edit rng: random.Rng, top: Int) -> Vector {
+  Vector { x: rng.between(-top, top), y: rng.between(-top, top), z: rng.between(-top, top) }
+}
+
+// Small values and large ones are equally likely.
+fn any_scale(edit rng: random.Rng, bits: Int) -> Int { rng.between(1, 1 << rng.between(0, bits)) }
+
+fn any_settings(edit rng: random.Rng) -> Settings {
+  force_limit = any_scale(edit rng, 19)
+  max_speed = any_scale(edit rng, 19)
+  Settings {
+    force_limit,
+    max_speed,
+    timeout: 3 + any_scale(edit rng, 7),
+    opening_credit: force_limit * max_speed * rng.below(12),
+    storage: force_limit * max_speed * rng.below(3) * rng.below(30),
+    blend_ticks: any_scale(edit rng, 3),
+    max_change: any_scale(edit rng, 20),
+  }
+}
+
+// A force that drifts, and sometimes jumps or changes its contact.
+type Scene {
+  scale: Int,
+  force: Vector = Vector {},
+  drift: Vector = Vector {},
+  is_touching: Bool = false,
+}
+
+fn Scene.step(edit self, edit rng: random.Rng) {
+  if rng.chance(0.02) { @is_touching = not @is_touching }
+  if rng.chance(0.1) { @drift = any_vector(edit rng, @scale / 50 + 1) }
+  @force = Vector { x: @force.x + @drift.x, y: @force.y + @drift.y, z: @force.z + @drift.z }
+  if rng.chance(0.03) or distance(@force, Vector {}) > 900_000.0 {
+    @force = any_vector(edit rng, min(@scale, 500_000))
+  }
+}
+
+// One tick at the handle. The motion is what came before the command.
+data Step { motion: Vector, command: Command, quiet_ticks: Int, credited: Int }
+
+// Runs a link that loses, repeats and reorders messages, and goes down for long spells. The player
+// sometimes runs from the force at top speed, which drains the account fastest.
+fn rough_session(edit rng: random.Rng, edit receiver: Receiver, settings: Settings) -> List<Step> {
+  var sender = Sender.new(settings), scene = Scene { scale: settings.force_limit }
+  var sent = List<Message>(), steps = List<Step>()
+  var is_up = true, is_fleeing = false, quiet_ticks = 0, last = Vector {}
+  top = settings.max_speed
+  for _ in 0..400 {
+    if rng.chance(0.02) { is_up = not is_up }
+    if rng.chance(0.05) { is_fleeing = not is_fleeing }
+    if rng.chance(0.01) { sender.grant(settings.force_limit * top) }
+
+    // The simulation sees another motion altogether, as it would behind a long delay.
+    scene.step(edit rng)
+    if sender.tick(scene.force, any_vector(edit rng, top / 8), scene.is_touching) is some(message) {
+      sent.push(message)
+    }
+
+    if is_up and rng.chance(0.6) {
+      late_by = min(any_scale(edit rng, 3), sent.size)
+      if receiver.receive(sent[sent.size - late_by]) == :accepted { quiet_ticks = 0 }
+    }
+
+    motion = if is_fleeing {
+      Vector { x: last.x.sign() * top, y: last.y.sign() * top, z: last.z.sign() * top }
+    } else {
+      any_vector(edit rng, top)
+    }
+
+    command = receiver.tick(motion)
+    last = command.force
+    quiet_ticks += 1
+    steps.push(Step { motion, command, quiet_ticks, credited: sender.credited })
+  }
+
+  steps
+}
+
+test "no link and no player gets past the energy, force or time limit" (seed: u64) {
+  var rng = random.new(seed)
+  settings = any_settings(edit rng)
+  var receiver = Receiver.new(settings)
+  var last = Vector {}, net = 0, outward = 0
+  for step in rough_session(edit rng, edit receiver, settings) {
+    net += work(last, step.motion)
+    outward += max(work(last, step.motion), 0)
+    last = step.command.force
+    expect net <= step.credited
+    if settings.storage == 0 { expect outward <= step.credited }
+    expect distance(last, Vector {}) <= F64(settings.force_limit)
+    if step.quiet_ticks >= settings.timeout { expect last == Vector {} }
+  }
+
+  if settings.storage == 0 { expect receiver.account.delivered() == outward }
+}
+
+test "commands are smooth and faithful, except where they name a limit" (seed: u64) {
+  var rng = random.new(seed)
+  settings = any_settings(edit rng)
+  var receiver = Receiver.new(settings), last = Vector {}
+  for step in rough_session(edit rng, edit receiver, settings) {
+    command = step.command
+    if step.quiet_ticks > settings.timeout / 2 {
+      expect distance(command.force, Vector {}) <= distance(last, Vector {})
+    } else if not command.limits.energy {
+      // Cutting a step to the force limit can round each axis by one more.
+      slack = if command.limits.force { 4.0 } else { 0.0 }
+      expect distance(command.force, last) <= F64(settings.max_change) + slack
+    }
+
+    if command.limits == Limits {} and step.quiet_ticks >= settings.blend_ticks {
+      expect command.force == command.wanted
+    }
+
+    last = command.force
+  }
+}
+
+test "the record has every tick on which a limit acted, and no other" (seed: u64) {
+  var rng = random.new(seed)
+  settings = any_settings(edit rng)
+  var receiver = Receiver.new(settings)
+  steps = rough_session(edit rng, edit receiver, settings)
+  entries = receiver.take_overrides()
+  for tick, step in steps {
+    command = step.command
+    entry = entries.first_where(entry => entry.first_tick <= tick <= entry.last_tick) else {
+      expect command.limits == Limits {}
+      continue
+    }
+
+    if not entry.is_merged {
+      expect entry.limits == command.limits and command.limits != Limits {}
+    }
+
+    if command.limits != Limits {} {
+      expect distance(command.force, command.wanted) < F64(entry.worst_error + 1)
+    }
+  }
+}
+
+test "on a perfect link, an update is sent just when the guess would be noticed" (seed: u64) {
+  var rng = random.new(seed)
+  settings = any_settings(edit rng)
+  zone = Zone { floor: any_scale(edit rng, 8), share: rng.below(300), fast_share: rng.below(300) }
+  var sender = Sender.new(settings, zone), scene = Scene { scale: settings.force_limit }
+  var sent = List<Message>(), last_sent_at = 0
+  for tick in 0..150 {
+    was_touching = scene.is_touching
+    scene.step(edit rng)
+    motion = any_vector(edit rng, settings.max_speed)
+
+    // A second receiver shows what the player would have been given without this tick's message.
+    var receiver = Receiver.new(settings)
+    for message in sent.last_items(2) { _ = receiver.receive(message) }
+    for _ in last_sent_at..tick { _ = receiver.tick(Vector {}) }
+    error = distance(receiver.tick(Vector {}).wanted, scene.force)
+
+    // The package rounds the speed, the force's size and the radius down.
+    size = distance(scene.force, Vector {})
+    speed = min(distance(motion, Vector {}).floor() / F64(settings.max_speed), 1.0)
+    radius = F64(zone.floor) + size * (F64(zone.share) + F64(zone.fast_share) * speed) / 1000.0
+    is_due =
+      tick == 0 or was_touching != scene.is_touching or tick - last_sent_at >= settings.timeout / 4
+
+    if sender.tick(scene.force, motion, scene.is_touching) is some(message) {
+      expect is_due or error > radius - 3.0
+      sent.push(message)
+      last_sent_at = tick
+    } else {
+      expect not is_due and error <= radius + 0.001
+    }
+  }
+}
+
+test "any bytes, settings and motions keep within the force limit" (
+  settings: Settings,
+  inputs: List<(Message, Vector)>,
+) {
+  var receiver = Receiver.new(Settings { ..settings, session: 0 })
+  for (bytes, motion) in inputs {
+    var message = bytes
+    message[0] = 0
+    _ = receiver.receive(message)
+    expect distance(receiver.tick(motion).force, Vector {}) <= F64(settings.force_limit)
+  }
+}
