@@ -30,12 +30,12 @@ type Timespan = Int where 0 <= it <= 1 << 32
 pub unique type Receiver {
   pub readonly account: Account,
   pub readonly ticks: Size = 0,
-  settings: Settings,
+  pub readonly settings: Settings,
   predictor: Predictor,
   record: Record,
 
   // The latest command, which the handle is applying now.
-  applied: Vector = zero,
+  pub readonly applied: Vector = zero,
 
   // The ticks that it will take to undo a fade.
   recovery: Timespan = 0,
@@ -46,10 +46,14 @@ pub fn Receiver.new(settings: Settings) -> Receiver {
   Receiver { account: Account.new(), settings, predictor: Predictor.new(), record: Record.new() }
 }
 
+// Returns the ticks since a message was last accepted, or since the start if none has been.
+pub fn Receiver.quiet_ticks(self) -> Size { @predictor.age }
+
 // Takes one message from the link. Call it for each that has arrived, and then call `tick`.
 pub fn Receiver.receive(edit self, message: [u8]) -> Receipt {
   claim never allocates
   claim if result != :accepted { identical(self, old self) }
+  claim @account.credited <= max(old @account.credited, wire.credit_in(message))
 
   update = wire.decode(message) else return :malformed
   if update.session != @settings.session { return :other_session }
@@ -67,8 +71,11 @@ pub fn Receiver.tick(edit self, motion: Vector) -> Command {
     @account.delivered() <= max(old @account.delivered(), @account.credited)
   }
 
-  claim result.force.is_within(@settings.force_limit)
-  claim if @predictor.age >= @settings.timeout { result.force == zero }
+  claim result.force.x * result.force.x
+      + result.force.y * result.force.y
+      + result.force.z * result.force.z
+    <= @settings.force_limit * @settings.force_limit
+  claim if @quiet_ticks() >= @settings.timeout { result.force == zero }
 
   wanted = @predictor.force()
   is_silent = @predictor.age >= @settings.patience()

@@ -70,6 +70,9 @@ pub fn Sender.tick(edit self, force: Vector, motion: Vector, is_in_contact: Bool
     result is some(bytes) and wire.decode(bytes)?.is_in_contact == is_in_contact
   }
 
+  claim @credited >= old @credited
+  claim if succeeds and result is some(bytes) { wire.credit_in(bytes) <= @credited }
+
   // It fails only at the end of a session, and then changes nothing.
   claim if fails {
     identical(self, old self)

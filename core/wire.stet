@@ -53,6 +53,10 @@ pub fn decode(bytes: [u8]) -> Update? {
   }
 }
 
+pub spec fn credit_in(bytes: [u8]) -> Int {
+  if bytes.size == message_size { decode(bytes)?.credit else 0 } else { 0 }
+}
+
 pub proof fn updates_read_back(update: Update) {
   claim decode(encode(update))
     == Update { ..update, credit: update.credit - update.credit % credit_unit }

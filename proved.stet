@@ -1,0 +1,87 @@
+// Laws about several calls, each stated on a function that makes them. This file is only here for
+// its proofs, and the package's users can't import it.
+
+import ./core/meter { Energy }
+import ./core/receiver { Receiver }
+import ./core/sender { Sender }
+import ./core/settings { Settings }
+import ./core/vector { Vector, zero }
+import ./core/wire { Message }
+import ./core/zone { Zone }
+
+// These can come in any order, so the link can lose, delay, repeat or reorder any message, and the
+// two ends needn't keep time or see the same motion.
+pub type Event =
+  | simulate(Vector, Vector, Bool)
+  | grant(Energy)
+  | deliver(Size)
+  | move_handle(Vector)
+
+// The work that the commands do on the player is never more than the sender has credited. It's
+// added up here from the commands and the motions, and not read from the receiver's account.
+pub fn energy_is_credited(settings: Settings, zone: Zone, events: [Event]) -> ProofOnly<Bool> {
+  claim result
+
+  var sender = Sender.new(settings, zone), receiver = Receiver.new(settings)
+  var sent = List<Message>(), force = zero
+  spec var net = 0
+  spec var outward = 0
+  for event in events {
+    invariant receiver.settings == settings and receiver.applied == force
+    invariant every message in sent { wire.credit_in(message) <= sender.credited }
+    invariant receiver.account.delivered() <= receiver.account.credited <= sender.credited
+    invariant net <= receiver.account.delivered() - receiver.account.stored()
+    invariant if settings.storage == 0 {
+      receiver.account.stored() == 0 and outward <= receiver.account.delivered()
+    }
+
+    match event {
+      :simulate(wanted, motion, is_in_contact) => {
+        message = sender.tick(wanted, motion, is_in_contact) catch _ { continue }
+        if message is some(bytes) { sent.push(bytes) }
+      }
+      :grant(energy) => sender.grant(energy) catch _ {}
+      :deliver(at) => if at < sent.size { _ = receiver.receive(sent[at]) }
+      :move_handle(motion) => if motion.fits(settings.max_speed) {
+        spec work = force.x * motion.x + force.y * motion.y + force.z * motion.z
+        spec net += work
+        spec outward += max(work, 0)
+        force = receiver.tick(motion).force
+      }
+    }
+  }
+
+  proof_only(net <= sender.credited and (settings.storage > 0 or outward <= sender.credited))
+}
+
+// Whatever state a receiver is in, its force is zero by the timeout and stays so, until it accepts
+// a message. Before each tick it may be given bytes that it doesn't accept.
+pub fn force_after_silence(edit receiver: Receiver, ticks: [(List<u8>, Vector)]) -> Vector? {
+  claim if ticks.size >= old receiver.settings.timeout and result is some(last) { last == zero }
+
+  var force = zero
+  for at, (bytes, motion) in ticks {
+    invariant receiver.quiet_ticks() >= at
+    invariant at < receiver.settings.timeout or force == zero
+
+    if receiver.receive(bytes) == :accepted { return none }
+    force = receiver.tick(motion).force
+  }
+
+  force
+}
+
+// Whatever state a sender is in, and whatever the forces are, a change of contact sends an update.
+pub fn contact_is_sent(
+  edit sender: Sender,
+  first: (Vector, Vector),
+  second: (Vector, Vector),
+  is_in_contact: Bool,
+) -> Message? {
+  claim if succeeds {
+    result is some(bytes) and wire.decode(bytes)?.is_in_contact == is_in_contact
+  }
+
+  _ = sender.tick(first.0, first.1, not is_in_contact)
+  sender.tick(second.0, second.1, is_in_contact)
+}
