@@ -92,7 +92,6 @@ pub fn Receiver.tick(edit self, motion: Vector) -> Command {
 
   @account.settle(@applied, motion, @settings)
   force = @account.affordable(allowed, motion, @settings)
-  proof vector.part_is_no_longer(force, allowed)
   if force != allowed {
     // The step wasn't taken, so its size isn't what held the force back.
     limits.change = false

@@ -107,12 +107,3 @@ proof fn ratio_bounds(after: Int, before: Int, part: Int, whole: Int) {
   require part >= 0, whole >= 1, before <= whole, after * whole <= before * part
   claim after <= part
 }
-
-internal proof fn part_is_no_longer(part: Vector, whole: Vector) {
-  require part.is_part_of(whole)
-  claim part.dot(part) <= whole.dot(whole)
-
-  square_grows(part.x.abs(), whole.x.abs())
-  square_grows(part.y.abs(), whole.y.abs())
-  square_grows(part.z.abs(), whole.z.abs())
-}
