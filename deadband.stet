@@ -30,6 +30,7 @@ pub type Zone = zone.Zone
 pub type PerMille = zone.PerMille
 
 pub type Message = wire.Message
+pub const message_size = wire.message_size
 
 pub type Receiver = receiver.Receiver
 pub type Receipt = receiver.Receipt

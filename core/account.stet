@@ -13,7 +13,7 @@ import ./vector { Vector, zero }
 pub type Account { pub readonly credited: Energy = 0, meter: Meter }
   where meter.given <= 2 * max_work
 
-pub fn Account.new() -> Account { Account { meter: Meter.new() } }
+internal fn Account.new() -> Account { Account { meter: Meter.new() } }
 
 // The energy that the handle has given to the player, apart from returning the player's own.
 pub fn Account.delivered(self) -> Int { @meter.given }

@@ -17,10 +17,10 @@ pub fn Vector.dot(self, other: Vector) -> Int { @x * other.x + @y * other.y + @z
 pub fn Vector.size(self) -> Int { @dot(self).isqrt() }
 
 // Returns the sum of the axes' sizes.
-pub fn Vector.span(self) -> Int { @x.abs() + @y.abs() + @z.abs() }
+internal fn Vector.span(self) -> Int { @x.abs() + @y.abs() + @z.abs() }
 
 // Returns the largest of the axes' sizes.
-pub fn Vector.peak(self) -> Int { max(@x.abs(), max(@y.abs(), @z.abs())) }
+internal fn Vector.peak(self) -> Int { max(@x.abs(), max(@y.abs(), @z.abs())) }
 
 // Says whether the exact length is at most `limit`.
 pub fn Vector.is_within(self, limit: Component) -> Bool { @dot(self) <= limit * limit }
@@ -30,13 +30,13 @@ pub fn Vector.fits(self, limit: Int) -> Bool {
   @x.abs() <= limit and @y.abs() <= limit and @z.abs() <= limit
 }
 
-pub fn Vector.plus(self, other: Vector) -> Vector {
+internal fn Vector.plus(self, other: Vector) -> Vector {
   require @fits(max_component / 2), other.fits(max_component / 2)
 
   Vector { x: @x + other.x, y: @y + other.y, z: @z + other.z }
 }
 
-pub fn Vector.minus(self, other: Vector) -> Vector {
+internal fn Vector.minus(self, other: Vector) -> Vector {
   require @fits(max_component / 2), other.fits(max_component / 2)
 
   Vector { x: @x - other.x, y: @y - other.y, z: @z - other.z }
@@ -53,7 +53,7 @@ spec fn is_between_zero_and(n: Int, end: Int) -> Bool { 0 <= n <= end or end <= 
 
 // Shrinks the vector to `part / whole` of itself. It rounds toward zero, so that scaling a force to
 // meet a limit never leaves it just over.
-pub fn Vector.scaled(self, part: Int, whole: Int) -> Vector {
+internal fn Vector.scaled(self, part: Int, whole: Int) -> Vector {
   require 0 <= part <= whole, 1 <= whole <= 1 << 33
   claim result.is_part_of(self)
   claim result.span() * whole <= @span() * part
@@ -70,7 +70,7 @@ fn scale(n: Component, part: Int, whole: Int) -> Component {
 }
 
 // Shortens the vector to `limit` if it's longer, and keeps its direction.
-pub fn Vector.limited(self, limit: Component) -> Vector {
+internal fn Vector.limited(self, limit: Component) -> Vector {
   require limit >= 0
   claim result.x * result.x + result.y * result.y + result.z * result.z <= limit * limit
   claim result.fits(limit) and result.is_part_of(self)

@@ -30,7 +30,7 @@ pub fn Zone.radius(self, strength: ForceSize, speed: Size, max_speed: Speed) -> 
 }
 
 // Says whether the player should notice being given `guess` in place of `force`.
-pub fn Zone.is_noticeable(
+internal fn Zone.is_noticeable(
   self,
   force: Vector,
   guess: Vector,
