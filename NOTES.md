@@ -21,3 +21,18 @@
 5. A change that's big enough for me to notice is sent, and one that isn't waits for the heartbeat.
 6. The force doesn't jump, unless a safety limit makes it.
 7. Whenever a limit changes what I feel, the record says so.
+
+## Other rules that a user would notice
+- The first tick of a session always sends an update.
+- A guess follows the line through the last two updates for at most twice the gap between them, and
+  by at most half of the latest force. It follows no line across a change of contact.
+- A simulated force above 1,000,000 is sent, and metered, as that much in the same direction.
+- Credit travels only with updates and heartbeats, rounded down to a multiple of 1,024.
+- The receiver holds back half of the opening credit. As its balance nears that, the force is capped
+  like a spring that reaches the force limit in four ticks at top speed. Below it, only a force that
+  isn't giving energy out is allowed, of at most 1/64 of the limit.
+- After a silence, the force comes back over as many ticks as it was fading or gone, up to half of
+  the timeout. The record puts those ticks down to silence.
+- A receiver that hasn't yet had a message reports silence too, from half of the timeout.
+- A session ends after 2^32 ticks (49 days at 1 kHz), or at 2^50 of credit (1.1 MJ). The sender then
+  fails with `SessionOver`.
