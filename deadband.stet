@@ -3,6 +3,9 @@
 
 pub module
 
+// A panic in the loop that drives the handle could leave its last force applied.
+must not panic
+
 import ./core/account
 import ./core/meter
 import ./core/receiver

@@ -29,9 +29,10 @@ internal fn Account.raise_credit(edit self, total: Energy) { @credited = max(@cr
 
 // Counts the work that `force` did over `motion`.
 internal fn Account.settle(edit self, force: Vector, motion: Vector, settings: Settings) {
-  require force.fits(max_force)
-  proved require @covers(force, settings.max_speed)
-  claim if motion.fits(settings.max_speed) { @delivered() <= max(old @delivered(), @credited) }
+  require force.fits(max_force), force == zero or @balance() > 0
+  claim if (old self).covers(force, settings.max_speed) and motion.fits(settings.max_speed) {
+    @delivered() <= max(old @delivered(), @credited)
+  }
 
   @meter.count(force.dot(motion), settings.storage)
 }

@@ -69,7 +69,7 @@ fn size_of(code: SizeCode) -> Int {
 
 // Returns one coordinate of the point where a force's line meets the octahedron.
 fn project(axis: Component, span: Int) -> Coordinate {
-  require axis.abs() <= span, 1 <= span <= 3 * max_force
+  require 1 <= span <= 3 * max_force, -span <= axis <= span
 
   divide_rounded(axis * radius, span)
 }

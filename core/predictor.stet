@@ -12,6 +12,10 @@ import ./wire { Update }
 // A guess stays within half of the latest force, so it's less than twice the largest.
 pub const max_predicted = 2 * max_unpacked
 
+// Counts of ticks stop here, after two million years at 1 kHz. Every trend, blend and fade is over
+// long before, so no force depends on the difference.
+pub const max_ticks = 1 << 56
+
 pub type Predictor {
   // The sender's tick for the latest update, or none before the first.
   pub readonly tick: u32? = none,
@@ -57,7 +61,7 @@ pub fn Predictor.apply(edit self, update: Update) {
   @max_drift = force.size() / 2
 }
 
-pub fn Predictor.advance(edit self) { @age += 1 }
+pub fn Predictor.advance(edit self) { @age = min(@age + 1, max_ticks) }
 
 // The guess never strays by more than half of the latest force. So when the update that ends a push
 // is lost, a wall doesn't start to pull.

@@ -4,7 +4,7 @@ must only panic explicitly
 
 import ./account { Account }
 import ./polar { max_force }
-import ./predictor { Predictor }
+import ./predictor { Predictor, max_ticks }
 import ./record { Limits, Override, Record }
 import ./settings { Settings }
 import ./vector { Vector, zero }
@@ -111,7 +111,7 @@ pub fn Receiver.tick(edit self, motion: Vector) -> Command {
   }
 
   @predictor.advance()
-  @ticks += 1
+  @ticks = min(@ticks + 1, max_ticks)
   Command { force, wanted, is_in_contact, limits }
 }
 

@@ -159,3 +159,10 @@ test "the record says when each limit acted, and by how much" {
   ]
   expect receiver.take_overrides() == []
 }
+
+test "a receiver whose count of ticks is full still pushes, fades and records" {
+  var receiver = receiver_given(Settings { ..direct, timeout: 4 }, Vector { x: 200 })
+  receiver.ticks = max_ticks - 1
+  expect receiver.next_forces(4) == [200, 200, 100, 0]
+  expect receiver.take_overrides().map(entry => entry.last_tick) == [max_ticks, max_ticks]
+}
