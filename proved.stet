@@ -17,6 +17,50 @@ pub type Event =
   | deliver(Size)
   | move_handle(Vector)
 
+spec fn work_of(force: Vector, motion: Vector) -> Int {
+  force.x * motion.x + force.y * motion.y + force.z * motion.z
+}
+
+// What a series of works did for the player. It's kept apart from the package's own meter.
+spec data Tally {
+  net: Int = 0,
+  outward: Int = 0,
+
+  // The most that the player has gained since any one moment.
+  gain: Int = 0,
+
+  // What the player has put in and can have back, and all that they were given beyond that.
+  stored: Int = 0,
+  delivered: Int = 0,
+}
+
+spec fn Tally.after(self, work: Int, storage: Int) -> Tally {
+  Tally {
+    net: @net + work,
+    outward: @outward + max(work, 0),
+    gain: max(@gain + work, 0),
+    stored: min(max(@stored - work, 0), storage),
+    delivered: @delivered + max(work - @stored, 0),
+  }
+}
+
+// The energy rule, and the harms that it rules out. However long the player has pushed, no more
+// than `storage` comes back without credit.
+spec fn Tally.is_paid_by(self, credit: Int, storage: Int) -> Bool {
+  @delivered <= credit
+    and @net <= credit
+    and @gain <= credit + storage
+    and (storage > 0 or @outward <= credit)
+}
+
+spec fn Tally.is_consistent(self, storage: Int) -> Bool {
+  0 <= @stored <= storage
+    and 0 <= @delivered <= @outward
+    and @net <= @delivered - @stored
+    and @gain <= @delivered + storage - @stored
+    and (storage > 0 or @outward == @delivered)
+}
+
 // The work that the commands do on the player is never more than the sender has credited. It's
 // added up here from the commands and the motions, and not read from the receiver's account.
 pub fn energy_is_credited(settings: Settings, zone: Zone, events: [Event]) -> ProofOnly<Bool> {
@@ -24,16 +68,13 @@ pub fn energy_is_credited(settings: Settings, zone: Zone, events: [Event]) -> Pr
 
   var sender = Sender.new(settings, zone), receiver = Receiver.new(settings)
   var sent = List<Message>(), force = zero
-  spec var net = 0
-  spec var outward = 0
+  spec var tally = Tally {}
   for event in events {
     invariant receiver.settings == settings and receiver.applied == force
     invariant every message in sent { wire.credit_in(message) <= sender.credited }
     invariant receiver.account.delivered() <= receiver.account.credited <= sender.credited
-    invariant net <= receiver.account.delivered() - receiver.account.stored()
-    invariant if settings.storage == 0 {
-      receiver.account.stored() == 0 and outward <= receiver.account.delivered()
-    }
+    invariant tally.delivered == receiver.account.delivered()
+    invariant tally.stored == receiver.account.stored() and tally.is_consistent(settings.storage)
 
     match event {
       :simulate(wanted, motion, is_in_contact) => {
@@ -43,15 +84,13 @@ pub fn energy_is_credited(settings: Settings, zone: Zone, events: [Event]) -> Pr
       :grant(energy) => sender.grant(energy) catch _ {}
       :deliver(at) => if at < sent.size { _ = receiver.receive(sent[at]) }
       :move_handle(motion) => if motion.fits(settings.max_speed) {
-        spec work = force.x * motion.x + force.y * motion.y + force.z * motion.z
-        spec net += work
-        spec outward += max(work, 0)
+        spec tally = tally.after(work_of(force, motion), settings.storage)
         force = receiver.tick(motion).force
       }
     }
   }
 
-  proof_only(net <= sender.credited and (settings.storage > 0 or outward <= sender.credited))
+  proof_only(tally.is_paid_by(sender.credited, settings.storage))
 }
 
 // Whatever state a receiver is in, its force is zero by the timeout and stays so, until it accepts

@@ -30,6 +30,10 @@ pub fn Meter.count(edit self, work: Int, storage: Energy) {
   // No energy goes uncounted.
   claim @given - @stored >= old @given - old @stored + work
 
+  // Only what was stored comes back free, and no more than `storage` is kept.
+  claim @given == old @given + max(work - old @stored, 0)
+  claim @stored == min(max(old @stored - work, 0), storage)
+
   if work <= @stored {
     @stored = min(@stored - work, storage)
   } else {

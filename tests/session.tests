@@ -16,6 +16,10 @@ fn any_vector(edit rng: random.Rng, top: Int) -> Vector {
   Vector { x: rng.between(-top, top), y: rng.between(-top, top), z: rng.between(-top, top) }
 }
 
+fn along(force: Vector, speed: Int) -> Vector {
+  Vector { x: force.x.sign() * speed, y: force.y.sign() * speed, z: force.z.sign() * speed }
+}
+
 // Small values and large ones are equally likely.
 fn any_scale(edit rng: random.Rng, bits: Int) -> Int { rng.between(1, 1 << rng.between(0, bits)) }
 
@@ -54,15 +58,16 @@ fn Scene.step(edit self, edit rng: random.Rng) {
 data Step { motion: Vector, command: Command, quiet_ticks: Int, credited: Int }
 
 // Runs a link that loses, repeats and reorders messages, and goes down for long spells. The player
-// sometimes runs from the force at top speed, which drains the account fastest.
+// sometimes runs from the force at top speed, which drains the account fastest, and sometimes
+// pushes against it, which fills the storage.
 fn rough_session(edit rng: random.Rng, edit receiver: Receiver, settings: Settings) -> List<Step> {
   var sender = Sender.new(settings), scene = Scene { scale: settings.force_limit }
   var sent = List<Message>(), steps = List<Step>()
-  var is_up = true, is_fleeing = false, quiet_ticks = 0, last = Vector {}
+  var is_up = true, heading = 0, quiet_ticks = 0, last = Vector {}
   top = settings.max_speed
   for _ in 0..400 {
     if rng.chance(0.02) { is_up = not is_up }
-    if rng.chance(0.05) { is_fleeing = not is_fleeing }
+    if rng.chance(0.05) { heading = rng.between(-1, 1) }
     if rng.chance(0.01) { sender.grant(settings.force_limit * top) }
 
     // The simulation sees another motion altogether, as it would behind a long delay.
@@ -76,11 +81,7 @@ fn rough_session(edit rng: random.Rng, edit receiver: Receiver, settings: Settin
       if receiver.receive(sent[sent.size - late_by]) == :accepted { quiet_ticks = 0 }
     }
 
-    motion = if is_fleeing {
-      Vector { x: last.x.sign() * top, y: last.y.sign() * top, z: last.z.sign() * top }
-    } else {
-      any_vector(edit rng, top)
-    }
+    motion = if heading == 0 { any_vector(edit rng, top) } else { along(last, heading * top) }
 
     command = receiver.tick(motion)
     last = command.force
@@ -95,18 +96,38 @@ test "no link and no player gets past the energy, force or time limit" (seed: u6
   var rng = random.new(seed)
   settings = any_settings(edit rng)
   var receiver = Receiver.new(settings)
-  var last = Vector {}, net = 0, outward = 0
+  var last = Vector {}, net = 0, lowest_net = 0, outward = 0
   for step in rough_session(edit rng, edit receiver, settings) {
     net += work(last, step.motion)
     outward += max(work(last, step.motion), 0)
     last = step.command.force
+    lowest_net = min(lowest_net, net)
     expect net <= step.credited
+    expect net - lowest_net <= step.credited + settings.storage
     if settings.storage == 0 { expect outward <= step.credited }
     expect distance(last, Vector {}) <= F64(settings.force_limit)
     if step.quiet_ticks >= settings.timeout { expect last == Vector {} }
   }
 
   if settings.storage == 0 { expect receiver.account.delivered() == outward }
+}
+
+test "after a long push, the storage comes back, and no more without credit" {
+  storage = each(0, 3_000_000, 40_000_000)
+  force = each(Vector { x: 900 }, Vector { y: -900 }, Vector { x: -300, y: 400, z: 700 })
+  settings = Settings { force_limit: 1000, max_speed: 100, opening_credit: 512_000, storage }
+  var sender = Sender.new(settings), receiver = Receiver.new(settings)
+  var last = Vector {}, put_in = 0, had_back = 0
+  for tick in 0..6000 {
+    // The simulation sees no motion, so it credits nothing.
+    if sender.tick(force, Vector {}, true) is some(message) { _ = receiver.receive(message) }
+    motion = along(force, if tick < 3000 { -100 } else { 100 })
+    if tick < 3000 { put_in -= work(last, motion) } else { had_back += work(last, motion) }
+    last = receiver.tick(motion).force
+  }
+
+  expect put_in > 250_000_000
+  expect storage < had_back <= storage + settings.opening_credit
 }
 
 test "commands are smooth and faithful, except where they name a limit" (seed: u64) {
