@@ -63,16 +63,22 @@ spec fn Tally.is_consistent(self, storage: Int) -> Bool {
 
 // The work that the commands do on the player is never more than the sender has credited. It's
 // added up here from the commands and the motions, and not read from the receiver's account.
+//
+// A handle that exceeds `max_speed` can overdraw, but only by what its extra distance was worth on
+// one tick. Debts never add up, because there's no force until credit covers them.
 pub fn energy_is_credited(settings: Settings, zone: Zone, events: [Event]) -> ProofOnly<Bool> {
   claim result
 
   var sender = Sender.new(settings, zone), receiver = Receiver.new(settings)
   var sent = List<Message>(), force = zero
   spec var tally = Tally {}
+  spec var overdraft = 0
   for event in events {
     invariant receiver.settings == settings and receiver.applied == force
     invariant every message in sent { wire.credit_in(message) <= sender.credited }
-    invariant receiver.account.delivered() <= receiver.account.credited <= sender.credited
+    invariant receiver.account.credited <= sender.credited
+    invariant overdraft >= 0 and tally.delivered <= receiver.account.credited + overdraft
+    invariant if tally.delivered > receiver.account.credited { tally.stored == 0 }
     invariant tally.delivered == receiver.account.delivered()
     invariant tally.stored == receiver.account.stored() and tally.is_consistent(settings.storage)
 
@@ -83,14 +89,27 @@ pub fn energy_is_credited(settings: Settings, zone: Zone, events: [Event]) -> Pr
       }
       :grant(energy) => sender.grant(energy) catch _ {}
       :deliver(at) => if at < sent.size { _ = receiver.receive(sent[at]) }
-      :move_handle(motion) => if motion.fits(settings.max_speed) {
+      :move_handle(motion) => {
+        spec overdraft = if force == zero {
+          overdraft
+        } else if motion.fits(settings.max_speed) {
+          0
+        } else {
+          force.work_beyond(motion, settings.max_speed)
+        }
+
         spec tally = tally.after(work_of(force, motion), settings.storage)
         force = receiver.tick(motion).force
       }
     }
   }
 
-  proof_only(tally.is_paid_by(sender.credited, settings.storage))
+  proof_only(
+    tally.is_paid_by(sender.credited + overdraft, settings.storage)
+      and (tally.delivered <= sender.credited or force == zero)
+      and receiver.account.delivered() == tally.delivered
+      and receiver.account.stored() == tally.stored
+  )
 }
 
 // Whatever state a receiver is in, its force is zero by the timeout and stays so, until it accepts

@@ -34,6 +34,11 @@ internal fn Account.settle(edit self, force: Vector, motion: Vector, settings: S
     @delivered() <= max(old @delivered(), @credited)
   }
 
+  claim if (old self).covers(force, settings.max_speed) {
+    @delivered() <= max(old @delivered(), @credited + force.work_beyond(motion, settings.max_speed))
+  }
+
+  proof vector.work_is_bounded(force, motion, settings.max_speed)
   @meter.count(force.dot(motion), settings.storage)
 }
 

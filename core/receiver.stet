@@ -71,6 +71,13 @@ pub fn Receiver.tick(edit self, motion: Vector) -> Command {
     @account.delivered() <= max(old @account.delivered(), @account.credited)
   }
 
+  // A handle that's too fast can overdraw by what its extra distance was worth, and then gets
+  // nothing.
+  spec overdraft = (old @applied).work_beyond(motion, old @settings.max_speed)
+  claim @account.delivered() <= max(old @account.delivered(), @account.credited + overdraft)
+  claim if @account.balance() <= 0 { result.force == zero }
+  claim result.limits.speed == not motion.fits(@settings.max_speed)
+
   claim result.force.x * result.force.x
       + result.force.y * result.force.y
       + result.force.z * result.force.z

@@ -27,6 +27,8 @@ pub fn Vector.is_within(self, limit: Component) -> Bool { @dot(self) <= limit * 
 
 // Says whether each axis, taken alone, is at most `limit` from zero.
 pub fn Vector.fits(self, limit: Int) -> Bool {
+  claim result == (-limit <= @x <= limit and -limit <= @y <= limit and -limit <= @z <= limit)
+
   @x.abs() <= limit and @y.abs() <= limit and @z.abs() <= limit
 }
 
@@ -50,6 +52,16 @@ pub spec fn Vector.is_part_of(self, other: Vector) -> Bool {
 }
 
 spec fn is_between_zero_and(n: Int, end: Int) -> Bool { 0 <= n <= end or end <= n <= 0 }
+
+// The most work that this force can do over the part of `motion` that's beyond `speed` on each
+// axis.
+pub spec fn Vector.work_beyond(self, motion: Vector, speed: Int) -> Int {
+  claim result >= 0
+
+  @x.abs() * max(motion.x.abs() - speed, 0)
+    + @y.abs() * max(motion.y.abs() - speed, 0)
+    + @z.abs() * max(motion.z.abs() - speed, 0)
+}
 
 // Shrinks the vector to `part / whole` of itself. It rounds toward zero, so that scaling a force to
 // meet a limit never leaves it just over.
@@ -106,4 +118,16 @@ proof fn square_grows(low: Int, high: Int) {
 proof fn ratio_bounds(after: Int, before: Int, part: Int, whole: Int) {
   require part >= 0, whole >= 1, before <= whole, after * whole <= before * part
   claim after <= part
+}
+
+internal proof fn work_is_bounded(force: Vector, motion: Vector, speed: Int) {
+  claim force.dot(motion) <= force.span() * speed + force.work_beyond(motion, speed)
+
+  axis_work_is_bounded(force.x, motion.x, speed)
+  axis_work_is_bounded(force.y, motion.y, speed)
+  axis_work_is_bounded(force.z, motion.z, speed)
+}
+
+proof fn axis_work_is_bounded(force: Component, motion: Component, speed: Int) {
+  claim force * motion <= force.abs() * speed + force.abs() * max(motion.abs() - speed, 0)
 }

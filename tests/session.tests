@@ -1,7 +1,7 @@
 // Whole sessions, through the public calls alone. Each rule is checked from what goes in and comes
 // out, with plain arithmetic of this file's own.
 
-import deadband { Command, Limits, Message, Receiver, Sender, Settings, Vector, Zone }
+import deadband { Account, Command, Limits, Message, Receiver, Sender, Settings, Vector, Zone }
 import random
 
 fn length(x: Int, y: Int, z: Int) -> F64 { F64(x * x + y * y + z * z).sqrt() }
@@ -15,6 +15,10 @@ fn work(force: Vector, motion: Vector) -> Int {
 fn any_vector(edit rng: random.Rng, top: Int) -> Vector {
   Vector { x: rng.between(-top, top), y: rng.between(-top, top), z: rng.between(-top, top) }
 }
+
+fn peak(v: Vector) -> Int { max(v.x.abs(), max(v.y.abs(), v.z.abs())) }
+
+fn span(v: Vector) -> Int { v.x.abs() + v.y.abs() + v.z.abs() }
 
 fn along(force: Vector, speed: Int) -> Vector {
   Vector { x: force.x.sign() * speed, y: force.y.sign() * speed, z: force.z.sign() * speed }
@@ -55,12 +59,17 @@ fn Scene.step(edit self, edit rng: random.Rng) {
 }
 
 // One tick at the handle. The motion is what came before the command.
-data Step { motion: Vector, command: Command, quiet_ticks: Int, credited: Int }
+data Step { motion: Vector, command: Command, quiet_ticks: Int, credited: Int, account: Account }
 
 // Runs a link that loses, repeats and reorders messages, and goes down for long spells. The player
 // sometimes runs from the force at top speed, which drains the account fastest, and sometimes
-// pushes against it, which fills the storage.
-fn rough_session(edit rng: random.Rng, edit receiver: Receiver, settings: Settings) -> List<Step> {
+// pushes against it, which fills the storage. A jerk goes past the top speed.
+fn rough_session(
+  edit rng: random.Rng,
+  edit receiver: Receiver,
+  settings: Settings,
+  jerk_chance: F64 = 0.0,
+) -> List<Step> {
   var sender = Sender.new(settings), scene = Scene { scale: settings.force_limit }
   var sent = List<Message>(), steps = List<Step>()
   var is_up = true, heading = 0, quiet_ticks = 0, last = Vector {}
@@ -69,6 +78,8 @@ fn rough_session(edit rng: random.Rng, edit receiver: Receiver, settings: Settin
     if rng.chance(0.02) { is_up = not is_up }
     if rng.chance(0.05) { heading = rng.between(-1, 1) }
     if rng.chance(0.01) { sender.grant(settings.force_limit * top) }
+    owed = receiver.account.delivered() - sender.credited
+    if owed > 0 and rng.chance(0.05) { sender.grant(owed + settings.force_limit * top) }
 
     // The simulation sees another motion altogether, as it would behind a long delay.
     scene.step(edit rng)
@@ -81,12 +92,19 @@ fn rough_session(edit rng: random.Rng, edit receiver: Receiver, settings: Settin
       if receiver.receive(sent[sent.size - late_by]) == :accepted { quiet_ticks = 0 }
     }
 
-    motion = if heading == 0 { any_vector(edit rng, top) } else { along(last, heading * top) }
+    speed = if rng.chance(jerk_chance) { top + top * any_scale(edit rng, 9) / 8 } else { top }
+    motion = if heading == 0 { any_vector(edit rng, speed) } else { along(last, heading * speed) }
 
     command = receiver.tick(motion)
     last = command.force
     quiet_ticks += 1
-    steps.push(Step { motion, command, quiet_ticks, credited: sender.credited })
+    steps.push(Step {
+      motion,
+      command,
+      quiet_ticks,
+      credited: sender.credited,
+      account: receiver.account,
+    })
   }
 
   steps
@@ -110,6 +128,49 @@ test "no link and no player gets past the energy, force or time limit" (seed: u6
   }
 
   if settings.storage == 0 { expect receiver.account.delivered() == outward }
+}
+
+// Returns how many times the force came back after a debt.
+fn check_jerky_session(seed: u64) -> Int {
+  var rng = random.new(seed)
+  settings = any_settings(edit rng)
+  var receiver = Receiver.new(settings)
+  var last = Vector {}, stored = 0, delivered = 0, was_in_debt = false, recoveries = 0
+  for step in rough_session(edit rng, edit receiver, settings, jerk_chance: 0.05) {
+    stored -= work(last, step.motion)
+    if stored < 0 { delivered -= stored }
+    stored = stored.clamp(0, settings.storage)
+    expect step.account.delivered() == delivered and step.account.stored() == stored
+    expect step.account.credited <= step.credited
+
+    excess = max(peak(step.motion) - settings.max_speed, 0)
+    debt = delivered - step.account.credited
+    expect step.command.limits.speed == (excess > 0)
+    if last != Vector {} { expect debt <= span(last) * excess }
+
+    last = step.command.force
+    if debt > 0 {
+      expect last == Vector {} and step.account.balance() == -debt
+      was_in_debt = true
+    } else if last != Vector {} {
+      // The handle may stay as fast as it is.
+      expect span(last) * (settings.max_speed + excess) <= stored - debt
+      recoveries += Int(was_in_debt)
+      was_in_debt = false
+    }
+  }
+
+  recoveries
+}
+
+test "a handle that's too fast overdraws for one tick, and is limp while in debt" (seed: u64) {
+  _ = check_jerky_session(seed)
+}
+
+test "those sessions do get into debt, and out of it" {
+  var recoveries = 0
+  for seed in 0..100 { recoveries += check_jerky_session(u64(seed)) }
+  expect recoveries >= 10
 }
 
 test "after a long push, the storage comes back, and no more without credit" {
