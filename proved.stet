@@ -2,6 +2,7 @@
 // its proofs, and the package's users can't import it.
 
 import ./core/meter { Energy }
+import ./core/polar { capped }
 import ./core/receiver { Receiver }
 import ./core/sender { Sender }
 import ./core/settings { Settings }
@@ -109,6 +110,45 @@ pub fn energy_is_credited(settings: Settings, zone: Zone, events: [Event]) -> Pr
       and (tally.delivered <= sender.credited or force == zero)
       and receiver.account.delivered() == tally.delivered
       and receiver.account.stored() == tally.stored
+  )
+}
+
+// The credit is the opening amount, the grants and what the simulation delivered, and no more. So a
+// simulation that only ever returns what it holds of the player's energy earns nothing.
+pub fn credit_is_earned(settings: Settings, zone: Zone, events: [Event]) -> ProofOnly<Bool> {
+  claim result
+
+  var sender = Sender.new(settings, zone)
+  spec var force = zero
+  spec var granted = 0
+  spec var tally = Tally {}
+  spec var is_passive = true
+  for event in events {
+    invariant sender.has_settings(settings)
+    invariant sender.has_metered(force, tally.stored, tally.delivered)
+    invariant sender.credited == settings.opening_credit + granted + tally.delivered
+    invariant tally.is_consistent(settings.storage)
+    invariant if is_passive { tally.delivered == 0 and tally.stored == -tally.net }
+
+    match event {
+      :simulate(next, motion, is_in_contact) => {
+        _ = sender.tick(next, motion, is_in_contact) catch _ { continue }
+        spec work = (work_of(force, motion) + work_of(capped(next), motion)).floor_div(2)
+        spec tally = tally.after(work, settings.storage)
+        spec is_passive = is_passive and 0 <= -tally.net <= settings.storage
+        spec force = capped(next)
+      }
+      :grant(energy) => {
+        sender.grant(energy) catch _ { continue }
+        spec granted += energy
+      }
+      :deliver(_) | :move_handle(_) => {}
+    }
+  }
+
+  spec earned = sender.credited - settings.opening_credit - granted
+  proof_only(
+    earned == tally.delivered and earned <= tally.outward and (not is_passive or earned == 0)
   )
 }
 

@@ -24,6 +24,9 @@ pub type Coordinate = Int where -radius <= it <= radius
 
 pub data Polar { size: SizeCode, u: Coordinate, v: Coordinate }
 
+// A simulated force, as it's sent and metered.
+pub spec fn capped(force: Vector) -> Vector { force.limited(max_force) }
+
 pub fn pack(force: Vector) -> Polar {
   require force.fits(max_force)
 

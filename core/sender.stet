@@ -52,9 +52,19 @@ pub fn Sender.new(settings: Settings, zone: Zone = Zone {}) -> Sender {
   }
 }
 
+// These describe the private state, for the laws in proved.stet.
+pub spec fn Sender.has_settings(self, settings: Settings) -> Bool { @settings == settings }
+
+pub spec fn Sender.has_metered(self, last_force: Vector, stored: Int, given: Int) -> Bool {
+  @last_force == last_force and @meter.stored == stored and @meter.given == given
+}
+
 // Credits energy that the simulation hasn't given out yet, such as for a kick that's coming. It
 // goes with the next message.
 pub fn Sender.grant(edit self, energy: Energy) fails SessionOver {
+  claim fails == (old @credited + energy >= 1 << 50)
+  claim @credited == old @credited + if succeeds { energy } else { 0 }
+
   @credited = Energy.of(@credited + energy) else fail :out_of_credit
 }
 

@@ -86,6 +86,30 @@ test "a motor earns the work that it does, and the next message carries it" {
   expect wire.decode(message)?.credit == 10 * 50 * 1024 + 2048
 }
 
+test "work is counted on every axis, and a force across the motion does none" {
+  for (motion, work) in [
+    (Vector { y: 10 }, -3000),
+    (Vector { y: -10 }, 3000),
+    (Vector { z: 10 }, 7000),
+    (Vector { x: 1, y: 2, z: 3 }, 1700),
+    (Vector { x: -2, y: 1, z: 1 }, 0),
+  ] {
+    var sender = Sender.new(usual)
+    for moved in [still, motion] {
+      _ = sender.tick(Vector { x: 200, y: -300, z: 700 }, moved, true)
+    }
+
+    expect sender.credited == usual.opening_credit + max(work, 0)
+  }
+}
+
+test "a runaway force earns only what the largest would" {
+  var sender = Sender.new(Settings { ..usual, opening_credit: 0 })
+  runaway = Vector { y: -600_000_000, z: 800_000_000 }
+  for moved in [still, Vector { y: -1, z: 2 }] { _ = sender.tick(runaway, moved, true) }
+  expect sender.credited == 600_000 + 2 * 800_000
+}
+
 test "a session ends before its credit would wrap around" {
   var sender = Sender.new(Settings { ..usual, opening_credit: meter.max_energy - 5 })
   expect sender.grant(6) fails :out_of_credit

@@ -191,6 +191,36 @@ test "after a long push, the storage comes back, and no more without credit" {
   expect storage < had_back <= storage + settings.opening_credit
 }
 
+test "the credit at both ends is the opening amount, the grants and the output" (seed: u64) {
+  var rng = random.new(seed)
+  settings = any_settings(edit rng)
+  var sender = Sender.new(settings), receiver = Receiver.new(settings)
+  var scene = Scene { scale: settings.force_limit }
+  var credit = Int(settings.opening_credit)
+  var stored = 0
+  for _ in 0..300 {
+    if rng.chance(0.05) {
+      energy = any_scale(edit rng, 30)
+      sender.grant(energy)
+      credit += energy
+    }
+
+    before = scene.force
+    scene.step(edit rng)
+    motion = any_vector(edit rng, 2 * settings.max_speed)
+    stored -= (work(before, motion) + work(scene.force, motion)) >> 1
+    if stored < 0 { credit -= stored }
+    stored = stored.clamp(0, settings.storage)
+
+    if sender.tick(scene.force, motion, scene.is_touching) is some(message) {
+      expect receiver.receive(message) == :accepted
+      expect receiver.account.credited == credit / 1024 * 1024
+    }
+
+    expect sender.credited == credit
+  }
+}
+
 test "commands are smooth and faithful, except where they name a limit" (seed: u64) {
   var rng = random.new(seed)
   settings = any_settings(edit rng)
