@@ -33,6 +33,16 @@ test "a large step is taken at the rate that's allowed" {
   expect receiver.next_forces(5) == [2000, 3000, 4000, 4096, 4096]
 }
 
+test "the slowest rate still reaches a slanted force, and lets go of it" {
+  slanted = Vector { x: 30, y: -40 }
+  var receiver = receiver_given(Settings { ..direct, max_change: 1, timeout: 1000 }, slanted)
+  _ = receiver.next_forces(70)
+  expect receiver.applied == slanted
+  expect receiver.receive(update_at(80, zero)) == :accepted
+  _ = receiver.next_forces(70)
+  expect receiver.applied == zero
+}
+
 test "a force over the limit is cut to it, in the same direction" {
   var receiver = receiver_given(Settings { ..direct, force_limit: 100 }, Vector { x: 300, y: -400 })
   expect receiver.tick(still) == Command {
@@ -121,6 +131,14 @@ test "a force that runs out of credit tapers off, and can still resist" {
   expect last == 0 and 51_100 <= receiver.account.balance() <= 51_200
   for _ in 0..60 { last = receiver.tick(Vector { x: -10 }).force.x }
   expect last == 200
+}
+
+test "a slanted wall that has run out of credit comes back, even if its light force is one unit" {
+  settings = Settings { ..gentle, force_limit: 64 }
+  var receiver = Receiver.new(settings)
+  _ = receiver.receive(update_at(0, Vector { x: 30, y: -40 }, settings.reserve()))
+  for _ in 0..100 { _ = receiver.tick(Vector { x: -10, y: 10 }) }
+  expect receiver.applied == Vector { x: 30, y: -40 }
 }
 
 test "a trembling hand doesn't make a force that's short of credit buzz" {

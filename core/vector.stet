@@ -76,9 +76,22 @@ internal fn Vector.scaled(self, part: Int, whole: Int) -> Vector {
 fn scale(n: Component, part: Int, whole: Int) -> Component {
   require 0 <= part <= whole, 1 <= whole <= 1 << 33
   claim if n >= 0 { 0 <= result <= n } else { n <= result <= 0 }
-  claim result.abs() * whole <= n.abs() * part
+  claim result.abs() * whole <= n.abs() * part < (result.abs() + 1) * whole
 
   n * part / whole
+}
+
+// Returns one unit along the vector's largest axis, or zero for zero.
+internal fn Vector.nearest_unit(self) -> Vector {
+  claim result.is_part_of(self) and result.span() == min(@span(), 1)
+
+  if @x.abs() == @peak() {
+    Vector { x: @x.sign() }
+  } else if @y.abs() == @peak() {
+    Vector { y: @y.sign() }
+  } else {
+    Vector { z: @z.sign() }
+  }
 }
 
 // Shortens the vector to `limit` if it's longer, and keeps its direction.
@@ -87,8 +100,12 @@ internal fn Vector.limited(self, limit: Component) -> Vector {
   claim result.x * result.x + result.y * result.y + result.z * result.z <= limit * limit
   claim result.fits(limit) and result.is_part_of(self)
   claim if @is_within(limit) { result == self }
+  claim if result == zero { self == zero or limit == 0 }
 
   if @is_within(limit) { return self }
+
+  // Scaling would round every axis of a slanted vector to zero.
+  if limit == 1 { return @nearest_unit() }
   size_rounded_up = (@dot(self) - 1).isqrt() + 1
   shorter = @scaled(limit, size_rounded_up)
   proof square_shrinks(@x, shorter.x, limit, size_rounded_up)
@@ -100,7 +117,18 @@ internal fn Vector.limited(self, limit: Component) -> Vector {
     limit * limit,
     size_rounded_up * size_rounded_up,
   )
+  proof size_is_near_peak(self, size_rounded_up)
   shorter
+}
+
+proof fn size_is_near_peak(v: Vector, size: Int) {
+  require size >= 1, (size - 1) * (size - 1) < v.dot(v)
+  claim size <= 2 * v.peak()
+
+  square_grows(v.x.abs(), v.peak())
+  square_grows(v.y.abs(), v.peak())
+  square_grows(v.z.abs(), v.peak())
+  if size > 2 * v.peak() { square_grows(2 * v.peak(), size - 1) }
 }
 
 proof fn square_shrinks(before: Int, after: Int, part: Int, whole: Int) {

@@ -1,6 +1,8 @@
 expect Vector { x: 3, y: -4, z: 12 }.size() == 13
 expect Vector { x: 300, y: -400 }.limited(50) == Vector { x: 30, y: -40 }
 expect Vector { x: 7, y: -7, z: 1 }.scaled(1, 2) == Vector { x: 3, y: -3 }
+expect Vector { x: 7, y: -8, z: 1 }.limited(1) == Vector { y: -1 }
+expect Vector { x: 7, y: -8, z: 9 }.limited(1) == Vector { z: 1 }
 
 test "a limit applies to the length, and not to each axis" {
   diagonal = Vector { x: 100, y: 100, z: 100 }
