@@ -139,7 +139,11 @@ fn Receiver.step_toward(self, wanted: Vector, edit limits: Limits) -> Vector {
   limits.force = target != wanted
 
   ticks_left = max(@settings.blend_ticks - @predictor.age, @recovery + 1)
-  step = target.minus(@applied).scaled(1, ticks_left)
+  gap = target.minus(@applied)
+  share = gap.scaled(1, ticks_left)
+
+  // Each message starts the blend again, so a share that rounds to nothing might never be made up.
+  step = if share == zero and @recovery == 0 { gap.nearest_unit() } else { share }
   allowed = step.limited(@settings.max_change)
   limits.change = allowed != step
   @applied.plus(allowed)

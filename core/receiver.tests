@@ -27,6 +27,17 @@ test "an update is blended in over a few ticks" {
   expect receiver.tick(still).limits.is_clear()
 }
 
+test "a blend finishes even if messages keep starting it again" {
+  (blend_ticks, gap) = each((3, 1), (100, 25), (1 << 32, 25))
+  var receiver = Receiver.new(Settings { ..usual, blend_ticks })
+  for tick in 0..2000 {
+    force = if tick < 1000 { Vector { x: 300, y: -400 } } else { zero }
+    if tick % gap == 0 { _ = receiver.receive(update_at(u32(tick), force)) }
+    command = receiver.tick(still)
+    if tick % 1000 == 999 { expect command.force == force }
+  }
+}
+
 test "a large step is taken at the rate that's allowed" {
   var receiver = receiver_given(usual, Vector { x: 4096 })
   expect receiver.tick(still).limits == Limits { change: true }
