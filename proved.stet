@@ -3,8 +3,8 @@
 
 import ./core/meter { Energy }
 import ./core/polar { capped }
-import ./core/receiver { Receiver }
-import ./core/sender { Sender }
+import ./core/receiver { Receiver, is_recovering, predictor_of }
+import ./core/sender { Sender, has_metered, has_settings, mirror_of }
 import ./core/settings { Settings }
 import ./core/vector { Vector, zero }
 import ./core/wire { Message }
@@ -124,8 +124,8 @@ pub fn credit_is_earned(settings: Settings, zone: Zone, events: [Event]) -> Proo
   spec var tally = Tally {}
   spec var is_passive = true
   for event in events {
-    invariant sender.has_settings(settings)
-    invariant sender.has_metered(force, tally.stored, tally.delivered)
+    invariant has_settings(sender, settings)
+    invariant has_metered(sender, force, tally.stored, tally.delivered)
     invariant sender.credited == settings.opening_credit + granted + tally.delivered
     invariant tally.is_consistent(settings.storage)
     invariant if is_passive { tally.delivered == 0 and tally.stored == -tally.net }
@@ -182,4 +182,59 @@ pub fn contact_is_sent(
 
   _ = sender.tick(first.0, first.1, not is_in_contact)
   sender.tick(second.0, second.1, is_in_contact)
+}
+
+// One tick of the simulation. The zone can be changed on any of them.
+pub data Input { zone: Zone, force: Vector, motion: Vector, is_in_contact: Bool }
+
+// On a link that loses and delays nothing, an update is sent just when one is due or the handle's
+// own guess would be noticed. Each is accepted, and the handle never reports silence.
+pub fn noticeable_changes_are_sent(settings: Settings, inputs: [Input]) -> ProofOnly<Bool> {
+  claim if succeeds { result }
+
+  var sender = Sender.new(settings), receiver = Receiver.new(settings)
+  spec var was_in_contact = false
+  spec var quiet_ticks = 0
+  spec var is_sent_when_due = true
+  spec var is_followed = true
+  for at, Input { zone, force, motion, is_in_contact } in inputs {
+    invariant is_sent_when_due
+    invariant is_followed
+    invariant has_settings(sender, settings)
+      and receiver.settings == settings
+      and sender.ticks == at
+    invariant identical(mirror_of(sender), predictor_of(receiver))
+    invariant predictor_of(receiver).is_in_contact == was_in_contact
+    invariant receiver.quiet_ticks() == quiet_ticks and not is_recovering(receiver)
+
+    spec simulated = capped(force)
+    spec guess = predictor_of(receiver).force()
+    spec is_due = at == 0
+      or is_in_contact != was_in_contact
+      or quiet_ticks >= settings.timeout / 4
+      or not guess.is_near(
+        simulated,
+        zone.radius(simulated.size(), motion.size(), settings.max_speed),
+      )
+
+    sender.zone = zone
+    message = sender.tick(force, motion, is_in_contact)
+    spec is_sent_when_due = is_sent_when_due and (message is not none) == is_due
+    if message is some(bytes) {
+      receipt = receiver.receive(bytes)
+      prove receipt == :accepted
+      prove predictor_of(receiver).force() == polar.pack(simulated).unpack()
+      spec is_followed = is_followed and receipt == :accepted
+    }
+
+    command = receiver.tick(motion)
+    spec is_followed = is_followed
+      and command.wanted == (if is_due { polar.pack(simulated).unpack() } else { guess })
+      and command.is_in_contact == is_in_contact
+      and not command.limits.silence
+    spec was_in_contact = is_in_contact
+    spec quiet_ticks = if is_due { 1 } else { quiet_ticks + 1 }
+  }
+
+  proof_only(is_sent_when_due and is_followed)
 }

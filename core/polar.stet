@@ -9,6 +9,7 @@
 
 must only panic explicitly
 
+import ./lemmas { root_bounds }
 import ./vector { Component, Vector }
 
 // The largest force that's sent, and the highest force limit. In millinewtons it's 1 kN.
@@ -47,6 +48,9 @@ pub fn Polar.unpack(self) -> Vector {
 
   // The length has ten extra bits, so that its rounding doesn't add to the size's error.
   length = ((x * x + y * y + z * z) * 1024 * 1024).isqrt()
+  proof root_bounds(x * 1024, length)
+  proof root_bounds(y * 1024, length)
+  proof root_bounds(z * 1024, length)
   size = size_of(@size)
   Vector {
     x: stretch(x * 1024, length, size),

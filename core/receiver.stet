@@ -49,11 +49,29 @@ pub fn Receiver.new(settings: Settings) -> Receiver {
 // Returns the ticks since a message was last accepted, or since the start if none has been.
 pub fn Receiver.quiet_ticks(self) -> Size { @predictor.age }
 
+// These describe the private state, for the laws in proved.stet. Methods would be public.
+pub spec fn predictor_of(receiver: Receiver) -> Predictor { receiver.predictor }
+
+pub spec fn is_recovering(receiver: Receiver) -> Bool { receiver.recovery > 0 }
+
 // Takes one message from the link. Call it for each that has arrived, and then call `tick`.
 pub fn Receiver.receive(edit self, message: [u8]) -> Receipt {
   claim never allocates
   claim if result != :accepted { identical(self, old self) }
   claim @account.credited <= max(old @account.credited, wire.credit_in(message))
+
+  // A good message that's newer than the rest is always accepted, and all of it takes effect.
+  claim (result == :accepted)
+    == (wire.decode(message) is some(good)
+      and good.session == @settings.session
+      and (if old @predictor.tick is some(last) { last < good.tick } else { true }))
+  claim if result == :accepted and wire.decode(message) is some(good) {
+    @quiet_ticks() == 0
+      and @account.credited == max(old @account.credited, good.credit)
+      and @predictor.tick == good.tick
+      and @predictor.is_in_contact == good.is_in_contact
+      and @predictor.force() == good.force.unpack()
+  }
 
   update = wire.decode(message) else return :malformed
   if update.session != @settings.session { return :other_session }
@@ -83,6 +101,18 @@ pub fn Receiver.tick(edit self, motion: Vector) -> Command {
       + result.force.z * result.force.z
     <= @settings.force_limit * @settings.force_limit
   claim if @quiet_ticks() >= @settings.timeout { result.force == zero }
+
+  // The command reports the guess, and silence only when there has been one.
+  spec has_stopped = old @quiet_ticks() >= old @settings.timeout / 2
+  claim result.wanted == (old @predictor).force()
+  claim result.is_in_contact == (@predictor.is_in_contact and not has_stopped)
+  claim result.limits.silence == (has_stopped or old @recovery > 0)
+  claim @recovery
+    == if has_stopped {
+      min(old @recovery + 1, @settings.timeout / 2)
+    } else {
+      max(old @recovery - 1, 0)
+    }
 
   wanted = @predictor.force()
   is_silent = @predictor.age >= @settings.patience()

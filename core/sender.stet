@@ -52,11 +52,13 @@ pub fn Sender.new(settings: Settings, zone: Zone = Zone {}) -> Sender {
   }
 }
 
-// These describe the private state, for the laws in proved.stet.
-pub spec fn Sender.has_settings(self, settings: Settings) -> Bool { @settings == settings }
+// These describe the private state, for the laws in proved.stet. Methods would be public.
+pub spec fn has_settings(sender: Sender, settings: Settings) -> Bool { sender.settings == settings }
 
-pub spec fn Sender.has_metered(self, last_force: Vector, stored: Int, given: Int) -> Bool {
-  @last_force == last_force and @meter.stored == stored and @meter.given == given
+pub spec fn mirror_of(sender: Sender) -> Predictor { sender.mirror }
+
+pub spec fn has_metered(sender: Sender, last_force: Vector, stored: Int, given: Int) -> Bool {
+  sender.last_force == last_force and sender.meter.stored == stored and sender.meter.given == given
 }
 
 // Credits energy that the simulation hasn't given out yet, such as for a kick that's coming. It
@@ -82,6 +84,16 @@ pub fn Sender.tick(edit self, force: Vector, motion: Vector, is_in_contact: Bool
 
   claim @credited >= old @credited
   claim if succeeds and result is some(bytes) { wire.credit_in(bytes) <= @credited }
+
+  // A message carries this tick's force, and all of the credit that it has room for.
+  claim if succeeds and result is some(bytes) {
+    wire.decode(bytes) is some(sent)
+      and sent.session == @settings.session
+      and sent.tick == old @ticks
+      and sent.is_in_contact == is_in_contact
+      and sent.force == polar.pack(polar.capped(force))
+      and sent.credit == @credited - @credited % 1024
+  }
 
   // It fails only at the end of a session, and then changes nothing.
   claim if fails {
@@ -109,6 +121,7 @@ pub fn Sender.tick(edit self, force: Vector, motion: Vector, is_in_contact: Bool
 
     @mirror.apply(update)
     message = wire.encode(update)
+    proof wire.updates_read_back(update)
   }
 
   @mirror.advance()

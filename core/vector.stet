@@ -2,6 +2,8 @@
 
 must only panic explicitly
 
+import ./lemmas { square_grows }
+
 // At this bound, a dot product of any two vectors still fits in an Int.
 pub const max_component = 1_000_000_000
 
@@ -14,7 +16,12 @@ pub const zero = Vector {}
 pub fn Vector.dot(self, other: Vector) -> Int { @x * other.x + @y * other.y + @z * other.z }
 
 // Returns the length, rounded down.
-pub fn Vector.size(self) -> Int { @dot(self).isqrt() }
+pub fn Vector.size(self) -> Int {
+  claim result >= 0
+  claim result * result <= @x * @x + @y * @y + @z * @z < (result + 1) * (result + 1)
+
+  @dot(self).isqrt()
+}
 
 // Returns the sum of the axes' sizes.
 internal fn Vector.span(self) -> Int { @x.abs() + @y.abs() + @z.abs() }
@@ -24,6 +31,15 @@ internal fn Vector.peak(self) -> Int { max(@x.abs(), max(@y.abs(), @z.abs())) }
 
 // Says whether the exact length is at most `limit`.
 pub fn Vector.is_within(self, limit: Component) -> Bool { @dot(self) <= limit * limit }
+
+// Says whether the exact distance to the other vector is at most `limit`.
+pub spec fn Vector.is_near(self, other: Vector, limit: Int) -> Bool {
+  is_in_ball(@x - other.x, @y - other.y, @z - other.z, limit)
+}
+
+spec fn is_in_ball(x: Int, y: Int, z: Int, radius: Int) -> Bool {
+  radius >= 0 and x * x + y * y + z * z <= radius * radius
+}
 
 // Says whether each axis, taken alone, is at most `limit` from zero.
 pub fn Vector.fits(self, limit: Int) -> Bool {
@@ -136,11 +152,6 @@ proof fn square_shrinks(before: Int, after: Int, part: Int, whole: Int) {
   claim (after * after) * (whole * whole) <= (before * before) * (part * part)
 
   square_grows(max(after, -after) * whole, max(before, -before) * part)
-}
-
-proof fn square_grows(low: Int, high: Int) {
-  require 0 <= low <= high
-  claim low * low <= high * high
 }
 
 proof fn ratio_bounds(after: Int, before: Int, part: Int, whole: Int) {

@@ -2,6 +2,7 @@
 
 must only panic explicitly
 
+import ./lemmas { product_grows }
 import ./polar { max_force }
 import ./predictor { max_predicted }
 import ./settings { ForceSize, Speed }
@@ -24,8 +25,26 @@ pub data Zone {
 pub fn Zone.radius(self, strength: ForceSize, speed: Size, max_speed: Speed) -> Int {
   claim @floor <= result <= @floor + 2 * strength
 
+  // It's the README's formula, with less than two units lost to rounding.
+  spec exact = strength * (@share * max_speed + @fast_share * min(speed, max_speed))
+  claim (result - @floor) * 1000 * max_speed <= exact
+  claim exact < (result - @floor + 2) * 1000 * max_speed
+
   // The share is worked out in millionths, so that a slow movement isn't rounded away.
   for_speed = @fast_share * 1000 * min(speed, max_speed) / max_speed
+  prove @fast_share * 1000 * min(speed, max_speed) < (for_speed + 1) * max_speed
+  proof product_grows(
+    @fast_share * 1000 * min(speed, max_speed),
+    (for_speed + 1) * max_speed,
+    strength,
+  )
+  spec millionths = strength * (@share * 1000 + for_speed)
+  prove exact * 1000 <= (millionths + strength) * max_speed
+  proof product_grows(
+    millionths + strength + 1,
+    (millionths / 1_000_000 + 2) * 1_000_000,
+    max_speed,
+  )
   @floor + strength * (@share * 1000 + for_speed) / 1_000_000
 }
 
@@ -38,6 +57,7 @@ internal fn Zone.is_noticeable(
   max_speed: Speed,
 ) -> Bool {
   require force.is_within(max_force), guess.fits(max_predicted)
+  claim result == not guess.is_near(force, @radius(force.size(), motion.size(), max_speed))
 
   not guess.minus(force).is_within(@radius(force.size(), motion.size(), max_speed))
 }
