@@ -121,7 +121,17 @@ pub fn Receiver.tick(edit self, motion: Vector) -> Command {
     silence: is_silent or @recovery > 0,
   }
 
-  smooth = if is_silent { @faded() } else { @step_toward(wanted, edit limits) }
+  var whole_step = zero
+  smooth = if is_silent {
+    @faded()
+  } else {
+    target = wanted.limited(@settings.force_limit)
+    limits.force = target != wanted
+    whole_step = @blend_step(target)
+    step = whole_step.limited(@settings.max_change)
+    limits.change = step != whole_step
+    @applied.plus(step)
+  }
 
   // Both ends of a step are within the limit, but rounding can leave the step itself just outside.
   allowed = smooth.limited(@settings.force_limit)
@@ -130,8 +140,12 @@ pub fn Receiver.tick(edit self, motion: Vector) -> Command {
   @account.settle(@applied, motion, @settings)
   force = @account.affordable(allowed, motion, @settings)
   if force != allowed {
-    // The step wasn't taken, so its size isn't what held the force back.
-    limits.change = false
+    // If the whole step would have been cut to the same force, its size isn't what held it back.
+    if limits.change {
+      unslowed = @applied.plus(whole_step).limited(@settings.force_limit)
+      limits.change = @account.affordable(unslowed, motion, @settings) != force
+    }
+
     limits.energy = true
   }
 
@@ -162,19 +176,15 @@ fn Receiver.faded(self) -> Vector {
   @applied.scaled(ticks_left - 1, ticks_left)
 }
 
-// Returns the next force on the way to `wanted`. Once an update has been blended in, that's the
-// guess itself, so the blending adds no lag between updates.
-fn Receiver.step_toward(self, wanted: Vector, edit limits: Limits) -> Vector {
-  target = wanted.limited(@settings.force_limit)
-  limits.force = target != wanted
+// Returns this tick's share of the way to `target`. Once an update has been blended in, that's all
+// of it, so the blending adds no lag between updates.
+fn Receiver.blend_step(self, target: Vector) -> Vector {
+  require target.fits(max_force)
 
   ticks_left = max(@settings.blend_ticks - @predictor.age, @recovery + 1)
   gap = target.minus(@applied)
   share = gap.scaled(1, ticks_left)
 
   // Each message starts the blend again, so a share that rounds to nothing might never be made up.
-  step = if share == zero and @recovery == 0 { gap.nearest_unit() } else { share }
-  allowed = step.limited(@settings.max_change)
-  limits.change = allowed != step
-  @applied.plus(allowed)
+  if share == zero and @recovery == 0 { gap.nearest_unit() } else { share }
 }

@@ -116,6 +116,15 @@ test "a step that can't be paid for is put down to energy alone" {
   expect receiver.tick(still).limits == Limits { energy: true }
 }
 
+test "a rate limit that holds a force up is named, even if energy cuts that force too" {
+  var receiver = receiver_with_credit(Settings { ..frugal, max_change: 50 }, 2048)
+  expect receiver.next_forces(4) == [50, 100, 150, 200]
+  expect receiver.receive(update_at(100, zero, 2048)) == :accepted
+  command = receiver.tick(Vector { x: 4 })
+  expect command.force == Vector { x: 124 }
+  expect command.limits == Limits { change: true, energy: true }
+}
+
 test "the account counts what the handle did, and returning a push needs no credit" {
   var receiver = receiver_with_credit(frugal, 102_400)
   _ = receiver.tick(still)
