@@ -4,6 +4,7 @@
 import ./core/meter { Energy }
 import ./core/polar { capped }
 import ./core/receiver { Receiver, is_recovering, predictor_of }
+import ./core/record { Limits }
 import ./core/sender { Sender, has_metered, has_settings, mirror_of }
 import ./core/settings { Settings }
 import ./core/vector { Vector, zero }
@@ -237,4 +238,16 @@ pub fn noticeable_changes_are_sent(settings: Settings, inputs: [Input]) -> Proof
   }
 
   proof_only(is_sent_when_due and is_followed)
+}
+
+// With the opening credit that the README asks for, the first command isn't short of energy.
+pub fn first_limits(settings: Settings, force: Vector) -> Limits? {
+  claim if succeeds
+      and settings.opening_credit >= 4 * settings.force_limit * settings.max_speed + 2048 {
+    result is some(limits) and not limits.energy
+  }
+
+  var sender = Sender.new(settings), receiver = Receiver.new(settings)
+  _ = receiver.receive(try sender.tick(force, zero, true))
+  receiver.tick(zero).limits
 }

@@ -5,6 +5,7 @@
 
 must only panic explicitly
 
+import ./lemmas { product_grows, span_bounds }
 import ./meter { Energy, Meter, max_work }
 import ./polar { max_force }
 import ./settings { ForceSize, Settings }
@@ -47,11 +48,18 @@ internal spec fn Account.covers(self, force: Vector, speed: Int) -> Bool {
   force == zero or force.span() * speed <= @balance()
 }
 
+// Says whether the balance is so large that the energy limit has no cause to act on any force.
+internal spec fn Account.is_ample(self, motion: Vector, settings: Settings) -> Bool {
+  speed = max(settings.max_speed, motion.peak())
+  @balance() >= settings.opening_credit / 2 + 2 * settings.force_limit * speed
+}
+
 // Returns as much of `force` as can be paid for, given the handle's latest motion.
 internal fn Account.affordable(self, force: Vector, motion: Vector, settings: Settings) -> Vector {
   require force.fits(max_force)
   claim @covers(result, settings.max_speed)
   claim result.is_part_of(force)
+  claim if force.is_within(settings.force_limit) and @is_ample(motion, settings) { result == force }
 
   balance = @balance()
   if balance <= 0 { return zero }
@@ -65,6 +73,14 @@ internal fn Account.affordable(self, force: Vector, motion: Vector, settings: Se
 
   // A handle that's already too fast will probably stay so.
   speed = max(settings.max_speed, motion.peak())
+  prove if force.is_within(settings.force_limit) {
+    force.span() * speed <= 2 * settings.force_limit * speed
+  } by {
+    span_bounds(force.x.abs(), force.y.abs(), force.z.abs(), settings.force_limit)
+    product_grows(force.span(), 2 * settings.force_limit, speed)
+  }
+
+  proof product_grows(settings.max_speed, speed, settings.force_limit)
   if eased.span() * speed <= balance { eased } else { eased.scaled(balance / speed, eased.span()) }
 }
 

@@ -16,3 +16,15 @@ pub proof fn root_bounds(n: Int, root: Int) {
 
   if max(n, -n) > root { square_grows(root + 1, max(n, -n)) }
 }
+
+pub proof fn span_bounds(x: Int, y: Int, z: Int, length: Int) {
+  require length >= 0, x * x + y * y + z * z <= length * length
+  claim x + y + z <= 2 * length
+
+  square_is_positive(x - y)
+  square_is_positive(y - z)
+  square_is_positive(z - x)
+  root_bounds(x + y + z, 2 * length)
+}
+
+proof fn square_is_positive(n: Int) { claim n * n >= 0 }

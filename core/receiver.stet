@@ -114,6 +114,26 @@ pub fn Receiver.tick(edit self, motion: Vector) -> Command {
       max(old @recovery - 1, 0)
     }
 
+  // No other limit is named without cause.
+  spec goal = (old @predictor).force().limited(old @settings.force_limit)
+  claim if result.limits.energy { not @account.is_ample(motion, @settings) }
+  claim if result.limits.change { not goal.is_near(old @applied, @settings.max_change) }
+
+  // Where none of those is named, the command is the guess, cut to the force limit. During a blend
+  // it's on its way there, and never stands still.
+  claim if not (result.limits.energy or result.limits.change or result.limits.silence) {
+    if old @quiet_ticks() + 1 >= @settings.blend_ticks {
+      result.force == goal
+        and result.limits.force == not result.wanted.is_within(@settings.force_limit)
+    } else if not result.limits.force {
+      result.force.is_on_way(
+        old @applied,
+        result.wanted,
+        @settings.blend_ticks - old @quiet_ticks(),
+      )
+    }
+  }
+
   wanted = @predictor.force()
   is_silent = @predictor.age >= @settings.patience()
   var limits = Limits {
@@ -130,6 +150,7 @@ pub fn Receiver.tick(edit self, motion: Vector) -> Command {
     whole_step = @blend_step(target)
     step = whole_step.limited(@settings.max_change)
     limits.change = step != whole_step
+    proof vector.part_is_shorter(whole_step, target.minus(@applied))
     @applied.plus(step)
   }
 
@@ -180,6 +201,11 @@ fn Receiver.faded(self) -> Vector {
 // of it, so the blending adds no lag between updates.
 fn Receiver.blend_step(self, target: Vector) -> Vector {
   require target.fits(max_force)
+  claim result.is_part_of(target.minus(@applied))
+  claim if @recovery == 0 {
+    @applied.plus(result)
+      .is_on_way(@applied, target, max(@settings.blend_ticks - @quiet_ticks(), 1))
+  }
 
   ticks_left = max(@settings.blend_ticks - @predictor.age, @recovery + 1)
   gap = target.minus(@applied)

@@ -69,6 +69,20 @@ pub spec fn Vector.is_part_of(self, other: Vector) -> Bool {
 
 spec fn is_between_zero_and(n: Int, end: Int) -> Bool { 0 <= n <= end or end <= n <= 0 }
 
+// Says whether this is the first of `steps` even steps from `start` to `end`. An axis may be off by
+// up to a unit, but it doesn't overshoot, and at least one of them moves.
+pub spec fn Vector.is_on_way(self, start: Vector, end: Vector, steps: Int) -> Bool {
+  (self != start or start == end)
+    and is_share(@x - start.x, end.x - start.x, steps)
+    and is_share(@y - start.y, end.y - start.y, steps)
+    and is_share(@z - start.z, end.z - start.z, steps)
+}
+
+spec fn is_share(n: Int, whole: Int, shares: Int) -> Bool {
+  size = max(n, -n)
+  is_between_zero_and(n, whole) and (size - 1) * shares < max(whole, -whole) < (size + 1) * shares
+}
+
 // The most work that this force can do over the part of `motion` that's beyond `speed` on each
 // axis.
 pub spec fn Vector.work_beyond(self, motion: Vector, speed: Int) -> Int {
@@ -135,6 +149,15 @@ internal fn Vector.limited(self, limit: Component) -> Vector {
   )
   proof size_is_near_peak(self, size_rounded_up)
   shorter
+}
+
+internal proof fn part_is_shorter(part: Vector, whole: Vector) {
+  require part.is_part_of(whole)
+  claim part.dot(part) <= whole.dot(whole)
+
+  square_grows(part.x.abs(), whole.x.abs())
+  square_grows(part.y.abs(), whole.y.abs())
+  square_grows(part.z.abs(), whole.z.abs())
 }
 
 proof fn size_is_near_peak(v: Vector, size: Int) {

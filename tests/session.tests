@@ -71,7 +71,7 @@ fn rough_session(
   jerk_chance: F64 = 0.0,
 ) -> List<Step> {
   var sender = Sender.new(settings), scene = Scene { scale: settings.force_limit }
-  var sent = List<Message>(), steps = List<Step>()
+  var sent = List<Message>(), newest = -1, steps = List<Step>()
   var is_up = true, heading = 0, quiet_ticks = 0, last = Vector {}
   top = settings.max_speed
   for _ in 0..400 {
@@ -89,7 +89,9 @@ fn rough_session(
 
     if is_up and rng.chance(0.6) {
       late_by = min(any_scale(edit rng, 3), sent.size)
-      if receiver.receive(sent[sent.size - late_by]) == :accepted { quiet_ticks = 0 }
+      at = sent.size - late_by
+      expect receiver.receive(sent[at]) == if at > newest { :accepted } else { :stale }
+      if at > newest { (newest, quiet_ticks) = (at, 0) }
     }
 
     speed = if rng.chance(jerk_chance) { top + top * any_scale(edit rng, 9) / 8 } else { top }
@@ -240,6 +242,85 @@ test "commands are smooth and faithful, except where they name a limit" (seed: u
     }
 
     last = command.force
+  }
+}
+
+// A force before any rounding.
+data Ideal { x: F64, y: F64, z: F64 }
+
+fn exact(v: Vector) -> Ideal { Ideal { x: F64(v.x), y: F64(v.y), z: F64(v.z) } }
+
+fn Ideal.size(self) -> F64 { (@x * @x + @y * @y + @z * @z).sqrt() }
+
+fn Ideal.times(self, k: F64) -> Ideal { Ideal { x: @x * k, y: @y * k, z: @z * k } }
+
+fn Ideal.plus(self, other: Ideal) -> Ideal {
+  Ideal { x: @x + other.x, y: @y + other.y, z: @z + other.z }
+}
+
+fn Ideal.minus(self, other: Ideal) -> Ideal { @plus(other.times(-1.0)) }
+
+fn Ideal.cut_to(self, limit: Int) -> Ideal {
+  if @size() <= F64(limit) { self } else { @times(F64(limit) / @size()) }
+}
+
+// A command is cut to a length up to three times, each of which loses less than 2.75, and is
+// divided once, which loses less than 1.75.
+const rounding = 10.0
+
+// The energy limit allows what NOTES.md says it does, and cuts a force no further than to that.
+fn check_energy_limit(step: Step, settings: Settings) {
+  force = step.command.force
+  balance = step.account.balance()
+  spare = max(balance - settings.opening_credit / 2, 0)
+  spring = (F64(spare) * F64(settings.force_limit) / F64(2 * settings.max_speed)).sqrt()
+  speed = max(settings.max_speed, peak(step.motion))
+  expect exact(force).size() <= max(spring, F64(settings.force_limit.ceil_div(64)))
+  if step.command.limits.energy {
+    expect spare < 2 * settings.force_limit * speed
+    expect exact(force).size() > spring - 4.0 or (span(force) + 4) * speed > balance
+  }
+}
+
+test "a limit is named only with cause, and takes no more than it must" (seed: u64) {
+  var rng = random.new(seed)
+  settings = any_settings(edit rng)
+  var receiver = Receiver.new(settings), last = exact(Vector {}), recovery = 0
+  for step in rough_session(edit rng, edit receiver, settings, jerk_chance: 0.01) {
+    Command { force, wanted, limits, .. } = step.command
+    age = step.quiet_ticks - 1
+    has_stopped = age >= settings.timeout / 2
+    expect limits.silence == (has_stopped or recovery > 0)
+
+    ideal = if has_stopped {
+      expect not limits.force and not limits.change
+      last.times(1.0 - 1.0 / F64(max(settings.timeout - age, 1)))
+    } else {
+      gap = exact(wanted).cut_to(settings.force_limit).minus(last)
+      share = gap.times(1.0 / F64(max(settings.blend_ticks - age, recovery + 1)))
+      over = share.size() - F64(settings.max_change)
+      expect if limits.change { over > -3.0 } else { over < 5.0 or limits.energy }
+
+      next = last.plus(share.cut_to(settings.max_change))
+      if exact(wanted).size() > F64(settings.force_limit) {
+        expect limits.force
+      } else {
+        expect not limits.force or next.size() > F64(settings.force_limit) - rounding
+      }
+
+      next
+    }
+
+    check_energy_limit(step, settings)
+    if limits.energy {
+      // It's shorter, in the same direction.
+      expect exact(force).minus(ideal).size() < ideal.size() - exact(force).size() + 3.0 * rounding
+    } else {
+      expect exact(force).minus(ideal).size() < rounding
+    }
+
+    recovery = (recovery + if has_stopped { 1 } else { -1 }).clamp(0, settings.timeout / 2)
+    last = exact(force)
   }
 }
 
