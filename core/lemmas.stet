@@ -28,3 +28,149 @@ pub proof fn span_bounds(x: Int, y: Int, z: Int, length: Int) {
 }
 
 proof fn square_is_positive(n: Int) { claim n * n >= 0 }
+
+// A vector whose axes have no bounds.
+pub spec data Point { x: Int, y: Int, z: Int }
+
+pub spec fn Point.square(self) -> Int { @x * @x + @y * @y + @z * @z }
+
+pub spec fn Point.is_within(self, radius: Int) -> Bool {
+  radius >= 0 and @square() <= radius * radius
+}
+
+pub spec fn Point.minus(self, other: Point) -> Point {
+  Point { x: @x - other.x, y: @y - other.y, z: @z - other.z }
+}
+
+spec fn Point.times(self, n: Int) -> Point { Point { x: @x * n, y: @y * n, z: @z * n } }
+
+// Says whether `short` is `long` cut to `limit`, to within a unit on each axis. `size` is the
+// length of `long`, rounded up.
+pub spec fn is_cut(long: Point, short: Point, limit: Int, size: Int) -> Bool {
+  lost = short.times(size).minus(long.times(limit))
+  0 <= limit < size
+    and (size - 1) * (size - 1) < long.square()
+    and -size <= lost.x <= size
+    and -size <= lost.y <= size
+    and -size <= lost.z <= size
+}
+
+// An exact cut would bring a point nearer to all that's within the limit. Rounding can undo three
+// units of that.
+pub proof fn cut_stays_near(
+  long: Point,
+  short: Point,
+  limit: Int,
+  size: Int,
+  inside: Point,
+  gap: Int,
+) {
+  require is_cut(long, short, limit, size),
+    inside.is_within(limit),
+    long.minus(inside).is_within(gap)
+  claim short.minus(inside).is_within(gap + 3)
+
+  exact = inside.times(size).minus(long.times(limit))
+  expand_cut(long, inside, limit, size)
+  cut_terms_are_small(long.square(), inside.square(), long.minus(inside).square(), limit, size, gap)
+  lost = short.times(size).minus(long.times(limit))
+  cube_is_in_ball(lost, size)
+  triangle(lost, exact, 2 * size, (gap + 1) * size)
+  scaling_keeps_within(
+    short.minus(inside),
+    lost.minus(exact),
+    gap + 3,
+    2 * size + (gap + 1) * size,
+    size,
+  )
+}
+
+pub proof fn cut_reaches_limit(long: Point, short: Point, limit: Int, size: Int) {
+  require is_cut(long, short, limit, size)
+  claim not short.is_within(limit - 3)
+
+  if short.is_within(limit - 3) {
+    lost = short.times(size).minus(long.times(limit))
+    cube_is_in_ball(lost, size)
+    scaling_keeps_within(short, short.times(size), limit - 3, (limit - 3) * size, size)
+    triangle(short.times(size), lost, (limit - 3) * size, 2 * size)
+    square_grows((limit - 3) * size + 2 * size, (size - 1) * limit)
+    scaling_keeps_within(long, short.times(size).minus(lost), size - 1, (size - 1) * limit, limit)
+  }
+}
+
+proof fn expand_cut(long: Point, inside: Point, limit: Int, size: Int) {
+  claim inside.times(size).minus(long.times(limit)).square()
+    == long.minus(inside).square() * (limit * size)
+      + (inside.square() * size - long.square() * limit) * (size - limit)
+}
+
+// The first three are the squares of lengths.
+proof fn cut_terms_are_small(
+  long: Int,
+  inside: Int,
+  between: Int,
+  limit: Int,
+  size: Int,
+  gap: Int,
+) {
+  require 0 <= limit < size, (size - 1) * (size - 1) < long, inside <= limit * limit
+  require gap >= 0, between <= gap * gap
+  claim between * (limit * size) + (inside * size - long * limit) * (size - limit)
+    <= ((gap + 1) * size) * ((gap + 1) * size)
+
+  product_grows(inside, limit * limit, size)
+  product_grows((size - 1) * (size - 1), long, limit)
+  prove (inside * size - long * limit) * (size - limit) <= size * size by {
+    if size > limit + 1 {
+      product_grows(limit, size - 2, limit * size)
+      product_grows(inside * size - long * limit, 0, size - limit)
+    }
+  }
+
+  product_grows(between, gap * gap, limit * size)
+  product_grows(limit * size, size * size, gap * gap)
+  product_grows(0, gap, size * size)
+}
+
+proof fn cube_is_in_ball(point: Point, side: Int) {
+  require -side <= point.x <= side, -side <= point.y <= side, -side <= point.z <= side
+  claim point.is_within(2 * side)
+
+  square_grows(max(point.x, -point.x), side)
+  square_grows(max(point.y, -point.y), side)
+  square_grows(max(point.z, -point.z), side)
+}
+
+proof fn scaling_keeps_within(small: Point, large: Point, radius: Int, large_radius: Int, n: Int) {
+  require n >= 1, radius >= 0, large == small.times(n), large_radius == radius * n
+  claim small.is_within(radius) == large.is_within(large_radius)
+
+  prove large.square() == small.square() * (n * n)
+  prove large_radius * large_radius == (radius * radius) * (n * n)
+
+  if small.is_within(radius) {
+    product_grows(small.square(), radius * radius, n * n)
+  } else {
+    product_grows(radius * radius + 1, small.square(), n * n)
+  }
+}
+
+pub proof fn triangle(a: Point, b: Point, a_radius: Int, b_radius: Int) {
+  require a.is_within(a_radius), b.is_within(b_radius)
+  claim a.minus(b).is_within(a_radius + b_radius)
+
+  cauchy_schwarz(a, b)
+  product_grows(a.square(), a_radius * a_radius, b.square())
+  product_grows(b.square(), b_radius * b_radius, a_radius * a_radius)
+  root_bounds(a.x * b.x + a.y * b.y + a.z * b.z, a_radius * b_radius)
+}
+
+proof fn cauchy_schwarz(a: Point, b: Point) {
+  spec dot = a.x * b.x + a.y * b.y + a.z * b.z
+  claim dot * dot <= a.square() * b.square()
+
+  square_is_positive(a.x * b.y - a.y * b.x)
+  square_is_positive(a.y * b.z - a.z * b.y)
+  square_is_positive(a.z * b.x - a.x * b.z)
+}

@@ -41,6 +41,7 @@ pub unique type Receiver {
   recovery: Timespan = 0,
 } where applied.fits(max_force)
   claim @account.covers(@applied, @settings.max_speed)
+  claim @applied.is_within(@settings.force_limit)
 
 pub fn Receiver.new(settings: Settings) -> Receiver {
   Receiver { account: Account.new(), settings, predictor: Predictor.new(), record: Record.new() }
@@ -118,9 +119,13 @@ pub fn Receiver.tick(edit self, motion: Vector) -> Command {
   spec goal = (old @predictor).force().limited(old @settings.force_limit)
   claim if result.limits.energy { not @account.is_ample(motion, @settings) }
   claim if result.limits.change { not goal.is_near(old @applied, @settings.max_change) }
+  claim if result.limits.force and not result.limits.energy {
+    not result.wanted.is_within(@settings.force_limit)
+      or not result.force.is_near(zero, @settings.force_limit - 3)
+  }
 
-  // Where none of those is named, the command is the guess, cut to the force limit. During a blend
-  // it's on its way there, and never stands still.
+  // Unless energy, the rate or silence is named, the command is the guess, cut to the force limit.
+  // During a blend it's on its way there, and never stands still.
   claim if not (result.limits.energy or result.limits.change or result.limits.silence) {
     if old @quiet_ticks() + 1 >= @settings.blend_ticks {
       result.force == goal
@@ -134,6 +139,18 @@ pub fn Receiver.tick(edit self, motion: Vector) -> Command {
     }
   }
 
+  // Only energy or a fade can make the force jump. A fade only weakens it, along a straight line.
+  claim if has_stopped {
+    ticks_left = max(@settings.timeout - old @quiet_ticks(), 1)
+    result.force.is_part_of(old @applied)
+      and (result.limits.energy or result.force.is_on_way(old @applied, zero, ticks_left))
+  } else if not result.limits.energy {
+    result.force.is_near(
+      old @applied,
+      @settings.max_change + if result.limits.force { 3 } else { 0 },
+    )
+  }
+
   wanted = @predictor.force()
   is_silent = @predictor.age >= @settings.patience()
   var limits = Limits {
@@ -143,6 +160,7 @@ pub fn Receiver.tick(edit self, motion: Vector) -> Command {
 
   var whole_step = zero
   smooth = if is_silent {
+    proof vector.part_is_shorter(@faded(), @applied)
     @faded()
   } else {
     target = wanted.limited(@settings.force_limit)
@@ -151,6 +169,12 @@ pub fn Receiver.tick(edit self, motion: Vector) -> Command {
     step = whole_step.limited(@settings.max_change)
     limits.change = step != whole_step
     proof vector.part_is_shorter(whole_step, target.minus(@applied))
+    proof vector.limiting_is_gentle(
+      @applied,
+      @applied.plus(step),
+      @settings.force_limit,
+      @settings.max_change,
+    )
     @applied.plus(step)
   }
 
@@ -193,6 +217,9 @@ pub fn Receiver.take_overrides(edit self) -> List<Override> { @record.take_all()
 
 // Returns the next force on a straight line that reaches zero at the timeout.
 fn Receiver.faded(self) -> Vector {
+  claim result.is_part_of(@applied)
+  claim result.is_on_way(@applied, zero, max(@settings.timeout - @quiet_ticks(), 1))
+
   ticks_left = max(@settings.timeout - @predictor.age, 1)
   @applied.scaled(ticks_left - 1, ticks_left)
 }

@@ -2,7 +2,7 @@
 
 must only panic explicitly
 
-import ./lemmas { square_grows }
+import ./lemmas { Point, square_grows }
 
 // At this bound, a dot product of any two vectors still fits in an Int.
 pub const max_component = 1_000_000_000
@@ -34,12 +34,11 @@ pub fn Vector.is_within(self, limit: Component) -> Bool { @dot(self) <= limit * 
 
 // Says whether the exact distance to the other vector is at most `limit`.
 pub spec fn Vector.is_near(self, other: Vector, limit: Int) -> Bool {
-  is_in_ball(@x - other.x, @y - other.y, @z - other.z, limit)
+  (x, y, z) = (@x - other.x, @y - other.y, @z - other.z)
+  limit >= 0 and x * x + y * y + z * z <= limit * limit
 }
 
-spec fn is_in_ball(x: Int, y: Int, z: Int, radius: Int) -> Bool {
-  radius >= 0 and x * x + y * y + z * z <= radius * radius
-}
+spec fn Vector.point(self) -> Point { Point { x: @x, y: @y, z: @z } }
 
 // Says whether each axis, taken alone, is at most `limit` from zero.
 pub fn Vector.fits(self, limit: Int) -> Bool {
@@ -149,6 +148,27 @@ internal fn Vector.limited(self, limit: Component) -> Vector {
   )
   proof size_is_near_peak(self, size_rounded_up)
   shorter
+}
+
+// Cutting the end of a step to the limit adds at most three units to the step, and leaves it within
+// three of the limit.
+internal proof fn limiting_is_gentle(start: Vector, end: Vector, limit: Component, step: Int) {
+  require limit >= 0, start.is_within(limit), end.is_near(start, step)
+  claim end.limited(limit).is_near(start, step + 3)
+  claim end.is_within(limit) or not end.limited(limit).is_near(zero, limit - 3)
+
+  if end.is_within(limit) {
+    square_grows(step, step + 3)
+  } else if limit == 1 {
+    lemmas.triangle(end.nearest_unit().point(), start.point(), 1, 1)
+    square_grows(2, step + 3)
+  } else {
+    size = (end.dot(end) - 1).isqrt() + 1
+    lemmas.root_bounds(limit, size - 1)
+    short = end.scaled(limit, size).point()
+    lemmas.cut_stays_near(end.point(), short, limit, size, start.point(), step)
+    lemmas.cut_reaches_limit(end.point(), short, limit, size)
+  }
 }
 
 internal proof fn part_is_shorter(part: Vector, whole: Vector) {

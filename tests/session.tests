@@ -233,7 +233,7 @@ test "commands are smooth and faithful, except where they name a limit" (seed: u
       expect distance(command.force, Vector {}) <= distance(last, Vector {})
     } else if not command.limits.energy {
       // Cutting a step to the force limit can round each axis by one more.
-      slack = if command.limits.force { 4.0 } else { 0.0 }
+      slack = if command.limits.force { 3.0 } else { 0.0 }
       expect distance(command.force, last) <= F64(settings.max_change) + slack
     }
 
