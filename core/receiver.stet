@@ -5,7 +5,7 @@ must only panic explicitly
 import ./account { Account }
 import ./polar { max_force }
 import ./predictor { Predictor, max_ticks }
-import ./record { Limits, Override, Record }
+import ./record { Limits, Override, Record, Seen }
 import ./settings { Settings }
 import ./vector { Vector, zero }
 import ./wire
@@ -53,6 +53,12 @@ pub fn Receiver.quiet_ticks(self) -> Size { @predictor.age }
 // These describe the private state, for the laws in proved.stet. Methods would be public.
 pub spec fn predictor_of(receiver: Receiver) -> Predictor { receiver.predictor }
 
+pub spec fn overrides_of(receiver: Receiver) -> [Override] { receiver.record.listed() }
+
+pub spec fn seen_in(command: Command) -> Seen {
+  Seen { limits: command.limits, error: command.wanted.distance(command.force) }
+}
+
 pub spec fn is_recovering(receiver: Receiver) -> Bool { receiver.recovery > 0 }
 
 // Takes one message from the link. Call it for each that has arrived, and then call `tick`.
@@ -89,6 +95,11 @@ pub fn Receiver.tick(edit self, motion: Vector) -> Command {
   claim if motion.fits(@settings.max_speed) {
     @account.delivered() <= max(old @account.delivered(), @account.credited)
   }
+
+  // The account counts the last command's work.
+  spec work = (old @applied).dot(motion)
+  claim @account.delivered() == old @account.delivered() + max(work - old @account.stored(), 0)
+  claim @account.stored() == min(max(old @account.stored() - work, 0), @settings.storage)
 
   // A handle that's too fast can overdraw by what its extra distance was worth, and then gets
   // nothing.
@@ -149,6 +160,13 @@ pub fn Receiver.tick(edit self, motion: Vector) -> Command {
       old @applied,
       @settings.max_change + if result.limits.force { 3 } else { 0 },
     )
+  }
+
+  // Whatever the command names goes in the record.
+  claim if result.limits == Limits {} {
+    @record.listed() == (old @record).listed()
+  } else if every entry in (old @record).listed() { entry.first_tick <= old @ticks } {
+    record.is_noted((old @record).listed(), @record.listed(), old @ticks, seen_in(result))
   }
 
   wanted = @predictor.force()

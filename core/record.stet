@@ -55,8 +55,49 @@ pub type Record { entries: [Override; capacity] = [unused; capacity], size: Size
 
 pub fn Record.new() -> Record { Record {} }
 
+pub spec fn Record.listed(self) -> [Override] { @entries[..@size] }
+
+// One tick, as the caller saw it.
+pub spec data Seen { limits: Limits, error: Int }
+
+pub spec fn reports(entry: Override, tick: Int, seen: Seen) -> Bool {
+  entry.first_tick <= tick <= entry.last_tick
+    and entry.worst_error >= seen.error
+    and (entry.limits.force or not seen.limits.force)
+    and (entry.limits.change or not seen.limits.change)
+    and (entry.limits.energy or not seen.limits.energy)
+    and (entry.limits.speed or not seen.limits.speed)
+    and (entry.limits.silence or not seen.limits.silence)
+}
+
+// Says whether `after` is `before` with this tick in a new entry, or added to the last one.
+pub spec fn is_noted(before: [Override], after: [Override], tick: Int, seen: Seen) -> Bool {
+  last = after.last() else return false
+  if not reports(last, tick, seen) or last.last_tick != tick { return false }
+  if after.size == before.size + 1 {
+    return after == before + [last]
+      and last.first_tick == tick
+      and last.limits == seen.limits
+      and last.worst_error == seen.error
+      and not last.is_merged
+  }
+
+  was = before.last() else return false
+  is_same_run = was.limits == seen.limits and was.last_tick + 1 == tick
+  after == before.with_item_at(before.size - 1, last)
+    and (is_same_run or before.size == 128)
+    and last.first_tick == was.first_tick
+    and last.limits == was.limits.union(seen.limits)
+    and last.worst_error == max(was.worst_error, seen.error)
+    and last.is_merged == (was.is_merged or not is_same_run)
+}
+
 // Notes a tick on which limits acted. A full record loses detail, but never a tick or a limit.
 pub fn Record.note(edit self, tick: Size, limits: Limits, error: Size) {
+  claim if every entry in (old self).listed() { entry.first_tick <= tick } {
+    is_noted((old self).listed(), @listed(), tick, Seen { limits, error })
+  }
+
   if @size > 0 {
     edit last = @entries[@size - 1]
     is_same_run = last.limits == limits and last.last_tick + 1 == tick
@@ -75,6 +116,8 @@ pub fn Record.note(edit self, tick: Size, limits: Limits, error: Size) {
 
 // Returns the entries, oldest first, and empties the record.
 pub fn Record.take_all(edit self) -> List<Override> {
+  claim result == (old self).listed() and @listed().size == 0
+
   taken = copy @entries[..@size]
   @size = 0
   taken

@@ -38,6 +38,16 @@ pub spec fn Vector.is_near(self, other: Vector, limit: Int) -> Bool {
   limit >= 0 and x * x + y * y + z * z <= limit * limit
 }
 
+// The distance to the other vector, rounded down. It's overstated for vectors that are too large to
+// subtract, which no force is.
+internal spec fn Vector.distance(self, other: Vector) -> Int {
+  if @fits(max_component / 2) and other.fits(max_component / 2) {
+    @minus(other).size()
+  } else {
+    1 << 62
+  }
+}
+
 spec fn Vector.point(self) -> Point { Point { x: @x, y: @y, z: @z } }
 
 // Says whether each axis, taken alone, is at most `limit` from zero.

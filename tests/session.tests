@@ -324,11 +324,15 @@ test "a limit is named only with cause, and takes no more than it must" (seed: u
   }
 }
 
+fn flags(limits: Limits) -> [Bool; 5] {
+  [limits.force, limits.change, limits.energy, limits.speed, limits.silence]
+}
+
 test "the record has every tick on which a limit acted, and no other" (seed: u64) {
   var rng = random.new(seed)
   settings = any_settings(edit rng)
   var receiver = Receiver.new(settings)
-  steps = rough_session(edit rng, edit receiver, settings)
+  steps = rough_session(edit rng, edit receiver, settings, jerk_chance: each(0.0, 0.2))
   entries = receiver.take_overrides()
   for tick, step in steps {
     command = step.command
@@ -343,6 +347,7 @@ test "the record has every tick on which a limit acted, and no other" (seed: u64
 
     if command.limits != Limits {} {
       expect distance(command.force, command.wanted) < F64(entry.worst_error + 1)
+      for at, is_named in flags(command.limits) { expect flags(entry.limits)[at] or not is_named }
     }
   }
 }
