@@ -33,6 +33,12 @@
   isn't giving energy out is allowed, of at most 1/64 of the limit.
 - After a silence, the force comes back over as many ticks as it was fading or gone, up to half of
   the timeout. The record puts those ticks down to silence.
+- Each message starts the blend again. A blend moves by at least a unit a tick, so it always finishes.
+  The return from a silence can be slower than that.
+- A slanted force or step that's cut to a length of 1 goes along its largest axis.
+- When energy cuts a step that the rate limit had shortened, the rate limit is named too, unless the
+  force would have been the same without it.
 - A receiver that hasn't yet had a message reports silence too, from half of the timeout.
 - A session ends after 2^32 ticks (49 days at 1 kHz), or at 2^50 of credit (1.1 MJ). The sender then
   fails with `SessionOver`.
+- A receiver's counts of ticks stop at 2^56 (two million years at 1 kHz), and it carries on working.

@@ -51,10 +51,10 @@ nanojoules. A `Vector` has `x`, `y` and `z`, each within a billion of zero.
 | `force_limit` | | The longest command, up to 1,000,000 |
 | `max_speed` | | The farthest that the handle can move on one axis in a tick. **The energy rule depends on it** |
 | `timeout` | 100 | The force is zero by this many ticks after a message. It fades from half of it, and the sender sends a heartbeat after a quarter |
-| `opening_credit` | 50 mJ | The energy that a session starts with. To have the whole force from the start, give `4 * force_limit * max_speed` or more |
+| `opening_credit` | 50 mJ | The energy that a session starts with. To have the whole force from the start, give `4 * force_limit * max_speed + 2048` or more |
 | `storage` | 1 J | How much of the player's own energy can be given back without credit |
 | `blend_ticks` | 3 | The ticks that an update's step is spread over |
-| `max_change` | 1000 | The largest step between commands. The fade and the energy limit can exceed it |
+| `max_change` | 1000 | The largest step between commands. The fade and the energy limit can exceed it, and rounding at the force limit can add up to 3 |
 | `session` | 0 | If either end restarts, make both again with a new number, since credit is a total for the session |
 
 An update is sent when the receiver's guess would be off by more than
@@ -68,8 +68,9 @@ Those three are the fields of `Zone`, and start at 20, 100 and 150. Pass one to 
 Each end meters force times motion. What the player puts in is stored, and giving it back is free.
 Anything beyond that is *delivered*. The sender credits the opening amount, what the simulation
 delivers, and whatever you add with `sender.grant(energy)`. So a motor earns credit, and a spring
-doesn't, and the extra energy that delay and prediction would give a spring runs out. The force then
-eases off early as the player backs out. A little damping in the wall avoids that.
+that holds no more than `storage` doesn't. The extra energy that delay and prediction would give
+that spring runs out, and the force then eases off early as the player backs out. A little damping
+in the wall avoids that.
 `receiver.account` has `credited`, `delivered()`, `stored()` and `balance()`.
 
 ## Where limits overrode fidelity
@@ -83,26 +84,63 @@ repeat or reorder messages, but there's no checksum, so it mustn't alter them. c
 describes the format.
 
 ## What's proved
-- While the handle keeps within `max_speed`, the net work that the commands do on the player is never
-  more than the sender has credited, however its messages are lost, repeated or reordered. With a
-  `storage` of 0, that holds for the outward work alone too. It assumes that each command is applied
-  until the next, and that the motions you report are true.
-- No command is longer than `force_limit`, whatever bytes and motions the receiver is given.
+The laws about whole sessions are in proved.stet, and the rest are on the functions in core/.
+
+**Energy.** These hold however the sender's messages are lost, repeated or reordered. They assume
+that none is altered, that each command is applied until the next, and that your motions are true.
+- While the handle keeps within `max_speed`, what it delivers is never more than the sender has
+  credited, and so nor is its net work on the player. Over any stretch of time, however long the
+  push before it, the player gains at most the credit plus `storage`. With a `storage` of 0, the
+  credit covers all of the outward work.
+- A faster handle is charged in full, and the force is zero until the debt is covered. So debts never
+  add up: the most that's owed is one tick's force times the distance beyond `max_speed`.
+- The credit is exactly the opening amount, the grants and what the simulation delivered, on all
+  three axes. A simulation that only gives back what it holds, up to `storage`, earns nothing.
+
+**Force.** These hold whatever bytes and motions the receiver is given.
+- No command is longer than `force_limit`.
 - With no message accepted, the force is zero by the `timeout`th tick, and stays zero.
+- A command is within `max_change` of the last, or 3 more if it names `force`, unless it names
+  `energy` or is fading. A fade only weakens the force, in even steps unless energy cuts it too.
+- Once an update is blended in, a command that doesn't name `energy`, `change` or `silence` is the
+  guess, cut to the force limit. Until then, one that names no limit takes an even step toward the
+  guess, and never stands still.
+- A limit is named only with cause. For `force`, the guess is over the limit, or else the command is
+  within 3 of it or was cut by energy too. For `change`, the guess, cut to the force limit, is more
+  than `max_change` away. For `energy`, the balance is below half of the opening credit plus
+  `2 * force_limit * max_speed`, or the handle's own speed if that's higher. `speed` and `silence`
+  are named just when they apply.
+- With the opening credit that the table asks for, the first command isn't short of energy.
+- `take_overrides` has every tick whose command named a limit, with those limits and at least its
+  error. The entries are in order, and name just the limits of their ticks, apart from a merged 128th.
+
+**Messages.**
 - Making or breaking contact sends an update on that tick, which says so, unless the session is over.
-- The zone never narrows as the force or the speed grows.
-- A message reads back as it was written, with its credit rounded down. One that isn't accepted
-  changes nothing.
-- `Sender.tick`, `Receiver.receive` and `Receiver.tick` don't allocate.
+- On a perfect link, an update is sent just on the first tick, a change of contact, a heartbeat, or
+  when the receiver's guess is outside the zone, and the receiver never reports silence. The sender
+  can't see a loss, so on a worse link the guess can be further off until the next message.
+- The zone is the formula above, less under 2 for rounding, with the force and the speed rounded down.
+  It never narrows as either grows.
+- A message reads back as it was written, with its credit rounded down. It's accepted just if it's
+  well formed, of this session and newer than the rest. Its force, contact and credit then take
+  effect, and otherwise nothing changes.
+
+**The loop.** No call into the package can panic, so your program can say `must not panic` too.
+`Sender.tick`, `Receiver.receive` and `Receiver.tick` don't allocate. `take_overrides` does, and
+running out of memory isn't covered.
 
 ## What's only tested
-- That the commands follow the simulation at all, and that good messages are accepted. A receiver that
-  never pushed would meet the rules above.
-- That an update is sent just when the guess leaves the zone, or a heartbeat is due.
-- That a packed force is within 0.6% and a unit and a half.
-- That the sender's credit matches the simulation's work.
-- That commands are smooth, that a starved force doesn't buzz, and that the record is complete.
-- What happens above `max_speed`.
+- That a packed force is within 0.6% and a unit and a half. The proofs follow the packed force from
+  the sender to the command, but don't say that it's near the simulation's.
+- How the guess moves between updates. It's proved to start at the update, and to be the same at both
+  ends of a perfect link.
+- That a force or a step that's cut keeps its direction, and that the rate and energy limits take no
+  more than they must.
+- That a starved force doesn't buzz, and that a force comes back slowly after a silence.
+- That each limit is named when several act on one tick.
 
-The ranges of settings and vectors are checked at run time, where you build them. It has been run
-against a simulated hand, and not on a real device.
+## What's checked at run time
+The ranges of settings and vectors are checked in your code, where you build them, and a value that's
+outside panics there. In the handle's loop, test a raw reading with `Component.of(n)` first.
+
+The package has been run against a simulated hand, and not on a real device.
