@@ -202,6 +202,9 @@ pub fn Receiver.tick(edit self, motion: Vector) -> Command {
 
   @account.settle(@applied, motion, @settings)
   force = @account.affordable(allowed, motion, @settings)
+
+  // Energy only shortens the force, so it stays within the limit.
+  proof vector.part_is_shorter(force, allowed)
   if force != allowed {
     // If the whole step would have been cut to the same force, its size isn't what held it back.
     if limits.change {

@@ -72,4 +72,10 @@ pub proof fn widens_with_force_and_speed(
 ) {
   require weak <= strong, slow <= quick
   claim zone.radius(weak, slow, max_speed) <= zone.radius(strong, quick, max_speed)
+
+  for_slow = zone.fast_share * 1000 * min(slow, max_speed) / max_speed
+  for_quick = zone.fast_share * 1000 * min(quick, max_speed) / max_speed
+  prove for_slow <= for_quick
+  product_grows(zone.share * 1000 + for_slow, zone.share * 1000 + for_quick, weak)
+  product_grows(weak, strong, zone.share * 1000 + for_quick)
 }
