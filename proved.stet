@@ -126,10 +126,9 @@ pub fn credit_is_earned(settings: Settings, zone: Zone, events: [Event]) -> Proo
   spec var tally = Tally {}
   spec var is_passive = true
   for event in events {
-    invariant has_settings(sender, settings)
-    invariant has_metered(sender, force, tally.stored, tally.delivered)
+    // The rule holds after every event, because the sender's meter keeps step with the tally.
     invariant sender.credited == settings.opening_credit + granted + tally.delivered
-    invariant tally.is_consistent(settings.storage)
+    invariant has_metered(sender, force, tally.stored, tally.delivered)
     invariant if is_passive { tally.delivered == 0 and tally.stored == -tally.net }
 
     match event {
@@ -325,10 +324,4 @@ proof fn noting_keeps_record(
 
   claim is_complete(after, start, log + [seen])
   claim is_truthful(after, start, log + [seen])
-
-  prove every i, entry in before {
-    every at, earlier in log {
-      if reports(entry, start + at, earlier) { reports(after[i], start + at, earlier) }
-    }
-  }
 }

@@ -77,10 +77,8 @@ internal fn Account.affordable(self, force: Vector, motion: Vector, settings: Se
     force.span() * speed <= 2 * settings.force_limit * speed
   } by {
     span_bounds(force.x.abs(), force.y.abs(), force.z.abs(), settings.force_limit)
-    product_grows(force.span(), 2 * settings.force_limit, speed)
   }
 
-  proof product_grows(settings.max_speed, speed, settings.force_limit)
   if eased.span() * speed <= balance { eased } else { eased.scaled(balance / speed, eased.span()) }
 }
 

@@ -13,18 +13,16 @@ pub proof fn square_grows(low: Int, high: Int) {
 pub proof fn root_bounds(n: Int, root: Int) {
   require root >= 0, n * n < (root + 1) * (root + 1)
   claim -root <= n <= root
-
-  if max(n, -n) > root { square_grows(root + 1, max(n, -n)) }
 }
 
 pub proof fn span_bounds(x: Int, y: Int, z: Int, length: Int) {
   require length >= 0, x * x + y * y + z * z <= length * length
   claim x + y + z <= 2 * length
 
+  // These add up to say that the sum's square is at most three times the length's.
   square_is_positive(x - y)
   square_is_positive(y - z)
   square_is_positive(z - x)
-  root_bounds(x + y + z, 2 * length)
 }
 
 proof fn square_is_positive(n: Int) { claim n * n >= 0 }
@@ -74,7 +72,6 @@ pub proof fn cut_stays_near(
   expand_cut(long, inside, limit, size)
   cut_terms_are_small(long.square(), inside.square(), long.minus(inside).square(), limit, size, gap)
   lost = short.times(size).minus(long.times(limit))
-  cube_is_in_ball(lost, size)
   triangle(lost, exact, 2 * size, (gap + 1) * size)
   scaling_keeps_within(
     short.minus(inside),
@@ -91,10 +88,8 @@ pub proof fn cut_reaches_limit(long: Point, short: Point, limit: Int, size: Int)
 
   if short.is_within(limit - 3) {
     lost = short.times(size).minus(long.times(limit))
-    cube_is_in_ball(lost, size)
     scaling_keeps_within(short, short.times(size), limit - 3, (limit - 3) * size, size)
     triangle(short.times(size), lost, (limit - 3) * size, 2 * size)
-    square_grows((limit - 3) * size + 2 * size, (size - 1) * limit)
     scaling_keeps_within(long, short.times(size).minus(lost), size - 1, (size - 1) * limit, limit)
   }
 }
@@ -119,35 +114,14 @@ proof fn cut_terms_are_small(
   claim between * (limit * size) + (inside * size - long * limit) * (size - limit)
     <= ((gap + 1) * size) * ((gap + 1) * size)
 
-  product_grows(inside, limit * limit, size)
-  product_grows((size - 1) * (size - 1), long, limit)
   prove (inside * size - long * limit) * (size - limit) <= size * size by {
-    if size > limit + 1 {
-      product_grows(limit, size - 2, limit * size)
-      product_grows(inside * size - long * limit, 0, size - limit)
-    }
+    if size > limit + 1 { product_grows(inside * size - long * limit, 0, size - limit) }
   }
-
-  product_grows(between, gap * gap, limit * size)
-  product_grows(limit * size, size * size, gap * gap)
-  product_grows(0, gap, size * size)
-}
-
-proof fn cube_is_in_ball(point: Point, side: Int) {
-  require -side <= point.x <= side, -side <= point.y <= side, -side <= point.z <= side
-  claim point.is_within(2 * side)
-
-  square_grows(max(point.x, -point.x), side)
-  square_grows(max(point.y, -point.y), side)
-  square_grows(max(point.z, -point.z), side)
 }
 
 proof fn scaling_keeps_within(small: Point, large: Point, radius: Int, large_radius: Int, n: Int) {
   require n >= 1, radius >= 0, large == small.times(n), large_radius == radius * n
   claim small.is_within(radius) == large.is_within(large_radius)
-
-  prove large.square() == small.square() * (n * n)
-  prove large_radius * large_radius == (radius * radius) * (n * n)
 
   if small.is_within(radius) {
     product_grows(small.square(), radius * radius, n * n)

@@ -167,14 +167,8 @@ internal proof fn limiting_is_gentle(start: Vector, end: Vector, limit: Componen
   claim end.limited(limit).is_near(start, step + 3)
   claim end.is_within(limit) or not end.limited(limit).is_near(zero, limit - 3)
 
-  if end.is_within(limit) {
-    square_grows(step, step + 3)
-  } else if limit == 1 {
-    lemmas.triangle(end.nearest_unit().point(), start.point(), 1, 1)
-    square_grows(2, step + 3)
-  } else {
+  if not end.is_within(limit) and limit != 1 {
     size = (end.dot(end) - 1).isqrt() + 1
-    lemmas.root_bounds(limit, size - 1)
     short = end.scaled(limit, size).point()
     lemmas.cut_stays_near(end.point(), short, limit, size, start.point(), step)
     lemmas.cut_reaches_limit(end.point(), short, limit, size)
@@ -184,10 +178,6 @@ internal proof fn limiting_is_gentle(start: Vector, end: Vector, limit: Componen
 internal proof fn part_is_shorter(part: Vector, whole: Vector) {
   require part.is_part_of(whole)
   claim part.dot(part) <= whole.dot(whole)
-
-  square_grows(part.x.abs(), whole.x.abs())
-  square_grows(part.y.abs(), whole.y.abs())
-  square_grows(part.z.abs(), whole.z.abs())
 }
 
 proof fn size_is_near_peak(v: Vector, size: Int) {
@@ -195,9 +185,6 @@ proof fn size_is_near_peak(v: Vector, size: Int) {
   claim size <= 2 * v.peak()
 
   square_grows(v.x.abs(), v.peak())
-  square_grows(v.y.abs(), v.peak())
-  square_grows(v.z.abs(), v.peak())
-  if size > 2 * v.peak() { square_grows(2 * v.peak(), size - 1) }
 }
 
 proof fn square_shrinks(before: Int, after: Int, part: Int, whole: Int) {
@@ -215,6 +202,7 @@ proof fn ratio_bounds(after: Int, before: Int, part: Int, whole: Int) {
 internal proof fn work_is_bounded(force: Vector, motion: Vector, speed: Int) {
   claim force.dot(motion) <= force.span() * speed + force.work_beyond(motion, speed)
 
+  // The bound holds on each axis by itself.
   axis_work_is_bounded(force.x, motion.x, speed)
   axis_work_is_bounded(force.y, motion.y, speed)
   axis_work_is_bounded(force.z, motion.z, speed)

@@ -39,7 +39,6 @@ pub fn Zone.radius(self, strength: ForceSize, speed: Size, max_speed: Speed) -> 
     strength,
   )
   spec millionths = strength * (@share * 1000 + for_speed)
-  prove exact * 1000 <= (millionths + strength) * max_speed
   proof product_grows(
     millionths + strength + 1,
     (millionths / 1_000_000 + 2) * 1_000_000,
@@ -75,7 +74,6 @@ pub proof fn widens_with_force_and_speed(
 
   for_slow = zone.fast_share * 1000 * min(slow, max_speed) / max_speed
   for_quick = zone.fast_share * 1000 * min(quick, max_speed) / max_speed
-  prove for_slow <= for_quick
   product_grows(zone.share * 1000 + for_slow, zone.share * 1000 + for_quick, weak)
   product_grows(weak, strong, zone.share * 1000 + for_quick)
 }
