@@ -398,3 +398,48 @@ test "any bytes, settings and motions keep within the force limit" (
     expect distance(receiver.tick(motion).force, Vector {}) <= F64(settings.force_limit)
   }
 }
+
+// Both ends, on a link that's perfect while it's up.
+unique type Link { sender: Sender, receiver: Receiver, is_up: Bool = true }
+
+fn Link.new(settings: Settings) -> Link {
+  Link { sender: Sender.new(settings), receiver: Receiver.new(settings) }
+}
+
+fn Link.send(edit self, force: Vector, motion: Vector, is_in_contact: Bool = true) {
+  if @sender.tick(force, motion, is_in_contact) is some(message) and @is_up {
+    _ = @receiver.receive(message)
+  }
+}
+
+fn Link.tick(edit self, force: Vector, motion: Vector, is_in_contact: Bool = true) -> Command {
+  @send(force, motion, is_in_contact)
+  @receiver.tick(motion)
+}
+
+const usual = Settings { force_limit: 8000, max_speed: 1000 }
+
+test "a flickering sensor doesn't make a starved wall buzz, or wear it out" {
+  var link = Link.new(usual), rng = random.new(1), reading = 0
+  wall = Vector { x: 4000 }
+
+  // The spare credit goes on motion that the simulation doesn't see, as it does behind a delay.
+  for _ in 0..1000 {
+    link.send(wall, Vector {})
+    _ = link.receiver.tick(Vector { x: 20 })
+  }
+
+  // The hand rests for two minutes, between two counts of a sensor that reads to 30 micrometers.
+  var largest_step = 0
+  for _ in 0..120_000 {
+    (last, next) = (link.receiver.applied.x, 30 * rng.below(2))
+    link.send(wall, Vector {})
+    command = link.receiver.tick(Vector { x: next - reading })
+    largest_step = max(largest_step, (command.force.x - last).abs())
+    reading = next
+  }
+
+  for _ in 0..200 { _ = link.tick(wall, Vector { x: -100 }) }
+  expect link.receiver.applied == wall
+  expect largest_step <= Zone {}.floor
+}
