@@ -1,3 +1,4 @@
+import random
 import ./meter { Energy }
 import ./wire { Message, Update }
 
@@ -203,4 +204,45 @@ test "a receiver whose count of ticks is full still pushes, fades and records" {
   receiver.ticks = max_ticks - 1
   expect receiver.next_forces(4) == [200, 200, 100, 0]
   expect receiver.take_overrides().map(entry => entry.last_tick) == [max_ticks, max_ticks]
+}
+
+test "whatever a resting hand's sensor does, a starved force lies still, and comes back" (
+  seed: u64,
+) {
+  var rng = random.new(seed)
+  force_limit = rng.between(64, 1 << rng.between(6, 19))
+  max_speed = rng.between(32, 1 << rng.between(5, 19))
+  opening_credit = 64 * force_limit * max_speed
+  var receiver = Receiver.new(Settings {
+    ..direct,
+    force_limit,
+    max_speed,
+    opening_credit,
+    storage: opening_credit,
+    timeout: 1 << 32,
+  })
+
+  // The balance starts below the reserve, and a short press doesn't refill it.
+  (x, y, z) = (rng.between(-1, 1), rng.between(-1, 1), 2 * rng.below(2) - 1)
+  wall = Vector { x: x * force_limit, y: y * force_limit, z: z * force_limit }
+  _ = receiver.receive(update_at(0, wall, opening_credit / 2 - force_limit * max_speed / 8))
+  press = Vector { z: -z * max_speed / 2 }
+  for _ in 0..rng.below(4) { _ = receiver.tick(press) }
+
+  noise = rng.between(1, max_speed / 32)
+  var reading = zero, settled_balance = 0
+  for at in 0..1500 {
+    next = Vector { x: rng.between(0, noise), y: rng.between(0, noise), z: rng.between(0, noise) }
+    last = receiver.applied
+    force = receiver.tick(next.minus(reading)).force
+    reading = next
+    if at <= 500 {
+      settled_balance = receiver.account.balance()
+    } else {
+      expect force == last and receiver.account.balance() >= settled_balance
+    }
+  }
+
+  for _ in 0..400 { _ = receiver.tick(press) }
+  expect not receiver.tick(still).limits.energy
 }
