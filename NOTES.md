@@ -29,8 +29,9 @@
 - A simulated force above 1,000,000 is sent, and metered, as that much in the same direction.
 - Credit travels only with updates and heartbeats, rounded down to a multiple of 1,024.
 - The receiver holds back half of the opening credit. As its balance nears that, the force is capped
-  like a spring that reaches the force limit in four ticks at top speed. Below it, only a force that
-  isn't giving energy out is allowed, of at most 1/64 of the limit.
+  like a spring that reaches the force limit in four ticks at top speed. Below it, a resting hand feels
+  nothing, and one that presses in meets a light force of up to 1/64 of the limit, which refills the
+  account. A press starts at `max_speed / 8` of travel within about 128 ticks, so noise isn't one.
 - After a silence, the force comes back over as many ticks as it was fading or gone, up to half of
   the timeout. The record puts those ticks down to silence.
 - Each message starts the blend again. A blend moves by at least a unit a tick, so it always finishes.

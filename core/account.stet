@@ -8,6 +8,7 @@ must only panic explicitly
 import ./lemmas { product_grows, span_bounds }
 import ./meter { Energy, Meter, max_work }
 import ./polar { max_force }
+import ./press { Press }
 import ./settings { ForceSize, Settings }
 import ./vector { Vector, zero }
 
@@ -55,7 +56,13 @@ internal spec fn Account.is_ample(self, motion: Vector, settings: Settings) -> B
 }
 
 // Returns as much of `force` as can be paid for, given the handle's latest motion.
-internal fn Account.affordable(self, force: Vector, motion: Vector, settings: Settings) -> Vector {
+internal fn Account.affordable(
+  self,
+  force: Vector,
+  motion: Vector,
+  press: Press,
+  settings: Settings,
+) -> Vector {
   require force.fits(max_force)
   claim @covers(result, settings.max_speed)
   claim result.is_part_of(force)
@@ -66,8 +73,8 @@ internal fn Account.affordable(self, force: Vector, motion: Vector, settings: Se
 
   // An empty account couldn't push back at all, so it could never absorb energy again, and every
   // wall would be gone for good. So the reserve is left alone, apart from backing a light force
-  // that resists the motion, which starts to refill the account.
-  least = if force.dot(motion) <= 0 { settings.force_limit.ceil_div(64) } else { 0 }
+  // that resists a press, which starts to refill the account.
+  least = press.share_of(settings.force_limit.ceil_div(64), settings.max_speed)
   spare = max(balance - settings.reserve(), 0)
   eased = force.limited(max(spring_force(spare, settings), least))
 

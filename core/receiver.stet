@@ -5,6 +5,7 @@ must only panic explicitly
 import ./account { Account }
 import ./polar { max_force }
 import ./predictor { Predictor, max_ticks }
+import ./press { Press }
 import ./record { Limits, Override, Record, Seen }
 import ./settings { Settings }
 import ./vector { Vector, zero }
@@ -32,6 +33,7 @@ pub unique type Receiver {
   pub readonly ticks: Size = 0,
   pub readonly settings: Settings,
   predictor: Predictor,
+  press: Press,
   record: Record,
 
   // The latest command, which the handle is applying now.
@@ -44,7 +46,13 @@ pub unique type Receiver {
   claim @applied.is_within(@settings.force_limit)
 
 pub fn Receiver.new(settings: Settings) -> Receiver {
-  Receiver { account: Account.new(), settings, predictor: Predictor.new(), record: Record.new() }
+  Receiver {
+    account: Account.new(),
+    settings,
+    predictor: Predictor.new(),
+    press: Press.new(),
+    record: Record.new(),
+  }
 }
 
 // Returns the ticks since a message was last accepted, or since the start if none has been.
@@ -201,7 +209,8 @@ pub fn Receiver.tick(edit self, motion: Vector) -> Command {
   if allowed != smooth { limits.force = true }
 
   @account.settle(@applied, motion, @settings)
-  force = @account.affordable(allowed, motion, @settings)
+  @press.follow(allowed, motion, @settings.max_speed)
+  force = @account.affordable(allowed, motion, @press, @settings)
 
   // Energy only shortens the force, so it stays within the limit.
   proof vector.part_is_shorter(force, allowed)
@@ -209,7 +218,7 @@ pub fn Receiver.tick(edit self, motion: Vector) -> Command {
     // If the whole step would have been cut to the same force, its size isn't what held it back.
     if limits.change {
       unslowed = @applied.plus(whole_step).limited(@settings.force_limit)
-      limits.change = @account.affordable(unslowed, motion, @settings) != force
+      limits.change = @account.affordable(unslowed, motion, @press, @settings) != force
     }
 
     limits.energy = true

@@ -94,8 +94,8 @@ test "repeats, stragglers and junk don't keep the force alive" {
   }
 }
 
-// The opening credit just covers the worst tick at a force of 200.
-const frugal = Settings { ..direct, max_speed: 10, opening_credit: 2048, timeout: 10_000 }
+// It holds no reserve, so a credit of 2048 just covers the worst tick at a force of 200.
+const frugal = Settings { ..direct, max_speed: 10, opening_credit: 0, timeout: 10_000 }
 
 fn receiver_with_credit(settings: Settings, credit: Energy) -> Receiver {
   var receiver = Receiver.new(settings)
@@ -226,7 +226,7 @@ test "whatever a resting hand's sensor does, a starved force lies still, and com
   (x, y, z) = (rng.between(-1, 1), rng.between(-1, 1), 2 * rng.below(2) - 1)
   wall = Vector { x: x * force_limit, y: y * force_limit, z: z * force_limit }
   _ = receiver.receive(update_at(0, wall, opening_credit / 2 - force_limit * max_speed / 8))
-  press = Vector { z: -z * max_speed / 2 }
+  press = Vector { x: -x * max_speed / 4, y: -y * max_speed / 4, z: -z * max_speed / 4 }
   for _ in 0..rng.below(4) { _ = receiver.tick(press) }
 
   noise = rng.between(1, max_speed / 32)
