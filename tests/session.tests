@@ -443,3 +443,22 @@ test "a flickering sensor doesn't make a starved wall buzz, or wear it out" {
   expect link.receiver.applied == wall
   expect largest_step <= Zone {}.floor
 }
+
+test "a wall earns no credit by being pressed slowly and left quickly" {
+  var link = Link.new(usual), last = 0, gained = 0
+  for _ in 0..1000 {
+    // The wall fills all that's below 0, and the hand leaves it halfway through a tick.
+    for position in [0, -100, -200, -300, -400, -500, 500] {
+      gained += link.receiver.applied.x * (position - last)
+      _ = link.tick(
+        Vector { x: 2 * max(-position, 0) },
+        Vector { x: position - last },
+        position < 0,
+      )
+      last = position
+    }
+  }
+
+  expect gained <= usual.opening_credit
+  expect link.sender.credited == usual.opening_credit
+}
