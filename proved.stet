@@ -2,12 +2,12 @@
 // its proofs, and the package's users can't import it.
 
 import ./core/meter { Energy }
-import ./core/polar { capped }
+import ./core/polar { capped, max_force }
 import ./core/predictor { max_ticks }
 import ./core/receiver { Receiver, is_recovering, overrides_of, predictor_of, seen_in }
 import ./core/record { Limits, Override, Seen, is_noted, reports }
 import ./core/sender { Sender, has_metered, has_settings, mirror_of }
-import ./core/settings { Settings }
+import ./core/settings { ForceSize, Settings }
 import ./core/vector { Vector, zero }
 import ./core/wire { Message }
 import ./core/zone { Zone }
@@ -152,6 +152,35 @@ pub fn credit_is_earned(settings: Settings, zone: Zone, events: [Event]) -> Proo
     earned == tally.delivered and earned <= tally.outward and (not is_passive or earned == 0)
   )
 }
+
+// A springy wall earns no credit, wherever in a tick the hand meets it or leaves it. The wall fills
+// all that's below 0. Its energy comes from its stiffness and depth, and not from any meter.
+pub fn wall_earns_nothing(
+  settings: Settings,
+  stiffness: ForceSize,
+  positions: [Position],
+) -> ProofOnly<Bool> {
+  require every position in positions {
+    position >= 0
+      or (stiffness * -position <= max_force
+        and stiffness * position * position <= 2 * settings.storage)
+  }
+
+  claim if succeeds { result }
+
+  var sender = Sender.new(settings), last: Position = 0
+  for position in positions {
+    invariant has_settings(sender, settings) and sender.credited == settings.opening_credit
+
+    force = Vector { x: stiffness * max(-position, 0) }
+    _ = sender.tick(force, Vector { x: position - last }, position < 0)
+    last = position
+  }
+
+  proof_only(sender.credited == settings.opening_credit)
+}
+
+pub type Position = Int where -500_000_000 <= it <= 500_000_000
 
 // Whatever state a receiver is in, its force is zero by the timeout and stays so, until it accepts
 // a message. Before each tick it may be given bytes that it doesn't accept.

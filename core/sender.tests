@@ -73,6 +73,19 @@ test "a spring earns no credit, however it's pressed" (depths: List<u8>) {
   expect sender.credited == usual.opening_credit
 }
 
+test "nor does a slanted wall, wherever it's met and left" (moves: List<(i8, i8, i8)>) {
+  var sender = Sender.new(usual), last = zero
+  for (x, y, z) in moves {
+    position = Vector { x, y, z }
+    depth = max(position.dot(Vector { x: -1, y: 2, z: -3 }), 0)
+    force = Vector { x: depth, y: -2 * depth, z: 3 * depth }
+    _ = sender.tick(force, position.minus(last), depth > 0)
+    last = position
+  }
+
+  expect sender.credited == usual.opening_credit
+}
+
 test "a motor earns the work that it does, and the next message carries it" {
   var sender = Sender.new(Settings { ..usual, opening_credit: 0 })
   _ = sender.tick(Vector { x: 1024 }, still, false)
