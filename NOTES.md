@@ -27,6 +27,8 @@
 - A guess follows the line through the last two updates for at most twice the gap between them, and
   by at most half of the latest force. It follows no line across a change of contact.
 - A simulated force above 1,000,000 is sent, and metered, as that much in the same direction.
+- The simulation's work over a tick goes by the mean of the forces at its two ends. If contact changed
+  in that tick, it goes by the one that gives the player less.
 - Credit travels only with updates and heartbeats, rounded down to a multiple of 1,024.
 - The receiver holds back half of the opening credit. As its balance nears that, the force is capped
   like a spring that reaches the force limit in four ticks at top speed. Below it, a resting hand feels

@@ -6,7 +6,7 @@ import ./core/polar { capped, max_force }
 import ./core/predictor { max_ticks }
 import ./core/receiver { Receiver, is_recovering, overrides_of, predictor_of, seen_in }
 import ./core/record { Limits, Override, Seen, is_noted, reports }
-import ./core/sender { Sender, has_metered, has_settings, mirror_of }
+import ./core/sender { Sender, has_settings, last_force_of, meter_of, mirror_of }
 import ./core/settings { ForceSize, Settings }
 import ./core/vector { Vector, zero }
 import ./core/wire { Message }
@@ -122,22 +122,32 @@ pub fn credit_is_earned(settings: Settings, zone: Zone, events: [Event]) -> Proo
 
   var sender = Sender.new(settings, zone)
   spec var force = zero
+  spec var was_in_contact = false
   spec var granted = 0
   spec var tally = Tally {}
   spec var is_passive = true
   for event in events {
     // The rule holds after every event, because the sender's meter keeps step with the tally.
     invariant sender.credited == settings.opening_credit + granted + tally.delivered
-    invariant has_metered(sender, force, tally.stored, tally.delivered)
+    invariant meter_of(sender).stored == tally.stored and meter_of(sender).given == tally.delivered
+    invariant last_force_of(sender) == force and mirror_of(sender).is_in_contact == was_in_contact
     invariant if is_passive { tally.delivered == 0 and tally.stored == -tally.net }
 
     match event {
       :simulate(next, motion, is_in_contact) => {
         _ = sender.tick(next, motion, is_in_contact) catch _ { continue }
-        spec work = (work_of(force, motion) + work_of(capped(next), motion)).floor_div(2)
+        spec before = work_of(force, motion)
+        spec after = work_of(capped(next), motion)
+        spec work = if is_in_contact == was_in_contact {
+          (before + after).floor_div(2)
+        } else {
+          min(before, after)
+        }
+
         spec tally = tally.after(work, settings.storage)
         spec is_passive = is_passive and 0 <= -tally.net <= settings.storage
         spec force = capped(next)
+        spec was_in_contact = is_in_contact
       }
       :grant(energy) => {
         sender.grant(energy) catch _ { continue }
@@ -171,6 +181,11 @@ pub fn wall_earns_nothing(
   var sender = Sender.new(settings), last: Position = 0
   for position in positions {
     invariant has_settings(sender, settings) and sender.credited == settings.opening_credit
+    invariant last_force_of(sender) == Vector { x: stiffness * max(-last, 0) }
+    invariant mirror_of(sender).is_in_contact == (last < 0)
+
+    // The meter never holds less than the wall does.
+    invariant last >= 0 or stiffness * last * last <= 2 * meter_of(sender).stored
 
     force = Vector { x: stiffness * max(-position, 0) }
     _ = sender.tick(force, Vector { x: position - last }, position < 0)

@@ -57,9 +57,9 @@ pub spec fn has_settings(sender: Sender, settings: Settings) -> Bool { sender.se
 
 pub spec fn mirror_of(sender: Sender) -> Predictor { sender.mirror }
 
-pub spec fn has_metered(sender: Sender, last_force: Vector, stored: Int, given: Int) -> Bool {
-  sender.last_force == last_force and sender.meter.stored == stored and sender.meter.given == given
-}
+pub spec fn meter_of(sender: Sender) -> Meter { sender.meter }
+
+pub spec fn last_force_of(sender: Sender) -> Vector { sender.last_force }
 
 // Credits energy that the simulation hasn't given out yet, such as for a kick that's coming. It
 // goes with the next message.
@@ -99,14 +99,14 @@ pub fn Sender.tick(edit self, force: Vector, motion: Vector, is_in_contact: Bool
   claim if fails {
     identical(self, old self)
       and (@ticks >= 1 << 32
-        or @credited + @work(force.limited(max_force), motion) > meter.max_energy)
+        or @credited + @work(force.limited(max_force), motion, is_in_contact) > meter.max_energy)
   }
 
   tick = u32.of(@ticks) else fail :out_of_ticks
 
   // No force limit is higher than this, so the receiver would cut off the rest anyway.
   wanted = force.limited(max_force)
-  @credit_work(wanted, motion)
+  @credit_work(wanted, motion, is_in_contact)
   is_due = @needs_update(wanted, motion, is_in_contact)
   @ticks += 1
   var message: Message? = none
@@ -130,17 +130,22 @@ pub fn Sender.tick(edit self, force: Vector, motion: Vector, is_in_contact: Bool
 
 // Returns the simulation's work over the last tick. Taking the mean of the forces at its two ends
 // is exact for a spring, which would otherwise seem to give back more than it took.
-fn Sender.work(self, force: Vector, motion: Vector) -> Int {
+fn Sender.work(self, force: Vector, motion: Vector, is_in_contact: Bool) -> Int {
   require force.fits(max_force)
 
-  (@last_force.dot(motion) + force.dot(motion)).floor_div(2)
+  (before, after) = (@last_force.dot(motion), force.dot(motion))
+
+  // A contact may have begun or ended anywhere in the tick, so only the lesser work is certain.
+  if is_in_contact != @mirror.is_in_contact { return min(before, after) }
+  (before + after).floor_div(2)
 }
 
-fn Sender.credit_work(edit self, force: Vector, motion: Vector) fails SessionOver {
+fn Sender.credit_work(edit self, force: Vector, motion: Vector, is_in_contact: Bool)
+    fails SessionOver {
   require force.fits(max_force)
 
   var counted = @meter
-  counted.count(@work(force, motion), @settings.storage)
+  counted.count(@work(force, motion, is_in_contact), @settings.storage)
   @credited = Energy.of(@credited + counted.given - @meter.given) else fail :out_of_credit
   @meter = counted
   @last_force = force

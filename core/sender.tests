@@ -126,7 +126,7 @@ test "a runaway force earns only what the largest would" {
 test "a session ends before its credit would wrap around" {
   var sender = Sender.new(Settings { ..usual, opening_credit: meter.max_energy - 5 })
   expect sender.grant(6) fails :out_of_credit
-  expect sender.tick(Vector { x: 12 }, Vector { x: 1 }, true) fails :out_of_credit
+  expect sender.tick(Vector { x: 12 }, Vector { x: 1 }, false) fails :out_of_credit
   sender.grant(5)
   expect sender.credited == meter.max_energy and sender.ticks == 0
 }

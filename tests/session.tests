@@ -207,10 +207,16 @@ test "the credit at both ends is the opening amount, the grants and the output" 
       credit += energy
     }
 
-    before = scene.force
+    (last, was_touching) = (scene.force, scene.is_touching)
     scene.step(edit rng)
     motion = any_vector(edit rng, 2 * settings.max_speed)
-    stored -= (work(before, motion) + work(scene.force, motion)) >> 1
+    (before, after) = (work(last, motion), work(scene.force, motion))
+    stored -= if scene.is_touching == was_touching {
+      (before + after) >> 1
+    } else {
+      min(before, after)
+    }
+
     if stored < 0 { credit -= stored }
     stored = stored.clamp(0, settings.storage)
 
