@@ -468,3 +468,15 @@ test "a wall earns no credit by being pressed slowly and left quickly" {
   expect gained <= usual.opening_credit
   expect link.sender.credited == usual.opening_credit
 }
+
+test "letting go takes effect at once, even while the force is coming back from a silence" {
+  var link = Link.new(Settings { ..usual, timeout: 1000 })
+  for tick in 0..2250 {
+    link.is_up = not (250 <= tick < 2000)
+    _ = link.tick(Vector { x: 4000 }, Vector {})
+  }
+
+  expect link.receiver.applied.x > 1500
+  for _ in 0..usual.blend_ticks { _ = link.tick(Vector {}, Vector {}, false) }
+  expect link.receiver.applied == Vector {}
+}
