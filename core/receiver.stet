@@ -158,6 +158,13 @@ pub fn Receiver.tick(edit self, motion: Vector) -> Command {
     }
   }
 
+  // While messages are coming, only the blend or the rate limit can keep up a push that's harder
+  // than the guess, or against it.
+  claim if not (has_stopped or result.limits.change)
+      and old @quiet_ticks() + 1 >= @settings.blend_ticks {
+    result.force.is_part_of(goal)
+  }
+
   // Only energy or a fade can make the force jump. A fade only weakens it, along a straight line.
   claim if has_stopped {
     ticks_left = max(@settings.timeout - old @quiet_ticks(), 1)
