@@ -35,7 +35,8 @@
   nothing, and one that presses in meets a light force of up to 1/64 of the limit, which refills the
   account. A press starts at `max_speed / 8` of travel within about 128 ticks, so noise isn't one.
 - After a silence, the force comes back over as many ticks as it was fading or gone, up to half of
-  the timeout. The record puts those ticks down to silence.
+  the timeout. The record puts those ticks down to silence. Force that's no longer wanted still goes
+  at the usual pace.
 - Each message starts the blend again. A blend moves by at least a unit a tick, so it always finishes.
   The return from a silence can be slower than that.
 - A slanted force or step that's cut to a length of 1 goes along its largest axis.

@@ -266,15 +266,23 @@ fn Receiver.faded(self) -> Vector {
 fn Receiver.blend_step(self, target: Vector) -> Vector {
   require target.fits(max_force)
   claim result.is_part_of(target.minus(@applied))
+  claim if @quiet_ticks() + 1 >= @settings.blend_ticks { @applied.plus(result).is_part_of(target) }
   claim if @recovery == 0 {
     @applied.plus(result)
       .is_on_way(@applied, target, max(@settings.blend_ticks - @quiet_ticks(), 1))
   }
 
-  ticks_left = max(@settings.blend_ticks - @predictor.age, @recovery + 1)
+  ticks_left = max(@settings.blend_ticks - @predictor.age, 1)
+  if @recovery > 0 {
+    // Only new force comes back slowly. What's no longer wanted goes at the usual pace.
+    kept = @applied.shared_with(target)
+    release = kept.minus(@applied).scaled(1, ticks_left)
+    return release.plus(target.minus(kept).scaled(1, max(ticks_left, @recovery + 1)))
+  }
+
   gap = target.minus(@applied)
   share = gap.scaled(1, ticks_left)
 
   // Each message starts the blend again, so a share that rounds to nothing might never be made up.
-  if share == zero and @recovery == 0 { gap.nearest_unit() } else { share }
+  if share == zero { gap.nearest_unit() } else { share }
 }

@@ -78,6 +78,15 @@ pub spec fn Vector.is_part_of(self, other: Vector) -> Bool {
 
 spec fn is_between_zero_and(n: Int, end: Int) -> Bool { 0 <= n <= end or end <= n <= 0 }
 
+// Returns the longest vector that's part of both.
+internal fn Vector.shared_with(self, other: Vector) -> Vector {
+  claim result.is_part_of(self) and result.is_part_of(other)
+
+  Vector { x: overlap(@x, other.x), y: overlap(@y, other.y), z: overlap(@z, other.z) }
+}
+
+fn overlap(a: Component, b: Component) -> Component { a.clamp(min(b, 0), max(b, 0)) }
+
 // Says whether this is the first of `steps` even steps from `start` to `end`. An axis may be off by
 // up to a unit, but it doesn't overshoot, and at least one of them moves.
 pub spec fn Vector.is_on_way(self, start: Vector, end: Vector, steps: Int) -> Bool {

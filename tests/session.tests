@@ -266,6 +266,14 @@ fn Ideal.plus(self, other: Ideal) -> Ideal {
 
 fn Ideal.minus(self, other: Ideal) -> Ideal { @plus(other.times(-1.0)) }
 
+fn Ideal.shared_with(self, other: Ideal) -> Ideal {
+  Ideal { x: weaker(@x, other.x), y: weaker(@y, other.y), z: weaker(@z, other.z) }
+}
+
+fn weaker(a: F64, b: F64) -> F64 {
+  if a * b <= 0.0 { 0.0 } else if a.abs() < b.abs() { a } else { b }
+}
+
 fn Ideal.cut_to(self, limit: Int) -> Ideal {
   if @size() <= F64(limit) { self } else { @times(F64(limit) / @size()) }
 }
@@ -302,8 +310,11 @@ test "a limit is named only with cause, and takes no more than it must" (seed: u
       expect not limits.force and not limits.change
       last.times(1.0 - 1.0 / F64(max(settings.timeout - age, 1)))
     } else {
-      gap = exact(wanted).cut_to(settings.force_limit).minus(last)
-      share = gap.times(1.0 / F64(max(settings.blend_ticks - age, recovery + 1)))
+      goal = exact(wanted).cut_to(settings.force_limit)
+      kept = last.shared_with(goal)
+      release = kept.minus(last).times(1.0 / F64(max(settings.blend_ticks - age, 1)))
+      growth = goal.minus(kept).times(1.0 / F64(max(settings.blend_ticks - age, recovery + 1)))
+      share = release.plus(growth)
       over = share.size() - F64(settings.max_change)
       expect if limits.change { over > -3.0 } else { over < 5.0 or limits.energy }
 
