@@ -491,3 +491,10 @@ test "letting go takes effect at once, even while the force is coming back from 
   for _ in 0..usual.blend_ticks { _ = link.tick(Vector {}, Vector {}, false) }
   expect link.receiver.applied == Vector {}
 }
+
+test "the highest force limit is recorded when it acts, as any other is" {
+  var link = Link.new(Settings { force_limit: 1_000_000, max_speed: 1, max_change: 2_000_000 })
+  for _ in 0..5 { _ = link.tick(Vector { x: 5_000_000 }, Vector {}) }
+  expect link.receiver.take_overrides().map(entry => entry.limits) == [Limits { force: true }]
+  expect link.receiver.applied == Vector { x: 1_000_000 }
+}
