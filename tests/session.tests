@@ -1,7 +1,9 @@
 // Whole sessions, through the public calls alone. Each rule is checked from what goes in and comes
 // out, with plain arithmetic of this file's own.
 
-import deadband { Account, Command, Limits, Message, Receiver, Sender, Settings, Vector, Zone }
+import deadband {
+  Account, Command, ForceSize, Limits, Message, Receiver, Sender, Settings, Vector, Zone,
+}
 import random
 
 fn length(x: Int, y: Int, z: Int) -> F64 { F64(x * x + y * y + z * z).sqrt() }
@@ -497,4 +499,18 @@ test "the highest force limit is recorded when it acts, as any other is" {
   for _ in 0..5 { _ = link.tick(Vector { x: 5_000_000 }, Vector {}) }
   expect link.receiver.take_overrides().map(entry => entry.limits) == [Limits { force: true }]
   expect link.receiver.applied == Vector { x: 1_000_000 }
+}
+
+test "any simulated force that's well over any force limit names it" (
+  force: Vector,
+  limit: ForceSize,
+) {
+  force_limit = each(limit, 1_000_000 - limit)
+  var link = Link.new(Settings { ..usual, force_limit })
+  command = link.tick(force, Vector {})
+
+  // Packing may move a force by 0.6% and a unit and a half.
+  size = distance(force, Vector {})
+  if size * 0.994 - 1.5 > F64(force_limit) { expect command.limits.force }
+  if size * 1.006 + 1.5 < F64(force_limit) { expect not command.limits.force }
 }
