@@ -26,7 +26,8 @@
 - The first tick of a session always sends an update.
 - A guess follows the line through the last two updates for at most twice the gap between them, and
   by at most half of the latest force. It follows no line across a change of contact.
-- A simulated force above 1,000,000 is sent, and metered, as that much in the same direction.
+- A simulated force above 1,000,000 is metered as that much in the same direction. It's sent as
+  1,003,520, so that every force limit acts on it, and the record's error is measured from there.
 - The simulation's work over a tick goes by the mean of the forces at its two ends. If contact changed
   in that tick, it goes by the one that gives the player less.
 - Credit travels only with updates and heartbeats, rounded down to a multiple of 1,024.

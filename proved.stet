@@ -268,13 +268,13 @@ pub fn noticeable_changes_are_sent(settings: Settings, inputs: [Input]) -> Proof
     if message is some(bytes) {
       receipt = receiver.receive(bytes)
       prove receipt == :accepted
-      prove predictor_of(receiver).force() == polar.pack(simulated).unpack()
+      prove predictor_of(receiver).force() == polar.pack_any(force).unpack()
       spec is_followed = is_followed and receipt == :accepted
     }
 
     command = receiver.tick(motion)
     spec is_followed = is_followed
-      and command.wanted == (if is_due { polar.pack(simulated).unpack() } else { guess })
+      and command.wanted == (if is_due { polar.pack_any(force).unpack() } else { guess })
       and command.is_in_contact == is_in_contact
       and not command.limits.silence
     spec was_in_contact = is_in_contact

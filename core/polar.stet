@@ -12,7 +12,7 @@ must only panic explicitly
 import ./lemmas { root_bounds }
 import ./vector { Component, Vector }
 
-// The largest force that's sent, and the highest force limit. In millinewtons it's 1 kN.
+// The largest force that's sent in full, and the highest force limit. In millinewtons it's 1 kN.
 pub const max_force = 1_000_000
 
 // No code unpacks to more than this on any axis, even one that a sender would never write.
@@ -25,8 +25,15 @@ pub type Coordinate = Int where -radius <= it <= radius
 
 pub data Polar { size: SizeCode, u: Coordinate, v: Coordinate }
 
-// A simulated force, as it's sent and metered.
+// A simulated force, as it's metered and compared with the guess.
 pub spec fn capped(force: Vector) -> Vector { force.limited(max_force) }
+
+// Packs a force of any size. One that's over `max_force` gets the first size that's over it too, so
+// that the receiver's limit still acts on it, and is recorded.
+pub fn pack_any(force: Vector) -> Polar {
+  if force.is_within(max_force) { return pack(force) }
+  Polar { ..pack(force.limited(max_force)), size: size_code(max_force) + 1 }
+}
 
 pub fn pack(force: Vector) -> Polar {
   require force.fits(max_force)

@@ -91,7 +91,7 @@ pub fn Sender.tick(edit self, force: Vector, motion: Vector, is_in_contact: Bool
       and sent.session == @settings.session
       and sent.tick == old @ticks
       and sent.is_in_contact == is_in_contact
-      and sent.force == polar.pack(polar.capped(force))
+      and sent.force == polar.pack_any(force)
       and sent.credit == @credited - @credited % 1024
   }
 
@@ -115,7 +115,7 @@ pub fn Sender.tick(edit self, force: Vector, motion: Vector, is_in_contact: Bool
       session: @settings.session,
       tick,
       is_in_contact,
-      force: polar.pack(wanted),
+      force: polar.pack_any(force),
       credit: @credited,
     }
 

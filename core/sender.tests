@@ -49,11 +49,11 @@ test "a change of contact is sent however wide the zone is" (contacts: List<Bool
   }
 }
 
-test "a runaway force is sent as the largest, in its own direction" {
+test "a runaway force is sent as just over the highest limit, in its own direction" {
   var sender = Sender.new(usual)
   message = sender.tick(Vector { y: -1_000_000_000 }, still, true) else panic("not sent")
   update = wire.decode(message) else panic("not valid")
-  expect update.force.unpack() == Vector { y: -999_424 }
+  expect update.force.unpack() == Vector { y: -1_003_520 }
 }
 
 test "a session ends before its ticks would wrap around" {
