@@ -20,3 +20,5 @@ test "limiting keeps the direction, and takes off no more than it must" (v: Vect
     expect (F64(actual) - F64(full) * share).abs() < 2.0
   }
 }
+
+test "no length is within a negative limit" { expect not Vector { x: 3 }.is_within(-5) }
