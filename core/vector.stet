@@ -30,7 +30,11 @@ internal fn Vector.span(self) -> Int { @x.abs() + @y.abs() + @z.abs() }
 internal fn Vector.peak(self) -> Int { max(@x.abs(), max(@y.abs(), @z.abs())) }
 
 // Says whether the exact length is at most `limit`.
-pub fn Vector.is_within(self, limit: Component) -> Bool { @dot(self) <= limit * limit }
+pub fn Vector.is_within(self, limit: Component) -> Bool {
+  claim result == @is_near(zero, limit)
+
+  @dot(self) <= limit * limit
+}
 
 // Says whether the exact distance to the other vector is at most `limit`.
 pub spec fn Vector.is_near(self, other: Vector, limit: Int) -> Bool {
