@@ -33,7 +33,7 @@ internal fn Vector.peak(self) -> Int { max(@x.abs(), max(@y.abs(), @z.abs())) }
 pub fn Vector.is_within(self, limit: Component) -> Bool {
   claim result == @is_near(zero, limit)
 
-  @dot(self) <= limit * limit
+  limit >= 0 and @dot(self) <= limit * limit
 }
 
 // Says whether the exact distance to the other vector is at most `limit`.
