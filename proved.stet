@@ -1,6 +1,7 @@
 // Laws about several calls, each stated on a function that makes them. This file is only here for
 // its proofs, and the package's users can't import it.
 
+import ./core/lemmas
 import ./core/meter { Energy }
 import ./core/polar { capped, max_force }
 import ./core/predictor { max_ticks }
@@ -188,6 +189,8 @@ pub fn wall_earns_nothing(
     invariant last >= 0 or stiffness * last * last <= 2 * meter_of(sender).stored
 
     force = Vector { x: stiffness * max(-position, 0) }
+    proof lemmas.square_grows(force.x, max_force)
+    prove capped(force) == force
     _ = sender.tick(force, Vector { x: position - last }, position < 0)
     last = position
   }

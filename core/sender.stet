@@ -82,6 +82,14 @@ pub fn Sender.tick(edit self, force: Vector, motion: Vector, is_in_contact: Bool
     result is some(bytes) and wire.decode(bytes)?.is_in_contact == is_in_contact
   }
 
+  // The last tick's work is metered, and what the meter doesn't hold is credited.
+  spec work = (old self).work(force.limited(max_force), motion, is_in_contact)
+  claim if succeeds {
+    @last_force == force.limited(max_force)
+      and @meter.stored == min(max(old @meter.stored - work, 0), @settings.storage)
+      and @credited == old @credited + max(work - old @meter.stored, 0)
+  }
+
   claim @credited >= old @credited
   claim if succeeds and result is some(bytes) { wire.credit_in(bytes) <= @credited }
 
@@ -97,9 +105,7 @@ pub fn Sender.tick(edit self, force: Vector, motion: Vector, is_in_contact: Bool
 
   // It fails only at the end of a session, and then changes nothing.
   claim if fails {
-    identical(self, old self)
-      and (@ticks >= 1 << 32
-        or @credited + @work(force.limited(max_force), motion, is_in_contact) > meter.max_energy)
+    identical(self, old self) and (@ticks >= 1 << 32 or @credited + work > meter.max_energy)
   }
 
   tick = u32.of(@ticks) else fail :out_of_ticks
