@@ -7,11 +7,22 @@
 - **How fast can the handle move?** A force is chosen before the motion that it will act over is
   known, so no receiver can bound its energy without a bound on speed. The caller gives one,
   `max_speed`. A handle that exceeds it can overdraw the account for a tick. That's counted and
-  recorded, and the force is then zero until credit covers the debt.
+  recorded, and the force is then zero until credit covers the debt. A wall earns none, so the handle
+  stays limp until the game grants some, and nothing tells the sender that it should.
 - **What does the sender credit?** Taken as an opening amount, what the simulation gives out beyond
   what the player put into it, and whatever the game grants.
+- **Should the sender meter only what the player could have felt?** It meters the simulation's own
+  force, even past the force limit or while the link is down. So a wall that's pressed very hard earns
+  credit, and a motor can go unpaid after a push that the handle never resisted.
+- **Should a spring that isn't linear earn nothing too?** The mean of two forces can overstate its
+  work. Always taking the lesser would stop that, but would underpay motors whose force varies.
+- **Should credit be sent as soon as it's needed?** It waits for a message, so a motor that starts up
+  can stutter for a moment on a perfect link, unless the game grants ahead.
 - **What does the link do?** Taken to lose, delay, repeat and reorder whole messages, but not to
-  alter them, as with UDP. There's no checksum or authentication.
+  alter them, as with UDP. There's no checksum or authentication. A message is obeyed however late it
+  is, if it's the newest.
+- **Should an update carry its own trend?** The receiver works it out from the last two that arrived.
+  If a step's update is lost, the guess can overshoot by half until the next heartbeat, unrecorded.
 
 ## Rules that must always hold
 1. The handle never gives me more energy than the sender has credited.

@@ -50,10 +50,10 @@ nanojoules. A `Vector` has `x`, `y` and `z`, each within a billion of zero.
 |-|-|-|
 | `force_limit` | | The longest command, up to 1,000,000 |
 | `max_speed` | | The farthest that the handle can move on one axis in a tick. **The energy rule depends on it** |
-| `timeout` | 100 | The force is zero by this many ticks after a message. It fades from half of it, and the sender sends a heartbeat after a quarter |
+| `timeout` | 100 | The force is zero by this many ticks after a message arrives. It fades from half of it, and the sender sends a heartbeat after a quarter |
 | `opening_credit` | 50 mJ | The energy that a session starts with. To have the whole force from the start, give `4 * force_limit * max_speed + 2048` or more |
 | `storage` | 1 J | How much of the player's own energy can be given back without credit |
-| `blend_ticks` | 3 | The ticks that an update's step is spread over |
+| `blend_ticks` | 3 | The ticks that an update's step is spread over. Each message starts it again, so keep it well under a quarter of `timeout` |
 | `max_change` | 1000 | The largest step between commands. The fade and the energy limit can exceed it, and rounding at the force limit can add up to 3 |
 | `session` | 0 | If either end restarts, make both again with a new number, since credit is a total for the session |
 
@@ -67,10 +67,14 @@ Those three are the fields of `Zone`, and start at 20, 100 and 150. Pass one to 
 ## Energy
 Each end meters force times motion. What the player puts in is stored, and giving it back is free.
 Anything beyond that is *delivered*. The sender credits the opening amount, what the simulation
-delivers, and whatever you add with `sender.grant(energy)`. So a motor earns credit, and a spring
-that holds no more than `storage` doesn't. The extra energy that delay and prediction would give
-that spring runs out, and the force then eases off early as the player backs out. A little damping
-in the wall avoids that.
+delivers, and whatever you add with `sender.grant(energy)`. So a motor earns credit, and a plain
+springy wall doesn't. The extra energy that delay and prediction would give that wall runs out, and
+the force then eases off early as the player backs out. A little damping in the wall avoids that.
+
+The sender meters the simulation's force, and not what the player felt. So a wall does earn credit if
+it holds more than `storage`, as it may when it's pressed far past `force_limit`. It can also earn
+some if its stiffness varies with depth, or if `is_in_contact` doesn't change as it's met and left.
+
 `receiver.account` has `credited`, `delivered()`, `stored()` and `balance()`.
 
 ## Where limits overrode fidelity
@@ -94,8 +98,10 @@ that none is altered, that each command is applied until the next, and that your
   credit covers all of the outward work.
 - A faster handle is charged in full, and the force is zero until the debt is covered. So debts never
   add up: the most that's owed is one tick's force times the distance beyond `max_speed`.
-- The credit is exactly the opening amount, the grants and what the simulation delivered, on all
-  three axes. A simulation that only gives back what it holds, up to `storage`, earns nothing.
+- The credit is exactly the opening amount, the grants and what the sender's meter says that the
+  simulation delivered, on all three axes. The meter sees the force only once a tick.
+- A plain springy wall that holds no more than `storage` earns nothing, however it's pressed and left.
+  That's proved for a wall across the x axis, and tested for a slanted one.
 
 **Force.** These hold whatever bytes and motions the receiver is given.
 - No command is longer than `force_limit`.
@@ -105,6 +111,8 @@ that none is altered, that each command is applied until the next, and that your
 - Once an update is blended in, a command that doesn't name `energy`, `change` or `silence` is the
   guess, cut to the force limit. Until then, one that names no limit takes an even step toward the
   guess, and never stands still.
+- Once an update is blended in, the handle never pushes harder than the guess on any axis, or against
+  it, unless the command names `change` or is fading.
 - A limit is named only with cause. For `force`, the guess is over the limit, or else the command is
   within 3 of it or was cut by energy too. For `change`, the guess, cut to the force limit, is more
   than `max_change` away. For `energy`, the balance is below half of the opening credit plus
@@ -118,7 +126,7 @@ that none is altered, that each command is applied until the next, and that your
 - Making or breaking contact sends an update on that tick, which says so, unless the session is over.
 - On a perfect link, an update is sent just on the first tick, a change of contact, a heartbeat, or
   when the receiver's guess is outside the zone, and the receiver never reports silence. The sender
-  can't see a loss, so on a worse link the guess can be further off until the next message.
+  can't see a loss, so after one the guess can be wrong until two messages in a row have arrived.
 - The zone is the formula above, less under 2 for rounding, with the force and the speed rounded down.
   It never narrows as either grows.
 - A message reads back as it was written, with its credit rounded down. It's accepted just if it's
@@ -136,8 +144,11 @@ running out of memory isn't covered.
   ends of a perfect link.
 - That a force or a step that's cut keeps its direction, and that the rate and energy limits take no
   more than they must.
-- That a starved force doesn't buzz, and that a force comes back slowly after a silence.
-- That each limit is named when several act on one tick.
+- That a force whose spare credit has run out doesn't buzz under a resting hand, and comes back when
+  it's pressed. That needs sensor noise to be well under `max_speed / 8`.
+- That a force comes back slowly after a silence.
+- That each limit is named when several act on one tick, and that `force` is named for any simulated
+  force that's well over the limit.
 
 ## What's checked at run time
 The ranges of settings and vectors are checked in your code, where you build them, and a value that's
