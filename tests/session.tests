@@ -514,3 +514,18 @@ test "any simulated force that's well over any force limit names it" (
   if size * 0.994 - 1.5 > F64(force_limit) { expect command.limits.force }
   if size * 1.006 + 1.5 < F64(force_limit) { expect not command.limits.force }
 }
+
+test "losing the update of a step doesn't push harder than the step" {
+  var link = Link.new(usual)
+  for tick in 0..300 {
+    force = Vector { x: if tick < 110 { 1000 } else { 5000 } }
+    if link.sender.tick(force, Vector {}, true) is some(message) {
+      expect message.size <= 20
+      if tick != 110 { expect link.receiver.receive(message) == :accepted }
+    }
+
+    command = link.receiver.tick(Vector {})
+    if tick >= 112 { expect command.wanted == Vector { x: 4992 } }
+    expect command.force.x <= 4992
+  }
+}
