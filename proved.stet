@@ -287,6 +287,26 @@ pub fn noticeable_changes_are_sent(settings: Settings, inputs: [Input]) -> Proof
   proof_only(is_sent_when_due and is_followed)
 }
 
+// Whatever two receivers have had or missed, once both accept a message they guess alike, on that
+// tick and on each one until the next message.
+pub fn loss_leaves_no_trace(
+  edit first: Receiver,
+  edit second: Receiver,
+  message: [u8],
+  motions: [(Vector, Vector)],
+) -> Bool {
+  claim result
+
+  if first.receive(message) != :accepted or second.receive(message) != :accepted { return true }
+  for (first_motion, second_motion) in motions {
+    invariant identical(predictor_of(first), predictor_of(second))
+
+    if first.tick(first_motion).wanted != second.tick(second_motion).wanted { return false }
+  }
+
+  true
+}
+
 // With the opening credit that the README asks for, the first command isn't short of energy.
 pub fn first_limits(settings: Settings, force: Vector) -> Limits? {
   claim if succeeds

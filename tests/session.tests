@@ -405,6 +405,45 @@ test "on a perfect link, an update is sent just when the guess would be noticed"
   }
 }
 
+// An update, as the handle's end of a perfect link saw it.
+data Heard { tick: Int, force: Ideal, is_in_contact: Bool }
+
+// Returns the guess that NOTES.md describes, from the last two updates that were sent.
+fn ideal_guess(sent: [Heard], tick: Int) -> Ideal {
+  [before, latest] = sent.last_items(2) else return sent[0].force
+  if before.is_in_contact != latest.is_in_contact { return latest.force }
+  gaps = min(F64(tick - latest.tick) / F64(latest.tick - before.tick), 2.0)
+  drift = latest.force.minus(before.force).times(gaps)
+  latest.force.plus(drift.cut_to((latest.force.size() / 2.0).to_int() else panic("it's finite")))
+}
+
+test "whatever was lost, an update brings the line through the last two that were sent" (
+  seed: u64,
+) {
+  var rng = random.new(seed)
+  settings = any_settings(edit rng)
+  var link = Link.new(settings), lossy = Receiver.new(settings)
+  var scene = Scene { scale: settings.force_limit }, sent = List<Heard>(), has_latest = false
+  loss = rng.float()
+  for tick in 0..300 {
+    scene.step(edit rng)
+    message = link.sender.tick(scene.force, Vector {}, scene.is_touching)
+    if message is some(bytes) {
+      expect link.receiver.receive(bytes) == :accepted
+      has_latest = not rng.chance(loss)
+      if has_latest { expect lossy.receive(bytes) == :accepted }
+    }
+
+    (guess, lossy_guess) = (link.receiver.tick(Vector {}).wanted, lossy.tick(Vector {}).wanted)
+    if message is not none {
+      sent.push(Heard { tick, force: exact(guess), is_in_contact: scene.is_touching })
+    }
+
+    expect exact(guess).minus(ideal_guess(sent, tick)).size() < rounding
+    if has_latest { expect lossy_guess == guess }
+  }
+}
+
 test "any bytes, settings and motions keep within the force limit" (
   settings: Settings,
   inputs: List<(Message, Vector)>,
