@@ -21,8 +21,6 @@
 - **What does the link do?** Taken to lose, delay, repeat and reorder whole messages, but not to
   alter them, as with UDP. There's no checksum or authentication. A message is obeyed however late it
   is, if it's the newest.
-- **Should an update carry its own trend?** The receiver works it out from the last two that arrived.
-  If a step's update is lost, the guess can overshoot by half until the next heartbeat, unrecorded.
 
 ## Rules that must always hold
 1. The handle never gives me more energy than the sender has credited.
@@ -32,11 +30,13 @@
 5. A change that's big enough for me to notice is sent, and one that isn't waits for the heartbeat.
 6. The force doesn't jump, unless a safety limit makes it.
 7. Whenever a limit changes what I feel, the record says so.
+8. Once an update is accepted, no earlier loss changes what the handle guesses.
 
 ## Other rules that a user would notice
 - The first tick of a session always sends an update.
-- A guess follows the line through the last two updates for at most twice the gap between them, and
-  by at most half of the latest force. It follows no line across a change of contact.
+- A guess follows the line through the latest update and the one that was sent before it, for at most
+  twice the gap between them, and by at most half of the latest force. It follows no line across a
+  change of contact, or a gap of over 65,535 ticks.
 - A simulated force above 1,000,000 is metered as that much in the same direction. It's sent as
   1,003,520, so that every force limit acts on it, and the record's error is measured from there.
 - The simulation's work over a tick goes by the mean of the forces at its two ends. If contact changed

@@ -1,6 +1,6 @@
 # deadband
 A Stet package that links a force-feedback handle to a remote simulation over a narrow connection.
-The sender skips forces that the player shouldn't notice, and packs the rest into 14-byte messages.
+The sender skips forces that the player shouldn't notice, and packs the rest into 20-byte messages.
 The receiver predicts between them, and gives a smooth integer force on every tick, within a force
 limit and an energy account. You carry the bytes and keep the time: the package does no I/O.
 
@@ -125,8 +125,9 @@ that none is altered, that each command is applied until the next, and that your
 **Messages.**
 - Making or breaking contact sends an update on that tick, which says so, unless the session is over.
 - On a perfect link, an update is sent just on the first tick, a change of contact, a heartbeat, or
-  when the receiver's guess is outside the zone, and the receiver never reports silence. The sender
-  can't see a loss, so after one the guess can be wrong until two messages in a row have arrived.
+  when the receiver's guess is outside the zone, and the receiver never reports silence.
+- Once an update is accepted, no earlier loss changes the guess. The sender can't see a loss, so the
+  guess can be wrong until then.
 - The zone is the formula above, less under 2 for rounding, with the force and the speed rounded down.
   It never narrows as either grows.
 - A message reads back as it was written, with its credit rounded down. It's accepted just if it's
@@ -140,8 +141,8 @@ running out of memory isn't covered.
 ## What's only tested
 - That a packed force is within 0.6% and a unit and a half. The proofs follow the packed force from
   the sender to the command, but don't say that it's near the simulation's.
-- How the guess moves between updates. It's proved to start at the update, and to be the same at both
-  ends of a perfect link.
+- How the guess moves between updates. It's proved to start at the update, to depend on that message
+  alone, and to be the same at both ends of a perfect link.
 - That a force or a step that's cut keeps its direction, and that the rate and energy limits take no
   more than they must.
 - That a force whose spare credit has run out doesn't buzz under a resting hand, and comes back when

@@ -25,6 +25,8 @@ pub type Coordinate = Int where -radius <= it <= radius
 
 pub data Polar { size: SizeCode, u: Coordinate, v: Coordinate }
 
+pub const zero = Polar { size: 0, u: 0, v: 0 }
+
 // A simulated force, as it's metered and compared with the guess.
 pub spec fn capped(force: Vector) -> Vector { force.limited(max_force) }
 
@@ -39,7 +41,7 @@ pub fn pack(force: Vector) -> Polar {
   require force.fits(max_force)
 
   span = force.span()
-  if span == 0 { return Polar { size: 0, u: 0, v: 0 } }
+  if span == 0 { return zero }
   u = project(force.x, span)
   v = project(force.y, span)
   nearest_size = ((4 * force.dot(force)).isqrt() + 1) / 2

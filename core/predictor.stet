@@ -1,7 +1,8 @@
 // Guesses the force between updates, by carrying on the line through the last two.
 //
 // Both ends run one of these on the same updates, so the sender knows what the receiver will guess,
-// and a force that's rising steadily needs no more messages than one that's still.
+// and a force that's rising steadily needs no more messages than one that's still. Each update
+// brings both ends of its line, so the guess doesn't depend on which earlier ones arrived.
 
 must only panic explicitly
 
@@ -41,17 +42,18 @@ pub fn Predictor.is_before(self, tick: u32) -> Bool {
 pub fn Predictor.apply(edit self, update: Update) {
   require @is_before(update.tick)
 
-  force = update.force.unpack()
+  (force, previous) = (update.force.unpack(), update.previous)
 
   // The forces on either side of a contact don't lie on one line.
-  if @tick is some(last) and update.is_in_contact == @is_in_contact {
+  if previous.gap > 0 and previous.is_in_contact == update.is_in_contact {
     // A slope that was measured over a short gap is mostly noise, so it's followed only for twice
     // as long as it was seen.
-    change = force.minus(@latest)
+    change = force.minus(previous.force.unpack())
     @trend = change.plus(change)
-    @span = 2 * Int(update.tick - last)
+    @span = 2 * Int(previous.gap)
   } else {
     @trend = zero
+    @span = 1
   }
 
   @tick = update.tick

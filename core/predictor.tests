@@ -1,7 +1,15 @@
 import ./polar
+import ./wire { Previous }
 
 fn Predictor.hear(edit self, tick: u32, x: Int, is_in_contact: Bool = true) {
-  @apply(Update { session: 0, tick, is_in_contact, force: polar.pack(Vector { x }), credit: 0 })
+  previous = Previous {
+    gap: u16(tick - (@tick else tick)),
+    is_in_contact: @is_in_contact,
+    force: polar.pack(@latest),
+  }
+
+  force = polar.pack(Vector { x })
+  @apply(Update { session: 0, tick, is_in_contact, force, credit: 0, previous })
 }
 
 fn Predictor.next_guesses(edit self, count: Size) -> List<Int> {

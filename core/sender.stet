@@ -3,11 +3,11 @@
 must only panic explicitly
 
 import ./meter { Energy, Meter }
-import ./polar { max_force }
+import ./polar { Polar, max_force }
 import ./predictor { Predictor }
 import ./settings { Settings }
 import ./vector { Vector, zero }
-import ./wire { Message, Update }
+import ./wire { Message, Previous, Update }
 import ./zone { Zone }
 
 // A message has no room for a later tick, or for more credit. Make both ends again, with a new
@@ -37,6 +37,7 @@ pub unique type Sender {
 
   // What the receiver is guessing, if it has had every update.
   mirror: Predictor,
+  last_sent: Polar = polar.zero,
 }
   where last_force.fits(max_force),
     meter.given <= credited,
@@ -123,8 +124,10 @@ pub fn Sender.tick(edit self, force: Vector, motion: Vector, is_in_contact: Bool
       is_in_contact,
       force: polar.pack_any(force),
       credit: @credited,
+      previous: @previous(tick),
     }
 
+    @last_sent = update.force
     @mirror.apply(update)
     message = wire.encode(update)
     proof wire.updates_read_back(update)
@@ -132,6 +135,13 @@ pub fn Sender.tick(edit self, force: Vector, motion: Vector, is_in_contact: Bool
 
   @mirror.advance()
   message
+}
+
+// Returns the latest update, for the one on `tick` to carry, unless none is recent enough.
+fn Sender.previous(self, tick: u32) -> Previous {
+  last = @mirror.tick else return Previous {}
+  gap = u16.of(Int(tick) - last) else return Previous {}
+  Previous { gap, is_in_contact: @mirror.is_in_contact, force: @last_sent }
 }
 
 // Returns the simulation's work over the last tick. Taking the mean of the forces at its two ends

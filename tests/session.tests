@@ -568,3 +568,11 @@ test "losing the update of a step doesn't push harder than the step" {
     expect command.force.x <= 4992
   }
 }
+
+test "a line is drawn through updates that are up to 65,535 ticks apart, and then the guess holds" {
+  (gap, later_guess) = each((65_535, 201), (65_536, 200))
+  var link = Link.new(Settings { ..usual, timeout: 1 << 32 })
+  for _ in 0..gap { _ = link.tick(Vector { x: 100 }, Vector {}) }
+  for _ in 0..1000 { _ = link.tick(Vector { x: 200 }, Vector {}) }
+  expect link.receiver.tick(Vector {}).wanted == Vector { x: later_guess }
+}
