@@ -576,3 +576,34 @@ test "a line is drawn through updates that are up to 65,535 ticks apart, and the
   for _ in 0..1000 { _ = link.tick(Vector { x: 200 }, Vector {}) }
   expect link.receiver.tick(Vector {}).wanted == Vector { x: later_guess }
 }
+
+// Presses a wall of 2 for each unit of depth to 40,000 and lets it out, ten times.
+fn credit_after_hard_presses(speed_in: Int, speed_out: Int) -> Int {
+  var sender = Sender.new(usual), depths = List<Int>(), last = 0
+  for depth in 0..40_000 by speed_in { depths.push(depth) }
+  for back in 0..=40_000 by speed_out { depths.push(40_000 - back) }
+  for _ in 0..10 {
+    for depth in depths {
+      _ = sender.tick(Vector { x: 2 * depth }, Vector { x: last - depth }, depth > 0)
+      last = depth
+    }
+  }
+
+  sender.credited
+}
+
+test "a wall earns no credit by being pressed far past the force limit" {
+  (speed_in, speed_out) = each((200, 200), (800, 100))
+  expect credit_after_hard_presses(speed_in, speed_out) == 50_000_000
+}
+
+test "a motor above the force limit earns what one at the limit does, and is recorded" {
+  push = each(8000, 20_000)
+  var link = Link.new(usual)
+  for tick in 0..=100 {
+    _ = link.tick(Vector { x: push }, Vector { x: 100 * min(tick, 1) })
+  }
+
+  expect link.sender.credited == 130_000_000
+  expect link.receiver.take_overrides().any(entry => entry.limits.force) == (push > 8000)
+}
