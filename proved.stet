@@ -164,17 +164,28 @@ pub fn credit_is_earned(settings: Settings, zone: Zone, events: [Event]) -> Proo
   )
 }
 
-// A springy wall earns no credit, wherever in a tick the hand meets it or leaves it. The wall fills
-// all that's below 0. Its energy comes from its stiffness and depth, and not from any meter.
+// Says whether pressing a springy wall to `depth` takes at most `energy`, against a force that's
+// cut to `limit`. That's the area under a line that rises to the limit, and is level from there.
+spec fn is_pressed_within(energy: Int, stiffness: Int, depth: Int, limit: Int) -> Bool {
+  if stiffness * depth <= limit {
+    stiffness * depth * depth <= 2 * energy
+  } else {
+    limit * (2 * stiffness * depth - limit) <= 2 * stiffness * energy
+  }
+}
+
+// A springy wall earns no credit, wherever in a tick the hand meets it, leaves it or passes the
+// force limit. The wall fills all that's below 0. Its energy comes from its stiffness and depth,
+// and not from any meter.
 pub fn wall_earns_nothing(
   settings: Settings,
   stiffness: ForceSize,
   positions: [Position],
 ) -> ProofOnly<Bool> {
-  require every position in positions {
+  proved require every position in positions {
     position >= 0
-      or (stiffness * -position <= max_force
-        and stiffness * position * position <= 2 * settings.storage)
+      or (stiffness * -position <= vector.max_component
+        and is_pressed_within(settings.storage, stiffness, -position, settings.force_limit))
   }
 
   claim if succeeds { result }
@@ -186,11 +197,10 @@ pub fn wall_earns_nothing(
     invariant mirror_of(sender).is_in_contact == (last < 0)
 
     // The meter never holds less than the wall does.
-    invariant last >= 0 or stiffness * last * last <= 2 * meter_of(sender).stored
+    invariant last >= 0
+      or is_pressed_within(meter_of(sender).stored, stiffness, -last, settings.force_limit)
 
     force = Vector { x: stiffness * max(-position, 0) }
-    proof lemmas.square_grows(force.x, max_force)
-    prove capped(force) == force
     _ = sender.tick(force, Vector { x: position - last }, position < 0)
     last = position
   }

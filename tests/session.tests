@@ -607,3 +607,55 @@ test "a motor above the force limit earns what one at the limit does, and is rec
   expect link.sender.credited == 130_000_000
   expect link.receiver.take_overrides().any(entry => entry.limits.force) == (push > 8000)
 }
+
+fn times(v: Vector, n: Int) -> Vector { Vector { x: v.x * n, y: v.y * n, z: v.z * n } }
+
+test "no wall earns credit, at any slant or depth, while the storage holds the push" (seed: u64) {
+  var rng = random.new(seed)
+  normal = if rng.chance(0.3) { Vector { x: 1 } } else { any_vector(edit rng, 9) }
+  (stiffness, reach) = (any_scale(edit rng, 6), any_scale(edit rng, 15))
+  slope = F64(stiffness) * distance(normal, Vector {})
+  force_limit = rng.between(0, min(stiffness * reach * span(normal), 1_000_000))
+
+  // The hand leaps and creeps, along the wall as well as into it.
+  var positions = [Vector {}] + List<Vector>(), deepest = 0
+  for at in 0..300 {
+    (last, step) = (positions[at], any_vector(edit rng, reach / 16 + 1))
+    near = Vector { x: last.x + step.x, y: last.y + step.y, z: last.z + step.z }
+    positions.push(if rng.chance(0.1) { any_vector(edit rng, reach) } else { near })
+    deepest = max(deepest, -work(normal, positions[at + 1]))
+  }
+
+  // The storage is only just enough for the work against the cut force.
+  full = slope * F64(deepest)
+  cut = min(full, F64(force_limit))
+  push = if full == 0.0 { 0.0 } else { cut * (full - cut / 2.0) * F64(stiffness) / slope.powi(2) }
+  storage = push.ceil().to_int() else panic("it's finite")
+  var sender = Sender.new(Settings { ..usual, force_limit, storage }), last = Vector {}
+  for position in positions {
+    depth = max(-work(normal, position), 0)
+    motion = Vector { x: position.x - last.x, y: position.y - last.y, z: position.z - last.z }
+    _ = sender.tick(times(normal, stiffness * depth), motion, depth > 0)
+    last = position
+  }
+
+  expect sender.credited == usual.opening_credit
+}
+
+test "no simulation earns more or less for going past the force limit" (seed: u64) {
+  var rng = random.new(seed)
+
+  // These have whole lengths, so that a force can be exactly at the limit.
+  (direction, size) = each((Vector { x: 1 }, 1), (Vector { x: 2, y: -3, z: 6 }, 7))
+  top = any_scale(edit rng, 17)
+  settings = Settings { ..any_settings(edit rng), force_limit: top * size }
+  var strong = Sender.new(settings), cut = Sender.new(settings), is_in_contact = false
+  for _ in 0..300 {
+    if rng.chance(0.1) { is_in_contact = not is_in_contact }
+    n = rng.between(-top, top) * any_scale(edit rng, 10)
+    motion = any_vector(edit rng, settings.max_speed)
+    _ = strong.tick(times(direction, n), motion, is_in_contact)
+    _ = cut.tick(times(direction, n.clamp(-top, top)), motion, is_in_contact)
+    expect strong.credited == cut.credited
+  }
+}
