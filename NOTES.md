@@ -11,9 +11,8 @@
   stays limp until the game grants some, and nothing tells the sender that it should.
 - **What does the sender credit?** Taken as an opening amount, what the simulation gives out beyond
   what the player put into it, and whatever the game grants.
-- **Should the sender meter only what the player could have felt?** It meters the simulation's own
-  force, even past the force limit or while the link is down. So a wall that's pressed very hard earns
-  credit, and a motor can go unpaid after a push that the handle never resisted.
+- **Should the sender meter only what the player could have felt?** It meters even while the link is
+  down, so a motor can go unpaid after a push that the handle never resisted.
 - **Should a spring that isn't linear earn nothing too?** The mean of two forces can overstate its
   work. Always taking the lesser would stop that, but would underpay motors whose force varies.
 - **Should credit be sent as soon as it's needed?** It waits for a message, so a motor that starts up
@@ -31,16 +30,18 @@
 6. The force doesn't jump, unless a safety limit makes it.
 7. Whenever a limit changes what I feel, the record says so.
 8. Once an update is accepted, no earlier loss changes what the handle guesses.
+9. Pressing a plain wall past the force limit earns no credit, while `storage` holds my push.
 
 ## Other rules that a user would notice
 - The first tick of a session always sends an update.
 - A guess follows the line through the latest update and the one that was sent before it, for at most
   twice the gap between them, and by at most half of the latest force. It follows no line across a
   change of contact, or a gap of over 65,535 ticks.
-- A simulated force above 1,000,000 is metered as that much in the same direction. It's sent as
-  1,003,520, so that every force limit acts on it, and the record's error is measured from there.
-- The simulation's work over a tick goes by the mean of the forces at its two ends. If contact changed
-  in that tick, it goes by the one that gives the player less.
+- A simulated force above 1,000,000 is sent as 1,003,520 in the same direction, so that every force
+  limit acts on it, and the record's error is measured from there.
+- The simulation's work over a tick goes by the mean of the forces at its two ends, each cut to the
+  force limit. It goes by the one that gives the player less if contact changed in that tick, or if
+  the force rose to the limit while the player pressed into it. A cut is rounded against the player.
 - Credit travels only with updates and heartbeats, rounded down to a multiple of 1,024.
 - The receiver holds back half of the opening credit. As its balance nears that, the force is capped
   like a spring that reaches the force limit in four ticks at top speed. Below it, a resting hand feels

@@ -71,9 +71,10 @@ delivers, and whatever you add with `sender.grant(energy)`. So a motor earns cre
 springy wall doesn't. The extra energy that delay and prediction would give that wall runs out, and
 the force then eases off early as the player backs out. A little damping in the wall avoids that.
 
-The sender meters the simulation's force, and not what the player felt. So a wall does earn credit if
-it holds more than `storage`, as it may when it's pressed far past `force_limit`. It can also earn
-some if its stiffness varies with depth, or if `is_in_contact` doesn't change as it's met and left.
+The sender meters the simulation's force as cut to `force_limit`, so a motor above the limit earns
+what one at the limit would. A wall does earn credit if the work against that cut force is more than
+`storage`. It can also earn some if its stiffness varies with depth, or if `is_in_contact` doesn't
+change as it's met and left.
 
 `receiver.account` has `credited`, `delivered()`, `stored()` and `balance()`.
 
@@ -99,9 +100,11 @@ that none is altered, that each command is applied until the next, and that your
 - A faster handle is charged in full, and the force is zero until the debt is covered. So debts never
   add up: the most that's owed is one tick's force times the distance beyond `max_speed`.
 - The credit is exactly the opening amount, the grants and what the sender's meter says that the
-  simulation delivered, on all three axes. The meter sees the force only once a tick.
-- A plain springy wall that holds no more than `storage` earns nothing, however it's pressed and left.
-  That's proved for a wall across the x axis, and tested for a slanted one.
+  simulation delivered, on all three axes. The meter sees the force only once a tick, and cuts it to
+  `force_limit`.
+- A plain springy wall earns nothing, however far past the limit it's pressed and however it's left,
+  while the work against its cut force fits in `storage`. That's proved for a wall across the x axis,
+  and tested for a slanted one.
 
 **Force.** These hold whatever bytes and motions the receiver is given.
 - No command is longer than `force_limit`.
@@ -143,6 +146,7 @@ running out of memory isn't covered.
   the sender to the command, but don't say that it's near the simulation's.
 - How the guess moves between updates. It's proved to start at the update, to depend on that message
   alone, and to be the same at both ends of a perfect link.
+- That a motor above the force limit earns just what one at the limit would.
 - That a force or a step that's cut keeps its direction, and that the rate and energy limits take no
   more than they must.
 - That a force whose spare credit has run out doesn't buzz under a resting hand, and comes back when

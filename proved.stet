@@ -3,13 +3,13 @@
 
 import ./core/lemmas
 import ./core/meter { Energy }
-import ./core/polar { capped, max_force }
+import ./core/polar { capped }
 import ./core/predictor { max_ticks }
 import ./core/receiver { Receiver, is_recovering, overrides_of, predictor_of, seen_in }
 import ./core/record { Limits, Override, Seen, is_noted, reports }
 import ./core/sender { Sender, has_settings, last_force_of, meter_of, mirror_of }
 import ./core/settings { ForceSize, Settings }
-import ./core/vector { Vector, zero }
+import ./core/vector { Vector, cut_work, zero }
 import ./core/wire { Message }
 import ./core/zone { Zone }
 
@@ -129,6 +129,7 @@ pub fn credit_is_earned(settings: Settings, zone: Zone, events: [Event]) -> Proo
   spec var is_passive = true
   for event in events {
     // The rule holds after every event, because the sender's meter keeps step with the tally.
+    invariant has_settings(sender, settings)
     invariant sender.credited == settings.opening_credit + granted + tally.delivered
     invariant meter_of(sender).stored == tally.stored and meter_of(sender).given == tally.delivered
     invariant last_force_of(sender) == force and mirror_of(sender).is_in_contact == was_in_contact
@@ -137,9 +138,11 @@ pub fn credit_is_earned(settings: Settings, zone: Zone, events: [Event]) -> Proo
     match event {
       :simulate(next, motion, is_in_contact) => {
         _ = sender.tick(next, motion, is_in_contact) catch _ { continue }
-        spec before = work_of(force, motion)
-        spec after = work_of(capped(next), motion)
-        spec work = if is_in_contact == was_in_contact {
+        spec limit = settings.force_limit
+        spec before = cut_work(force, motion, limit)
+        spec after = cut_work(next, motion, limit)
+        spec is_pressed_to_limit = after < 0 and force.size() < limit <= next.size()
+        spec work = if is_in_contact == was_in_contact and not is_pressed_to_limit {
           (before + after).floor_div(2)
         } else {
           min(before, after)
@@ -147,7 +150,7 @@ pub fn credit_is_earned(settings: Settings, zone: Zone, events: [Event]) -> Proo
 
         spec tally = tally.after(work, settings.storage)
         spec is_passive = is_passive and 0 <= -tally.net <= settings.storage
-        spec force = capped(next)
+        spec force = next
         spec was_in_contact = is_in_contact
       }
       :grant(energy) => {
@@ -201,11 +204,80 @@ pub fn wall_earns_nothing(
       or is_pressed_within(meter_of(sender).stored, stiffness, -last, settings.force_limit)
 
     force = Vector { x: stiffness * max(-position, 0) }
-    _ = sender.tick(force, Vector { x: position - last }, position < 0)
+    motion = Vector { x: position - last }
+    proof cut_is_exact(last_force_of(sender), motion, settings.force_limit)
+    proof cut_is_exact(force, motion, settings.force_limit)
+    proof meter_keeps_up(stiffness, settings.force_limit, meter_of(sender).stored, -last, -position)
+    _ = sender.tick(force, motion, position < 0)
     last = position
   }
 
   proof_only(sender.credited == settings.opening_credit)
+}
+
+proof fn cut_is_exact(force: Vector, motion: Vector, limit: ForceSize) {
+  require force.x >= 0, force.y == 0, force.z == 0
+  claim force.size() == force.x
+  claim cut_work(force, motion, limit) == min(force.x, limit) * motion.x
+}
+
+// What's metered on the way from one depth to another leaves enough for the second.
+proof fn meter_keeps_up(stiffness: Int, limit: Int, stored: Int, from: Int, to: Int) {
+  require stiffness >= 0, limit >= 0, stored >= 0
+  require from <= 0 or is_pressed_within(stored, stiffness, from, limit)
+
+  spec first = stiffness * max(from, 0)
+  spec second = stiffness * max(to, 0)
+  spec before = min(first, limit) * (from - to)
+  spec after = min(second, limit) * (from - to)
+  spec work = if (from > 0) != (to > 0) or (after < 0 and first < limit <= second) {
+    min(before, after)
+  } else {
+    (before + after).floor_div(2)
+  }
+
+  claim work <= stored
+  claim to <= 0 or is_pressed_within(stored - work, stiffness, to, limit)
+
+  // It's easier in terms of forces, so each depth and energy is multiplied by the stiffness.
+  if stiffness > 0 and to > 0 {
+    end = min(second, limit)
+    area_is_energy(stored, stiffness, max(from, 0), limit)
+    area_is_energy(stored - work, stiffness, to, limit)
+    if from <= 0 {
+      lemmas.product_grows(from - to, -to, end)
+      lemmas.product_grows(work, end * -to, stiffness)
+    } else if first < limit <= second {
+      lemmas.product_grows(work, after, stiffness)
+      lemmas.square_grows(0, limit - first)
+    } else {
+      lemmas.product_grows(2 * work, before + after, stiffness)
+      mean_is_within_area(first, second, limit)
+    }
+
+    prove 2 * stiffness * work <= area(first, limit) - area(second, limit)
+  }
+}
+
+// A wall's energy when it pushes with `force`, times twice its stiffness.
+spec fn area(force: Int, limit: Int) -> Int {
+  if force <= limit { force * force } else { limit * (2 * force - limit) }
+}
+
+// The mean of two cut forces never favors the player, unless the force rose to the limit.
+proof fn mean_is_within_area(first: Int, second: Int, limit: Int) {
+  require not (first < limit <= second)
+  claim (min(first, limit) + min(second, limit)) * (first - second)
+    <= area(first, limit) - area(second, limit)
+
+  if second < limit <= first { lemmas.product_grows(second, limit, first - limit) }
+}
+
+proof fn area_is_energy(energy: Int, stiffness: Int, depth: Int, limit: Int) {
+  require stiffness > 0, depth >= 0, limit >= 0
+  claim is_pressed_within(energy, stiffness, depth, limit)
+    == (area(stiffness * depth, limit) <= 2 * stiffness * energy)
+  claim area(stiffness * depth, limit) >= 0
 }
 
 pub type Position = Int where -500_000_000 <= it <= 500_000_000

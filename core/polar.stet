@@ -27,7 +27,7 @@ pub data Polar { size: SizeCode, u: Coordinate, v: Coordinate }
 
 pub const zero = Polar { size: 0, u: 0, v: 0 }
 
-// A simulated force, as it's metered and compared with the guess.
+// A simulated force, as it's compared with the guess.
 pub spec fn capped(force: Vector) -> Vector { force.limited(max_force) }
 
 // Packs a force of any size. One that's over `max_force` gets the first size that's over it too, so

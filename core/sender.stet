@@ -6,7 +6,7 @@ import ./meter { Energy, Meter }
 import ./polar { Polar, max_force }
 import ./predictor { Predictor }
 import ./settings { Settings }
-import ./vector { Vector, zero }
+import ./vector { Vector, cut_work, zero }
 import ./wire { Message, Previous, Update }
 import ./zone { Zone }
 
@@ -38,10 +38,7 @@ pub unique type Sender {
   // What the receiver is guessing, if it has had every update.
   mirror: Predictor,
   last_sent: Polar = polar.zero,
-}
-  where last_force.fits(max_force),
-    meter.given <= credited,
-    if mirror.tick is some(last) { last < ticks }
+} where meter.given <= credited, if mirror.tick is some(last) { last < ticks }
 
 pub fn Sender.new(settings: Settings, zone: Zone = Zone {}) -> Sender {
   Sender {
@@ -84,9 +81,9 @@ pub fn Sender.tick(edit self, force: Vector, motion: Vector, is_in_contact: Bool
   }
 
   // The last tick's work is metered, and what the meter doesn't hold is credited.
-  spec work = (old self).work(force.limited(max_force), motion, is_in_contact)
+  spec work = (old self).work(force, motion, is_in_contact)
   claim if succeeds {
-    @last_force == force.limited(max_force)
+    @last_force == force
       and @meter.stored == min(max(old @meter.stored - work, 0), @settings.storage)
       and @credited == old @credited + max(work - old @meter.stored, 0)
   }
@@ -110,11 +107,10 @@ pub fn Sender.tick(edit self, force: Vector, motion: Vector, is_in_contact: Bool
   }
 
   tick = u32.of(@ticks) else fail :out_of_ticks
+  @credit_work(force, motion, is_in_contact)
 
   // No force limit is higher than this, so the receiver would cut off the rest anyway.
-  wanted = force.limited(max_force)
-  @credit_work(wanted, motion, is_in_contact)
-  is_due = @needs_update(wanted, motion, is_in_contact)
+  is_due = @needs_update(force.limited(max_force), motion, is_in_contact)
   @ticks += 1
   var message: Message? = none
   if is_due {
@@ -144,22 +140,26 @@ fn Sender.previous(self, tick: u32) -> Previous {
   Previous { gap, is_in_contact: @mirror.is_in_contact, force: @last_sent }
 }
 
-// Returns the simulation's work over the last tick. Taking the mean of the forces at its two ends
-// is exact for a spring, which would otherwise seem to give back more than it took.
+// Returns the simulation's work over the last tick, with its force cut to the force limit. Taking
+// the mean of the forces at its two ends is exact for a spring, which would otherwise seem to give
+// back more than it took.
 fn Sender.work(self, force: Vector, motion: Vector, is_in_contact: Bool) -> Int {
-  require force.fits(max_force)
-
-  (before, after) = (@last_force.dot(motion), force.dot(motion))
+  limit = @settings.force_limit
+  (before, after) = (cut_work(@last_force, motion, limit), cut_work(force, motion, limit))
 
   // A contact may have begun or ended anywhere in the tick, so only the lesser work is certain.
   if is_in_contact != @mirror.is_in_contact { return min(before, after) }
+
+  // A spring that's pressed to the limit may have got there early, and taken more than the mean.
+  if after < 0 and force.reaches(limit) and not @last_force.reaches(limit) {
+    return min(before, after)
+  }
+
   (before + after).floor_div(2)
 }
 
 fn Sender.credit_work(edit self, force: Vector, motion: Vector, is_in_contact: Bool)
     fails SessionOver {
-  require force.fits(max_force)
-
   var counted = @meter
   counted.count(@work(force, motion, is_in_contact), @settings.storage)
   @credited = Energy.of(@credited + counted.given - @meter.given) else fail :out_of_credit

@@ -117,10 +117,16 @@ test "work is counted on every axis, and a force across the motion does none" {
 }
 
 test "a runaway force earns only what the largest would" {
-  var sender = Sender.new(Settings { ..usual, opening_credit: 0 })
+  var sender = Sender.new(Settings { ..usual, force_limit: max_force, opening_credit: 0 })
   runaway = Vector { y: -600_000_000, z: 800_000_000 }
   for moved in [still, Vector { y: -1, z: 2 }] { _ = sender.tick(runaway, moved, true) }
   expect sender.credited == 600_000 + 2 * 800_000
+}
+
+test "a motor that starts at the force limit or above it earns the mean of that tick" {
+  var sender = Sender.new(Settings { ..usual, opening_credit: 0 })
+  _ = sender.tick(Vector { x: each(20_000, 90_000) }, Vector { x: 10 }, false)
+  expect sender.credited == 10_000 * 10
 }
 
 test "a session ends before its credit would wrap around" {

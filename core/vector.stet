@@ -173,6 +173,56 @@ internal fn Vector.limited(self, limit: Component) -> Vector {
   shorter
 }
 
+// Returns the work that `force` does over `motion` if it's cut to `limit`, rounded down. It cuts
+// the work, since `limited` turns a slanted force slightly, which a hand could gain from by
+// sliding.
+pub fn cut_work(force: Vector, motion: Vector, limit: Component) -> Int {
+  require limit >= 0
+  claim result.abs() <= limit * motion.span()
+
+  // It's the work times the limit over the force's length, apart from rounding.
+  spec whole = force.dot(motion) * limit
+  spec length = force.size()
+  claim if force.is_within(limit) {
+    result == force.dot(motion)
+  } else {
+    min(result * length, result * (length + 1)) <= whole
+      and whole < max((result + 1) * length, (result + 1) * (length + 1))
+  }
+
+  work = force.dot(motion)
+  if force.is_within(limit) {
+    proof work_is_within(force, motion, limit)
+    return work
+  }
+
+  // The length is rounded whichever way gives the player less.
+  size = if work < 0 { force.size() } else { (force.dot(force) - 1).isqrt() + 1 }
+  proof work_is_within(force, motion, size)
+  proof lemmas.product_grows(work.abs(), size * motion.span(), limit)
+  work.mul_div(limit, size, :floor) else never
+}
+
+proof fn work_is_within(force: Vector, motion: Vector, size: Int) {
+  require size >= 0, force.dot(force) < (size + 1) * (size + 1)
+  claim force.dot(motion).abs() <= size * motion.span()
+
+  lemmas.root_bounds(force.x, size)
+  lemmas.root_bounds(force.y, size)
+  lemmas.root_bounds(force.z, size)
+  lemmas.product_grows(force.x.abs(), size, motion.x.abs())
+  lemmas.product_grows(force.y.abs(), size, motion.y.abs())
+  lemmas.product_grows(force.z.abs(), size, motion.z.abs())
+}
+
+// Says whether the exact length is at least `limit`.
+internal fn Vector.reaches(self, limit: Component) -> Bool {
+  require limit >= 0
+  claim result == (@size() >= limit)
+
+  @dot(self) >= limit * limit
+}
+
 // Cutting the end of a step to the limit adds at most three units to the step, and leaves it within
 // three of the limit.
 internal proof fn limiting_is_gentle(start: Vector, end: Vector, limit: Component, step: Int) {

@@ -22,3 +22,16 @@ test "limiting keeps the direction, and takes off no more than it must" (v: Vect
 }
 
 test "no length is within a negative limit" { expect not Vector { x: 3 }.is_within(-5) }
+
+test "cut work is never over the exact amount, and is short by only its rounding" (
+  force: Vector,
+  motion: Vector,
+  n: Component,
+) {
+  limit = n.abs()
+  length = F64(force.dot(force)).sqrt()
+  exact = F64(force.dot(motion)) * if length <= F64(limit) { 1.0 } else { F64(limit) / length }
+  shortfall = exact - F64(cut_work(force, motion, limit))
+  float_error = 4.0 * F64.epsilon() * exact.abs()
+  expect -float_error <= shortfall <= 1.0 + exact.abs() / max(length.floor(), 1.0) + float_error
+}

@@ -173,8 +173,8 @@ test "a handle that's too fast overdraws for one tick, and is limp while in debt
 
 test "those sessions do get into debt, and out of it" {
   var recoveries = 0
-  for seed in 0..100 { recoveries += check_jerky_session(u64(seed)) }
-  expect recoveries >= 10
+  for seed in 0..300 { recoveries += check_jerky_session(u64(seed)) }
+  expect recoveries >= 30
 }
 
 test "after a long push, the storage comes back, and no more without credit" {
@@ -195,6 +195,14 @@ test "after a long push, the storage comes back, and no more without credit" {
   expect storage < had_back <= storage + settings.opening_credit
 }
 
+// Returns the work of a force that's cut to `limit`, with every rounding against the player.
+fn cut_work(force: Vector, motion: Vector, limit: Int) -> Int {
+  size = distance(force, Vector {})
+  if size <= F64(limit) { return work(force, motion) }
+  rounded = if work(force, motion) < 0 { size.floor() } else { size.ceil() }
+  (work(force, motion) * limit).floor_div(rounded.to_int() else panic("it's finite"))
+}
+
 test "the credit at both ends is the opening amount, the grants and the output" (seed: u64) {
   var rng = random.new(seed)
   settings = any_settings(edit rng)
@@ -212,8 +220,11 @@ test "the credit at both ends is the opening amount, the grants and the output" 
     (last, was_touching) = (scene.force, scene.is_touching)
     scene.step(edit rng)
     motion = any_vector(edit rng, 2 * settings.max_speed)
-    (before, after) = (work(last, motion), work(scene.force, motion))
-    stored -= if scene.is_touching == was_touching {
+    limit = settings.force_limit
+    (before, after) = (cut_work(last, motion, limit), cut_work(scene.force, motion, limit))
+    is_pressed_to_limit =
+      after < 0 and distance(last, Vector {}) < F64(limit) <= distance(scene.force, Vector {})
+    stored -= if scene.is_touching == was_touching and not is_pressed_to_limit {
       (before + after) >> 1
     } else {
       min(before, after)
@@ -593,7 +604,7 @@ fn credit_after_hard_presses(speed_in: Int, speed_out: Int) -> Int {
 }
 
 test "a wall earns no credit by being pressed far past the force limit" {
-  (speed_in, speed_out) = each((200, 200), (800, 100))
+  (speed_in, speed_out) = each((200, 200), (800, 100), (2500, 10), (40_000, 100))
   expect credit_after_hard_presses(speed_in, speed_out) == 50_000_000
 }
 
