@@ -670,3 +670,72 @@ test "no simulation earns more or less for going past the force limit" (seed: u6
     expect strong.credited == cut.credited
   }
 }
+
+const steady = Vector { x: 6000 }
+
+// Returns a link whose handle has had the heartbeats up to tick 75 and is about to make its tick
+// `arrival`, and the heartbeats of ticks 100, 125 and 150, which were held up.
+fn link_after_holdup(arrival: Int) -> (Link, List<Message>) {
+  var link = Link.new(usual), held = List<Message>()
+  for _ in 0..100 { _ = link.tick(steady, Vector {}) }
+  for _ in 100..=150 {
+    if link.sender.tick(steady, Vector {}, true) is some(message) { held.push(message) }
+  }
+
+  for _ in 100..arrival { _ = link.receiver.tick(Vector {}) }
+  (link, held)
+}
+
+fn expect_limp(edit receiver: Receiver) {
+  for _ in 0..300 {
+    command = receiver.tick(Vector {})
+    expect command.force == Vector {} and command.limits.silence and not command.is_in_contact
+  }
+}
+
+test "a message that's held up for less than the timeout is accepted" {
+  var (link, held) = link_after_holdup(199)
+  expect link.receiver.receive(held[0]) == :accepted
+}
+
+test "a message that's held up for the timeout or longer leaves the handle limp" {
+  var (link, held) = link_after_holdup(each(200, 60_100))
+  receipt = link.receiver.receive(held[0])
+  expect_limp(edit link.receiver)
+  expect receipt.name == "late"
+}
+
+test "so do several that arrive together" {
+  var (link, held) = link_after_holdup(60_100)
+  var receipts = List<Text>()
+  for message in held { receipts.push(link.receiver.receive(message).name) }
+  expect_limp(edit link.receiver)
+  expect receipts == ["late", "late", "late"]
+}
+
+test "a paused simulation resumes after half of the timeout, and its force comes back slowly" {
+  var link = Link.new(usual)
+  for _ in 0..100 { _ = link.tick(steady, Vector {}) }
+  for _ in 0..5000 { _ = link.receiver.tick(Vector {}) }
+  for tick in 100..400 {
+    if link.sender.tick(steady, Vector {}, true) is some(message) {
+      expect link.receiver.receive(message).name == if tick < 150 { "late" } else { "accepted" }
+    }
+
+    // 6000 is sent as 6016, which comes back in 51 even steps.
+    command = link.receiver.tick(Vector {})
+    expect (command.force.x - 6016 * (tick - 149).clamp(0, 51) / 51).abs() <= 3
+    expect command.limits.silence == (tick < 200)
+  }
+}
+
+test "the first message after a long outage is on time" {
+  var link = Link.new(usual)
+  for tick in 0..5100 {
+    link.is_up = tick < 100
+    _ = link.tick(steady, Vector {})
+  }
+
+  message = link.sender.tick(steady, Vector {}, true) else panic("a heartbeat is due")
+  expect link.receiver.receive(message) == :accepted
+}
