@@ -299,6 +299,32 @@ pub fn force_after_silence(edit receiver: Receiver, ticks: [(List<u8>, Vector)])
   force
 }
 
+// Says whether a message that comes `ticks` after another has lost `timeout` or more on the way.
+spec fn is_held_up(message: [u8], other: [u8], ticks: Int, timeout: Int) -> Bool {
+  wire.decode(message) is some(update)
+    and wire.decode(other) is some(earlier)
+    and ticks - (Int(update.tick) - earlier.tick) >= timeout
+}
+
+// Whatever state a receiver was in before its last good message, a late one doesn't make it push
+// once it has gone limp, and nor do any number that arrive together.
+pub fn force_after_late_messages(
+  edit receiver: Receiver,
+  last_good: Message,
+  silence: [Vector],
+  late: [Message],
+  motion: Vector,
+) -> Vector? {
+  spec timeout = old receiver.settings.timeout
+  spec are_late = every message in late { is_held_up(message, last_good, silence.size, timeout) }
+  claim if silence.size >= timeout and are_late and result is some(force) { force == zero }
+
+  if receiver.receive(last_good) != :accepted { return none }
+  for moved in silence { _ = receiver.tick(moved) }
+  for message in late { _ = receiver.receive(message) }
+  receiver.tick(motion).force
+}
+
 // Whatever state a sender is in, and whatever the forces are, a change of contact sends an update.
 pub fn contact_is_sent(
   edit sender: Sender,

@@ -60,6 +60,29 @@ fn Scene.step(edit self, edit rng: random.Rng) {
   }
 }
 
+// A message, by the tick that sent it and the handle's tick that it arrived before.
+data Arrival { sent: Int, arrived: Int }
+
+// A plain model of which messages get in.
+type Door { timeout: Int, accepted: Arrival? = none, run: List<Arrival> = [] }
+
+// Returns the name of the receipt.
+fn Door.answer(edit self, now: Arrival) -> Text {
+  if @accepted is some(last) {
+    if now.sent <= last.sent { return "stale" }
+    if now.arrived - last.arrived >= now.sent - last.sent + @timeout {
+      if @run.any(earlier => earlier.sent >= now.sent) { return "late" }
+      if @run.all(earlier => now.arrived - earlier.arrived >= @timeout) { @run.clear() }
+      @run.push(now)
+      if now.arrived - @run[0].arrived < @timeout / 2 { return "late" }
+    }
+  }
+
+  @accepted = now
+  @run.clear()
+  "accepted"
+}
+
 // One tick at the handle. The motion is what came before the command.
 data Step { motion: Vector, command: Command, quiet_ticks: Int, credited: Int, account: Account }
 
@@ -73,10 +96,10 @@ fn rough_session(
   jerk_chance: F64 = 0.0,
 ) -> List<Step> {
   var sender = Sender.new(settings), scene = Scene { scale: settings.force_limit }
-  var sent = List<Message>(), newest = -1, steps = List<Step>()
+  var sent = List<(Int, Message)>(), door = Door { timeout: settings.timeout }, steps = List<Step>()
   var is_up = true, heading = 0, quiet_ticks = 0, last = Vector {}
   top = settings.max_speed
-  for _ in 0..400 {
+  for tick in 0..400 {
     if rng.chance(0.02) { is_up = not is_up }
     if rng.chance(0.05) { heading = rng.between(-1, 1) }
     if rng.chance(0.01) { sender.grant(settings.force_limit * top) }
@@ -86,14 +109,15 @@ fn rough_session(
     // The simulation sees another motion altogether, as it would behind a long delay.
     scene.step(edit rng)
     if sender.tick(scene.force, any_vector(edit rng, top / 8), scene.is_touching) is some(message) {
-      sent.push(message)
+      sent.push((tick, message))
     }
 
     if is_up and rng.chance(0.6) {
       late_by = min(any_scale(edit rng, 3), sent.size)
-      at = sent.size - late_by
-      expect receiver.receive(sent[at]) == if at > newest { :accepted } else { :stale }
-      if at > newest { (newest, quiet_ticks) = (at, 0) }
+      (sent_at, message) = sent[sent.size - late_by]
+      receipt = receiver.receive(message)
+      expect receipt.name == door.answer(Arrival { sent: sent_at, arrived: tick })
+      if receipt == :accepted { quiet_ticks = 0 }
     }
 
     speed = if rng.chance(jerk_chance) { top + top * any_scale(edit rng, 9) / 8 } else { top }
@@ -738,4 +762,47 @@ test "the first message after a long outage is on time" {
 
   message = link.sender.tick(steady, Vector {}, true) else panic("a heartbeat is due")
   expect link.receiver.receive(message) == :accepted
+}
+
+test "whatever the pauses and delays, just the right messages get in, and no other is felt" (
+  seed: u64,
+) {
+  var rng = random.new(seed)
+  settings = Settings { ..any_settings(edit rng), timeout: rng.between(4, 24) }
+  var link = Link.new(settings), door = Door { timeout: settings.timeout }
+  var scene = Scene { scale: settings.force_limit }, sent = List<(Int, Message)>()
+  var is_paused = false, next = 0, quiet_ticks = 0
+  pace = 0.05 + rng.float() * 0.6
+  for tick in 0..500 {
+    if rng.chance(0.05) { is_paused = not is_paused }
+    if not is_paused or tick == 0 {
+      scene.step(edit rng)
+      link.sender.grant(1024)
+      if link.sender.tick(scene.force, Vector {}, scene.is_touching) is some(message) {
+        sent.push((link.sender.ticks - 1, message))
+      }
+    }
+
+    // The link works through its backlog, with repeats and gaps, and sometimes catches up.
+    while rng.chance(pace) {
+      next = if rng.chance(0.05) { sent.size } else { next + rng.between(-1, 2) }
+      next = next.clamp(0, sent.size - 1)
+      (sent_at, message) = sent[next]
+      credited = link.receiver.account.credited
+      receipt = link.receiver.receive(message)
+      expect receipt.name == door.answer(Arrival { sent: sent_at, arrived: tick })
+      if receipt == :accepted {
+        quiet_ticks = 0
+      } else {
+        expect link.receiver.account.credited == credited
+      }
+    }
+
+    command = link.receiver.tick(Vector {})
+    quiet_ticks += 1
+    expect link.receiver.quiet_ticks() == quiet_ticks
+    if quiet_ticks >= settings.timeout {
+      expect command.force == Vector {} and command.limits.silence and not command.is_in_contact
+    }
+  }
 }
