@@ -18,8 +18,9 @@
 - **Should credit be sent as soon as it's needed?** It waits for a message, so a motor that starts up
   can stutter for a moment on a perfect link, unless the game grants ahead.
 - **What does the link do?** Taken to lose, delay, repeat and reorder whole messages, but not to
-  alter them, as with UDP. There's no checksum or authentication. A message is obeyed however late it
-  is, if it's the newest.
+  alter them, as with UDP. There's no checksum or authentication.
+- **Does a late message that isn't newer begin a new run, if it comes after a long gap?** Taken as
+  no. It leaves the run as it is, so a repeat of an old message never helps to wake the handle.
 
 ## Rules that must always hold
 1. The handle never gives me more energy than the sender has credited.
@@ -31,6 +32,7 @@
 7. Whenever a limit changes what I feel, the record says so.
 8. Once an update is accepted, no earlier loss changes what the handle guesses.
 9. Pressing a plain wall past the force limit earns no credit, while `storage` holds my push.
+10. A late message on its own never makes a limp handle push.
 
 ## Other rules that a user would notice
 - The first tick of a session always sends an update.
@@ -59,3 +61,4 @@
 - A session ends after 2^32 ticks (49 days at 1 kHz), or at 2^50 of credit (1.1 MJ). The sender then
   fails with `SessionOver`.
 - A receiver's counts of ticks stop at 2^56 (two million years at 1 kHz), and it carries on working.
+  Only after a single silence of that length can a paused simulation no longer resume.

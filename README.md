@@ -84,9 +84,25 @@ the `limits` that acted: `force`, `change`, `energy`, `speed` (the handle exceed
 `silence`. `take_overrides()` returns the runs of such ticks since you last asked, with each one's
 worst error. After 128 runs, the rest are merged into the last, which is marked `is_merged`.
 
-`receive` returns `:accepted`, `:stale`, `:other_session` or `:malformed`. The link may lose, delay,
-repeat or reorder messages, but there's no checksum, so it mustn't alter them. core/wire.stet
+## The link
+`receive` returns `:accepted`, `:stale`, `:late`, `:other_session` or `:malformed`. The link may lose,
+delay, repeat or reorder messages, but there's no checksum, so it mustn't alter them. core/wire.stet
 describes the format.
+
+A newer message is late if the handle has counted at least `timeout` more ticks than the sender has
+since the last one that was accepted. It brings no force, contact or credit, and doesn't end the
+silence. So that a paused simulation can resume, a late message is accepted after all if it ends a
+run of late ones that began at least `timeout / 2` ticks earlier. Each message in a run is newer than
+the one before, and arrives less than `timeout` after it. One that isn't newer leaves the run as it
+is, one after a longer gap begins a new run, and any accepted message ends it.
+
+The two ends share no clock, so this can't see:
+- How late a session's first accepted message is, or a delay that has been there from the start.
+- A delay that grows by less than `timeout` from one accepted message to the next, however long it
+  gets. A message that's held up by just under `timeout` can still wake a limp handle.
+- Old messages that trickle in over `timeout / 2` ticks or more, which look like a simulation that
+  has resumed. Two are enough, and later ones are then measured from the one that was accepted.
+- Time during which `Receiver.tick` wasn't called.
 
 ## What's proved
 The laws about whole sessions are in proved.stet, and the rest are on the functions in core/.
@@ -134,8 +150,11 @@ that none is altered, that each command is applied until the next, and that your
 - The zone is the formula above, less under 2 for rounding, with the force and the speed rounded down.
   It never narrows as either grows.
 - A message reads back as it was written, with its credit rounded down. It's accepted just if it's
-  well formed, of this session and newer than the rest. Its force, contact and credit then take
-  effect, and otherwise nothing changes.
+  well formed, of this session, newer than the last one accepted, and either on time or the end of a
+  long enough run. Its force, contact and credit then take effect. A late one changes only the run,
+  and any other changes nothing.
+- A late message on its own doesn't make a limp handle push, and nor do any number that arrive between
+  the same two ticks.
 
 **The loop.** No call into the package can panic, so your program can say `must not panic` too.
 `Sender.tick`, `Receiver.receive` and `Receiver.tick` don't allocate. `take_overrides` does, and
@@ -152,6 +171,7 @@ running out of memory isn't covered.
 - That a force whose spare credit has run out doesn't buzz under a resting hand, and comes back when
   it's pressed. That needs sensor noise to be well under `max_speed / 8`.
 - That a force comes back slowly after a silence.
+- How a run of late messages is kept track of, and so that a paused simulation does resume.
 - That each limit is named when several act on one tick, and that `force` is named for any simulated
   force that's well over the limit.
 

@@ -5,7 +5,7 @@ import ./core/lemmas
 import ./core/meter { Energy }
 import ./core/polar { capped }
 import ./core/predictor { max_ticks }
-import ./core/receiver { Receiver, is_recovering, overrides_of, predictor_of, seen_in }
+import ./core/receiver { Receiver, is_recovering, late_run_of, overrides_of, predictor_of, seen_in }
 import ./core/record { Limits, Override, Seen, is_noted, reports }
 import ./core/sender { Sender, has_settings, last_force_of, meter_of, mirror_of }
 import ./core/settings { ForceSize, Settings }
@@ -320,8 +320,25 @@ pub fn force_after_late_messages(
   claim if silence.size >= timeout and are_late and result is some(force) { force == zero }
 
   if receiver.receive(last_good) != :accepted { return none }
-  for moved in silence { _ = receiver.tick(moved) }
-  for message in late { _ = receiver.receive(message) }
+  spec last_tick = predictor_of(receiver).tick
+  for at, moved in silence {
+    invariant receiver.quiet_ticks() == at and predictor_of(receiver).tick == last_tick
+    invariant late_run_of(receiver) is none
+
+    _ = receiver.tick(moved)
+  }
+
+  for message in late {
+    // No time passes, so a run can begin but can't grow long.
+    invariant if are_late {
+      receiver.quiet_ticks() == silence.size
+        and predictor_of(receiver).tick == last_tick
+        and if late_run_of(receiver) is some(run) { run.began_at == silence.size }
+    }
+
+    _ = receiver.receive(message)
+  }
+
   receiver.tick(motion).force
 }
 

@@ -14,7 +14,7 @@ import ./wire { Update }
 pub const max_predicted = 2 * max_unpacked
 
 // Counts of ticks stop here, after two million years at 1 kHz. Every trend, blend and fade is over
-// long before, so no force depends on the difference.
+// long before. A run of late messages can't grow after a silence that long, so it isn't believed.
 pub const max_ticks = 1 << 56
 
 pub type Predictor {
@@ -37,6 +37,12 @@ pub fn Predictor.new() -> Predictor { Predictor {} }
 // Says whether an update from this tick would be newer than all so far.
 pub fn Predictor.is_before(self, tick: u32) -> Bool {
   if @tick is some(last) { last < tick } else { true }
+}
+
+// Returns how many more ticks this end has counted than the sender, from the latest update to one
+// from this tick. The first has nothing to lag behind.
+pub fn Predictor.lag(self, tick: u32) -> Int {
+  if @tick is some(last) { @age - (Int(tick) - last) } else { 0 }
 }
 
 pub fn Predictor.apply(edit self, update: Update) {

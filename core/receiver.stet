@@ -3,6 +3,7 @@
 must only panic explicitly
 
 import ./account { Account }
+import ./lateness { LateRun }
 import ./polar { max_force }
 import ./predictor { Predictor, max_ticks }
 import ./press { Press }
@@ -11,8 +12,8 @@ import ./settings { Settings }
 import ./vector { Vector, zero }
 import ./wire
 
-// What became of a message. Only one that's accepted changes anything, or counts as a sign of life.
-pub type Receipt = accepted | stale | other_session | malformed
+// What became of a message. Only one that's accepted takes effect, or counts as a sign of life.
+pub type Receipt = accepted | stale | other_session | malformed | late
 
 pub data Command {
   // The force to apply until the next tick.
@@ -41,7 +42,11 @@ pub unique type Receiver {
 
   // The ticks that it will take to undo a fade.
   recovery: Timespan = 0,
+
+  // The late messages since the last one accepted, until there have been enough to believe.
+  late_run: LateRun? = none,
 } where applied.fits(max_force)
+  claim if @late_run is some(run) { not run.is_believed(@settings) }
   claim @account.covers(@applied, @settings.max_speed)
   claim @applied.is_within(@settings.force_limit)
 
@@ -67,21 +72,42 @@ pub spec fn seen_in(command: Command) -> Seen {
   Seen { limits: command.limits, error: command.wanted.distance(command.force) }
 }
 
+pub spec fn late_run_of(receiver: Receiver) -> LateRun? { receiver.late_run }
+
 pub spec fn is_recovering(receiver: Receiver) -> Bool { receiver.recovery > 0 }
 
 // Takes one message from the link. Call it for each that has arrived, and then call `tick`.
 pub fn Receiver.receive(edit self, message: [u8]) -> Receipt {
   claim never allocates
-  claim if result != :accepted { identical(self, old self) }
+  claim if result is not :accepted | :late { identical(self, old self) }
+  claim if result == :late {
+    identical(self, Receiver { ..old self, late_run: @late_run })
+  }
+
   claim @account.credited <= max(old @account.credited, wire.credit_in(message))
 
-  // A good message that's newer than the rest is always accepted, and all of it takes effect.
-  claim (result == :accepted)
+  // A good message that's newer than the last one accepted is accepted too, or else late.
+  claim (result is :accepted | :late)
     == (wire.decode(message) is some(good)
       and good.session == @settings.session
       and (if old @predictor.tick is some(last) { last < good.tick } else { true }))
+
+  // It's late just if it has lost the timeout on the way, and doesn't end a long enough run.
+  spec now = old @quiet_ticks()
+  claim if result is :accepted | :late and wire.decode(message) is some(good) {
+    is_held_up =
+      old @predictor.tick is some(last) and now - (Int(good.tick) - last) >= @settings.timeout
+    ends_run = old @late_run is some(run)
+      and good.tick > run.newest_tick
+      and now - run.newest_at < @settings.timeout
+      and now - run.began_at >= @settings.timeout / 2
+    (result == :late) == (is_held_up and not ends_run)
+  }
+
+  // All of an accepted message takes effect.
   claim if result == :accepted and wire.decode(message) is some(good) {
     @quiet_ticks() == 0
+      and @late_run is none
       and @account.credited == max(old @account.credited, good.credit)
       and @predictor.tick == good.tick
       and @predictor.is_in_contact == good.is_in_contact
@@ -91,6 +117,15 @@ pub fn Receiver.receive(edit self, message: [u8]) -> Receipt {
   update = wire.decode(message) else return :malformed
   if update.session != @settings.session { return :other_session }
   if not @predictor.is_before(update.tick) { return :stale }
+  if @predictor.lag(update.tick) >= @settings.timeout {
+    run = lateness.run_after(@late_run, update.tick, @predictor.age, @settings)
+    if not run.is_believed(@settings) {
+      @late_run = run
+      return :late
+    }
+  }
+
+  @late_run = none
   @predictor.apply(update)
   @account.raise_credit(update.credit)
   :accepted

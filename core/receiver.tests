@@ -94,6 +94,46 @@ test "repeats, stragglers and junk don't keep the force alive" {
   }
 }
 
+// After a long silence, gives each message to a receiver after its wait. The timeout is 9.
+fn receipts_after_pause(messages: [(Size, u32)]) -> List<Receipt> {
+  var receiver = receiver_given(Settings { ..direct, timeout: 9 }, Vector { x: 200 })
+  var receipts = List<Receipt>()
+  _ = receiver.next_forces(1000)
+  for (wait, tick) in messages {
+    _ = receiver.next_forces(wait)
+    receipts.push(receiver.receive(update_at(tick, Vector { x: 200 })))
+  }
+
+  receipts
+}
+
+test "a run of late messages is believed after half of the timeout, rounded down" {
+  expect receipts_after_pause([(0, 11), (3, 12), (1, 13)]) == [:late, :late, :accepted]
+}
+
+test "a gap of the timeout begins a new run" {
+  expect receipts_after_pause([(0, 11), (8, 12)]) == [:late, :accepted]
+  expect receipts_after_pause([(0, 11), (9, 12), (4, 13)]) == [:late, :late, :accepted]
+}
+
+test "a late message that isn't newer doesn't end a run, prolong it or begin another" {
+  repeat = each(u32(11), u32(12))
+  expect receipts_after_pause([(0, 12), (4, repeat), (0, 13)]) == [:late, :late, :accepted]
+  expect receipts_after_pause([(0, 12), (4, repeat), (5, 13)]) == [:late, :late, :late]
+  expect receipts_after_pause([(0, 12), (9, repeat), (4, 13)]) == [:late, :late, :late]
+}
+
+test "an accepted message ends a run" {
+  expect receipts_after_pause([(0, 11), (0, 1010), (10, 1011), (3, 1012)])
+    == [:late, :accepted, :late, :late]
+}
+
+test "a session's first message is never late" {
+  var receiver = Receiver.new(usual)
+  _ = receiver.next_forces(1000)
+  expect receiver.receive(update_at(0, Vector { x: 200 })) == :accepted
+}
+
 // It holds no reserve, so a credit of 2048 just covers the worst tick at a force of 200.
 const frugal = Settings { ..direct, max_speed: 10, opening_credit: 0, timeout: 10_000 }
 

@@ -2,7 +2,7 @@
 // out, with plain arithmetic of this file's own.
 
 import deadband {
-  Account, Command, ForceSize, Limits, Message, Receiver, Sender, Settings, Vector, Zone,
+  Account, Command, ForceSize, Limits, Message, Receipt, Receiver, Sender, Settings, Vector, Zone,
 }
 import random
 
@@ -66,21 +66,20 @@ data Arrival { sent: Int, arrived: Int }
 // A plain model of which messages get in.
 type Door { timeout: Int, accepted: Arrival? = none, run: List<Arrival> = [] }
 
-// Returns the name of the receipt.
-fn Door.answer(edit self, now: Arrival) -> Text {
+fn Door.answer(edit self, now: Arrival) -> Receipt {
   if @accepted is some(last) {
-    if now.sent <= last.sent { return "stale" }
+    if now.sent <= last.sent { return :stale }
     if now.arrived - last.arrived >= now.sent - last.sent + @timeout {
-      if @run.any(earlier => earlier.sent >= now.sent) { return "late" }
+      if @run.any(earlier => earlier.sent >= now.sent) { return :late }
       if @run.all(earlier => now.arrived - earlier.arrived >= @timeout) { @run.clear() }
       @run.push(now)
-      if now.arrived - @run[0].arrived < @timeout / 2 { return "late" }
+      if now.arrived - @run[0].arrived < @timeout / 2 { return :late }
     }
   }
 
   @accepted = now
   @run.clear()
-  "accepted"
+  :accepted
 }
 
 // One tick at the handle. The motion is what came before the command.
@@ -116,7 +115,7 @@ fn rough_session(
       late_by = min(any_scale(edit rng, 3), sent.size)
       (sent_at, message) = sent[sent.size - late_by]
       receipt = receiver.receive(message)
-      expect receipt.name == door.answer(Arrival { sent: sent_at, arrived: tick })
+      expect receipt == door.answer(Arrival { sent: sent_at, arrived: tick })
       if receipt == :accepted { quiet_ticks = 0 }
     }
 
@@ -724,17 +723,14 @@ test "a message that's held up for less than the timeout is accepted" {
 
 test "a message that's held up for the timeout or longer leaves the handle limp" {
   var (link, held) = link_after_holdup(each(200, 60_100))
-  receipt = link.receiver.receive(held[0])
+  expect link.receiver.receive(held[0]) == :late
   expect_limp(edit link.receiver)
-  expect receipt.name == "late"
 }
 
 test "so do several that arrive together" {
   var (link, held) = link_after_holdup(60_100)
-  var receipts = List<Text>()
-  for message in held { receipts.push(link.receiver.receive(message).name) }
+  for at in 0..3 { expect link.receiver.receive(held[at]) == :late }
   expect_limp(edit link.receiver)
-  expect receipts == ["late", "late", "late"]
 }
 
 test "a paused simulation resumes after half of the timeout, and its force comes back slowly" {
@@ -743,12 +739,14 @@ test "a paused simulation resumes after half of the timeout, and its force comes
   for _ in 0..5000 { _ = link.receiver.tick(Vector {}) }
   for tick in 100..400 {
     if link.sender.tick(steady, Vector {}, true) is some(message) {
-      expect link.receiver.receive(message).name == if tick < 150 { "late" } else { "accepted" }
+      expect link.receiver.receive(message) == if tick < 150 { :late } else { :accepted }
     }
 
-    // 6000 is sent as 6016, which comes back in 51 even steps.
+    // 6000 is sent as 6016, which comes back in 51 even steps. The heartbeat of tick 200 starts a
+    // blend, which spreads the last of them over three ticks.
     command = link.receiver.tick(Vector {})
-    expect (command.force.x - 6016 * (tick - 149).clamp(0, 51) / 51).abs() <= 3
+    thirds = 3 * (tick - 149).clamp(0, 50) + (tick - 199).clamp(0, 3)
+    expect (command.force.x - 6016 * thirds / (3 * 51)).abs() <= 3
     expect command.limits.silence == (tick < 200)
   }
 }
@@ -790,7 +788,7 @@ test "whatever the pauses and delays, just the right messages get in, and no oth
       (sent_at, message) = sent[next]
       credited = link.receiver.account.credited
       receipt = link.receiver.receive(message)
-      expect receipt.name == door.answer(Arrival { sent: sent_at, arrived: tick })
+      expect receipt == door.answer(Arrival { sent: sent_at, arrived: tick })
       if receipt == :accepted {
         quiet_ticks = 0
       } else {
