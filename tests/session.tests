@@ -804,3 +804,12 @@ test "whatever the pauses and delays, just the right messages get in, and no oth
     }
   }
 }
+
+test "a long blend is over by the next heartbeat" {
+  var link = Link.new(Settings { ..usual, blend_ticks: 100 })
+  for _ in 0..1000 { _ = link.tick(Vector { x: 3000 }, Vector {}) }
+  for tick in 1000..1600 {
+    force = link.tick(Vector {}, Vector {}, false).force
+    expect if tick < 1024 { force.x > 0 } else { force == Vector {} }
+  }
+}
