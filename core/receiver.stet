@@ -179,24 +179,20 @@ pub fn Receiver.tick(edit self, motion: Vector) -> Command {
   }
 
   // Unless energy, the rate or silence is named, the command is the guess, cut to the force limit.
-  // During a blend it's on its way there, and never stands still.
+  // During a blend it's on its way there, and never stands still. No blend outlasts a heartbeat.
+  spec blend_ticks = min(old @settings.blend_ticks, old @settings.timeout / 4)
   claim if not (result.limits.energy or result.limits.change or result.limits.silence) {
-    if old @quiet_ticks() + 1 >= @settings.blend_ticks {
+    if old @quiet_ticks() + 1 >= blend_ticks {
       result.force == goal
         and result.limits.force == not result.wanted.is_within(@settings.force_limit)
     } else if not result.limits.force {
-      result.force.is_on_way(
-        old @applied,
-        result.wanted,
-        @settings.blend_ticks - old @quiet_ticks(),
-      )
+      result.force.is_on_way(old @applied, result.wanted, blend_ticks - old @quiet_ticks())
     }
   }
 
   // While messages are coming, only the blend or the rate limit can keep up a push that's harder
   // than the guess, or against it.
-  claim if not (has_stopped or result.limits.change)
-      and old @quiet_ticks() + 1 >= @settings.blend_ticks {
+  claim if not (has_stopped or result.limits.change) and old @quiet_ticks() + 1 >= blend_ticks {
     result.force.is_part_of(goal)
   }
 

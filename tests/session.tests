@@ -43,6 +43,8 @@ fn any_settings(edit rng: random.Rng) -> Settings {
   }
 }
 
+fn blend_of(settings: Settings) -> Int { min(settings.blend_ticks, settings.timeout / 4) }
+
 // A force that drifts, and sometimes jumps or changes its contact.
 type Scene {
   scale: Int,
@@ -279,7 +281,7 @@ test "commands are smooth and faithful, except where they name a limit" (seed: u
       expect distance(command.force, last) <= F64(settings.max_change) + slack
     }
 
-    if command.limits == Limits {} and step.quiet_ticks >= settings.blend_ticks {
+    if command.limits == Limits {} and step.quiet_ticks >= blend_of(settings) {
       expect command.force == command.wanted
     }
 
@@ -348,8 +350,8 @@ test "a limit is named only with cause, and takes no more than it must" (seed: u
     } else {
       goal = exact(wanted).cut_to(settings.force_limit)
       kept = last.shared_with(goal)
-      release = kept.minus(last).times(1.0 / F64(max(settings.blend_ticks - age, 1)))
-      growth = goal.minus(kept).times(1.0 / F64(max(settings.blend_ticks - age, recovery + 1)))
+      release = kept.minus(last).times(1.0 / F64(max(blend_of(settings) - age, 1)))
+      growth = goal.minus(kept).times(1.0 / F64(max(blend_of(settings) - age, recovery + 1)))
       share = release.plus(growth)
       over = share.size() - F64(settings.max_change)
       expect if limits.change { over > -3.0 } else { over < 5.0 or limits.energy }
@@ -811,5 +813,23 @@ test "a long blend is over by the next heartbeat" {
   for tick in 1000..1600 {
     force = link.tick(Vector {}, Vector {}, false).force
     expect if tick < 1024 { force.x > 0 } else { force == Vector {} }
+  }
+}
+
+test "letting go takes just the blend's ticks or the heartbeat's, whichever is fewer" (seed: u64) {
+  var rng = random.new(seed)
+  settings = Settings {
+    ..usual,
+    timeout: 3 + any_scale(edit rng, 10),
+    blend_ticks: any_scale(edit rng, each(8, 32)),
+    max_change: 8000,
+  }
+
+  var link = Link.new(settings)
+  force = Vector { ..any_vector(edit rng, 3000), z: rng.between(1000, 3000) }
+  for _ in 0..300 + rng.below(300) { _ = link.tick(force, Vector {}) }
+  for ticks in 1..600 {
+    is_limp = link.tick(Vector {}, Vector {}, false).force == Vector {}
+    expect is_limp == (ticks >= blend_of(settings))
   }
 }
