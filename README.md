@@ -53,7 +53,7 @@ nanojoules. A `Vector` has `x`, `y` and `z`, each within a billion of zero.
 | `timeout` | 100 | The force is zero by this many ticks after a message arrives. It fades from half of it, and the sender sends a heartbeat after a quarter |
 | `opening_credit` | 50 mJ | The energy that a session starts with. To have the whole force from the start, give `4 * force_limit * max_speed + 2048` or more |
 | `storage` | 1 J | How much of the player's own energy can be given back without credit |
-| `blend_ticks` | 3 | The ticks that an update's step is spread over. Each message starts it again, so keep it well under a quarter of `timeout` |
+| `blend_ticks` | 3 | The ticks that an update's step is spread over, or the heartbeat's `timeout / 4` if that's fewer. Each message starts it again |
 | `max_change` | 1000 | The largest step between commands. The fade and the energy limit can exceed it, and rounding at the force limit can add up to 3 |
 | `session` | 0 | If either end restarts, make both again with a new number, since credit is a total for the session |
 
@@ -127,9 +127,9 @@ that none is altered, that each command is applied until the next, and that your
 - With no message accepted, the force is zero by the `timeout`th tick, and stays zero.
 - A command is within `max_change` of the last, or 3 more if it names `force`, unless it names
   `energy` or is fading. A fade only weakens the force, in even steps unless energy cuts it too.
-- Once an update is blended in, a command that doesn't name `energy`, `change` or `silence` is the
-  guess, cut to the force limit. Until then, one that names no limit takes an even step toward the
-  guess, and never stands still.
+- An update is blended in after `blend_ticks` or a heartbeat's ticks, whichever is fewer. From then, a
+  command that doesn't name `energy`, `change` or `silence` is the guess, cut to the force limit. Until
+  then, one that names no limit takes an even step toward the guess, and never stands still.
 - Once an update is blended in, the handle never pushes harder than the guess on any axis, or against
   it, unless the command names `change` or is fading.
 - A limit is named only with cause. For `force`, the guess is over the limit, or else the command is

@@ -297,13 +297,12 @@ fn Receiver.faded(self) -> Vector {
 fn Receiver.blend_step(self, target: Vector) -> Vector {
   require target.fits(max_force)
   claim result.is_part_of(target.minus(@applied))
-  claim if @quiet_ticks() + 1 >= @settings.blend_ticks { @applied.plus(result).is_part_of(target) }
+  claim if @quiet_ticks() + 1 >= @settings.blend() { @applied.plus(result).is_part_of(target) }
   claim if @recovery == 0 {
-    @applied.plus(result)
-      .is_on_way(@applied, target, max(@settings.blend_ticks - @quiet_ticks(), 1))
+    @applied.plus(result).is_on_way(@applied, target, max(@settings.blend() - @quiet_ticks(), 1))
   }
 
-  ticks_left = max(@settings.blend_ticks - @predictor.age, 1)
+  ticks_left = max(@settings.blend() - @predictor.age, 1)
   if @recovery > 0 {
     // Only new force comes back slowly. What's no longer wanted goes at the usual pace.
     kept = @applied.shared_with(target)

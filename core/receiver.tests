@@ -29,7 +29,7 @@ test "an update is blended in over a few ticks" {
 }
 
 test "a blend finishes even if messages keep starting it again" {
-  (blend_ticks, gap) = each((3, 1), (100, 25), (1 << 32, 25))
+  (blend_ticks, gap) = each((3, 1), (100, 25), (1 << 32, 25), (1 << 32, 1))
   var receiver = Receiver.new(Settings { ..usual, blend_ticks })
   for tick in 0..2000 {
     force = if tick < 1000 { Vector { x: 300, y: -400 } } else { zero }

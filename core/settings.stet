@@ -32,7 +32,8 @@ pub data Settings {
   // How much of the player's own energy can be kept, and given back without credit.
   storage: Energy = 1_000_000_000,
 
-  // The step that an update brings is spread over this many ticks. With 1, it's taken at once.
+  // The step that an update brings is spread over this many ticks, or a heartbeat's if that's
+  // fewer. With 1, it's taken at once.
   blend_ticks: BlendTicks = 3,
 
   // The most that a command differs from the one before, unless a safety limit cuts it.
@@ -45,6 +46,9 @@ pub data Settings {
 
 // The sender is never quiet for longer than this, so that silence means a broken link.
 pub fn Settings.heartbeat(self) -> Int { @timeout / 4 }
+
+// The ticks that a blend takes. Each heartbeat would start a longer one again before it finished.
+pub fn Settings.blend(self) -> Int { min(@blend_ticks, @heartbeat()) }
 
 // The force starts to fade after this many quiet ticks. One lost heartbeat isn't enough.
 pub fn Settings.patience(self) -> Int { @timeout / 2 }
