@@ -380,6 +380,15 @@ pub fn noticeable_changes_are_sent(settings: Settings, inputs: [Input]) -> Proof
     invariant predictor_of(receiver).is_in_contact == was_in_contact
     invariant receiver.quiet_ticks() == quiet_ticks and not is_recovering(receiver)
 
+    // Both ends count the same ticks, so no message is late, and a heartbeat comes before any fade.
+    invariant if predictor_of(receiver).tick is some(last) {
+      last + quiet_ticks == at
+    } else {
+      at == 0
+    }
+
+    invariant quiet_ticks <= settings.timeout / 4
+
     spec simulated = capped(force)
     spec guess = predictor_of(receiver).force()
     spec is_due = at == 0
@@ -392,6 +401,7 @@ pub fn noticeable_changes_are_sent(settings: Settings, inputs: [Input]) -> Proof
 
     sender.zone = zone
     message = sender.tick(force, motion, is_in_contact)
+    prove (message is not none) == is_due
     spec is_sent_when_due = is_sent_when_due and (message is not none) == is_due
     if message is some(bytes) {
       receipt = receiver.receive(bytes)
@@ -400,6 +410,8 @@ pub fn noticeable_changes_are_sent(settings: Settings, inputs: [Input]) -> Proof
       spec is_followed = is_followed and receipt == :accepted
     }
 
+    prove receiver.quiet_ticks() == if is_due { 0 } else { quiet_ticks }
+    prove predictor_of(receiver).is_in_contact == is_in_contact
     command = receiver.tick(motion)
     spec is_followed = is_followed
       and command.wanted == (if is_due { polar.pack_any(force).unpack() } else { guess })

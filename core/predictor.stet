@@ -45,28 +45,26 @@ pub fn Predictor.lag(self, tick: u32) -> Int {
   if @tick is some(last) { @age - (Int(tick) - last) } else { 0 }
 }
 
-pub fn Predictor.apply(edit self, update: Update) {
-  require @is_before(update.tick)
-
+pub fn Predictor.from(update: Update) -> Predictor {
   (force, previous) = (update.force.unpack(), update.previous)
-
-  // The forces on either side of a contact don't lie on one line.
-  if previous.gap > 0 and previous.is_in_contact == update.is_in_contact {
-    // A slope that was measured over a short gap is mostly noise, so it's followed only for twice
-    // as long as it was seen.
-    change = force.minus(previous.force.unpack())
-    @trend = change.plus(change)
-    @span = 2 * Int(previous.gap)
-  } else {
-    @trend = zero
-    @span = 1
+  held = Predictor {
+    tick: update.tick,
+    is_in_contact: update.is_in_contact,
+    latest: force,
+    max_drift: force.size() / 2,
   }
 
-  @tick = update.tick
-  @is_in_contact = update.is_in_contact
-  @age = 0
-  @latest = force
-  @max_drift = force.size() / 2
+  // The forces on either side of a contact don't lie on one line.
+  if previous.gap == 0 or previous.is_in_contact != update.is_in_contact { return held }
+
+  // A slope that was measured over a short gap is mostly noise, so it's followed only for twice as
+  // long as it was seen.
+  change = force.minus(previous.force.unpack())
+  Predictor { ..held, trend: change.plus(change), span: 2 * Int(previous.gap) }
+}
+
+pub spec fn Predictor.advanced(self) -> Predictor {
+  Predictor { ..self, age: min(@age + 1, max_ticks) }
 }
 
 pub fn Predictor.advance(edit self) { @age = min(@age + 1, max_ticks) }

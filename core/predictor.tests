@@ -9,7 +9,7 @@ fn Predictor.hear(edit self, tick: u32, x: Int, is_in_contact: Bool = true) {
   }
 
   force = polar.pack(Vector { x })
-  @apply(Update { session: 0, tick, is_in_contact, force, credit: 0, previous })
+  self = Predictor.from(Update { session: 0, tick, is_in_contact, force, credit: 0, previous })
 }
 
 fn Predictor.next_guesses(edit self, count: Size) -> List<Int> {
@@ -54,7 +54,7 @@ test "a guess stays near the latest force" (updates: List<Update>, wait: u8) {
   var predictor = Predictor.new()
   for update in updates {
     if not predictor.is_before(update.tick) { continue }
-    predictor.apply(update)
+    predictor = Predictor.from(update)
     for _ in 0..wait { predictor.advance() }
     sent = update.force.unpack()
     expect predictor.force().minus(sent).is_within(sent.size() / 2)

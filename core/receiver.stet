@@ -109,6 +109,7 @@ pub fn Receiver.receive(edit self, message: [u8]) -> Receipt {
     @quiet_ticks() == 0
       and @late_run is none
       and @account.credited == max(old @account.credited, good.credit)
+      and identical(@predictor, Predictor.from(good))
       and @predictor.tick == good.tick
       and @predictor.is_in_contact == good.is_in_contact
       and @predictor.force() == good.force.unpack()
@@ -126,7 +127,7 @@ pub fn Receiver.receive(edit self, message: [u8]) -> Receipt {
   }
 
   @late_run = none
-  @predictor.apply(update)
+  @predictor = Predictor.from(update)
   @account.raise_credit(update.credit)
   :accepted
 }
@@ -160,6 +161,7 @@ pub fn Receiver.tick(edit self, motion: Vector) -> Command {
   // The command reports the guess, and silence only when there has been one.
   spec has_stopped = old @quiet_ticks() >= old @settings.timeout / 2
   claim result.wanted == (old @predictor).force()
+  claim identical(@predictor, (old @predictor).advanced())
   claim result.is_in_contact == (@predictor.is_in_contact and not has_stopped)
   claim result.limits.silence == (has_stopped or old @recovery > 0)
   claim @recovery

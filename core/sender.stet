@@ -101,6 +101,16 @@ pub fn Sender.tick(edit self, force: Vector, motion: Vector, is_in_contact: Bool
       and sent.credit == @credited - @credited % 1024
   }
 
+  claim if succeeds {
+    (result is not none) == (old self).needs_update(polar.capped(force), motion, is_in_contact)
+  }
+
+  // The mirror does what a receiver does with the message, or without one.
+  claim if succeeds and result is none { identical(@mirror, (old @mirror).advanced()) }
+  claim if succeeds and result is some(bytes) and wire.decode(bytes) is some(sent) {
+    identical(@mirror, Predictor.from(sent).advanced())
+  }
+
   // It fails only at the end of a session, and then changes nothing.
   claim if fails {
     identical(self, old self) and (@ticks >= 1 << 32 or @credited + work > meter.max_energy)
@@ -124,7 +134,7 @@ pub fn Sender.tick(edit self, force: Vector, motion: Vector, is_in_contact: Bool
     }
 
     @last_sent = update.force
-    @mirror.apply(update)
+    @mirror = Predictor.from(update)
     message = wire.encode(update)
     proof wire.updates_read_back(update)
   }
