@@ -1,24 +1,6 @@
 # Notes
 
 ## Open questions about the spec
-- **Does giving back the player's own push count as delivering energy?** Taken as no, or no wall
-  could spring back. The receiver may return what it absorbed, up to `storage`, and all beyond that
-  needs credit. For the strict reading, where every push outward needs credit, set `storage` to 0.
-- **How fast can the handle move?** A force is chosen before the motion that it will act over is
-  known, so no receiver can bound its energy without a bound on speed. The caller gives one,
-  `max_speed`. A handle that exceeds it can overdraw the account for a tick. That's counted and
-  recorded, and the force is then zero until credit covers the debt. A wall earns none, so the handle
-  stays limp until the game grants some, and nothing tells the sender that it should.
-- **What does the sender credit?** Taken as an opening amount, what the simulation gives out beyond
-  what the player put into it, and whatever the game grants.
-- **Should the sender meter only what the player could have felt?** It meters even while the link is
-  down, so a motor can go unpaid after a push that the handle never resisted.
-- **Should a spring that isn't linear earn nothing too?** The mean of two forces can overstate its
-  work. Always taking the lesser would stop that, but would underpay motors whose force varies.
-- **Should credit be sent as soon as it's needed?** It waits for a message, so a motor that starts up
-  can stutter for a moment on a perfect link, unless the game grants ahead.
-- **What does the link do?** Taken to lose, delay, repeat and reorder whole messages, but not to
-  alter them, as with UDP. There's no checksum or authentication.
 - **Does a late message that isn't newer begin a new run, if it comes after a long gap?** Taken as
   no. It leaves the run as it is, so a repeat of an old message never helps to wake the handle.
 
@@ -35,6 +17,17 @@
 10. A late message on its own never makes a limp handle push.
 
 ## Other rules that a user would notice
+- Returning the player's own push is free up to `storage`, and all beyond that needs credit. With a
+  `storage` of 0, every push outward needs it.
+- The caller gives `max_speed`. A handle that exceeds it can overdraw the account for a tick, and is
+  then limp until credit covers the debt. A wall earns none, and nothing tells the sender to grant any.
+- Credit is the opening amount, what the simulation gives out beyond what the player put into it, and
+  whatever the game grants. It's metered even while the link is down, so a motor can go unpaid after
+  a push that the handle never resisted. A spring that isn't linear may earn some.
+- Credit waits for a message. It travels only with updates and heartbeats, rounded down to a multiple
+  of 1,024, so a motor that starts on too little opening credit stutters.
+- The link may lose, delay, repeat and reorder messages, but doesn't alter them. There's no checksum or
+  authentication. A restart of either end needs a new session number.
 - The first tick of a session always sends an update.
 - A guess follows the line through the latest update and the one that was sent before it, for at most
   twice the gap between them, and by at most half of the latest force. It follows no line across a
@@ -44,7 +37,6 @@
 - The simulation's work over a tick goes by the mean of the forces at its two ends, each cut to the
   force limit. It goes by the one that gives the player less if contact changed in that tick, or if
   the force rose to the limit while the player pressed into it. A cut is rounded against the player.
-- Credit travels only with updates and heartbeats, rounded down to a multiple of 1,024.
 - The receiver holds back half of the opening credit. As its balance nears that, the force is capped
   like a spring that reaches the force limit in four ticks at top speed. Below it, a resting hand feels
   nothing, and one that presses in meets a light force of up to 1/64 of the limit, which refills the
@@ -52,8 +44,9 @@
 - After a silence, the force comes back over as many ticks as it was fading or gone, up to half of
   the timeout. The record puts those ticks down to silence. Force that's no longer wanted still goes
   at the usual pace.
-- Each message starts the blend again. A blend moves by at least a unit a tick, so it always finishes.
-  The return from a silence can be slower than that.
+- A blend takes `blend_ticks` or the heartbeat's ticks, whichever is fewer, and each accepted message
+  starts it again. It moves by at least a unit a tick, so it always finishes. The return from a silence
+  can be slower than that.
 - A slanted force or step that's cut to a length of 1 goes along its largest axis.
 - When energy cuts a step that the rate limit had shortened, the rate limit is named too, unless the
   force would have been the same without it.

@@ -76,6 +76,15 @@ what one at the limit would. A wall does earn credit if the work against that cu
 `storage`. It can also earn some if its stiffness varies with depth, or if `is_in_contact` doesn't
 change as it's met and left.
 
+Credit waits for the next message, so a motor that starts up runs on the opening credit until then,
+and the receiver holds half of that back. To keep it from stuttering, add
+
+    2 * force * speed * (timeout / 4 + the link's delay in ticks)
+
+to the opening credit that the table asks for, and more if heartbeats may be lost. That's 107 mJ in all
+for a motor of 5,000 at a speed of 300, with the example's settings and no delay. It's a little
+generous: that motor drops to no force on the default 50 mJ, and is steady on 100.
+
 `receiver.account` has `credited`, `delivered()`, `stored()` and `balance()`.
 
 ## Where limits overrode fidelity
@@ -165,6 +174,7 @@ running out of memory isn't covered.
   the sender to the command, but don't say that it's near the simulation's.
 - How the guess moves between updates. It's proved to start at the update, to depend on that message
   alone, and to be the same at both ends of a perfect link.
+- That the opening credit which is given for a motor covers its first 200 ticks.
 - That a motor above the force limit earns just what one at the limit would.
 - That a force or a step that's cut keeps its direction, and that the rate and energy limits take no
   more than they must.

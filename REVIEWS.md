@@ -16,7 +16,9 @@ Figures are for a limit of 8 N and 1 m/s, with the other settings at their defau
 5. `Vector.is_within` could say yes to a negative limit.
 
 ### For the owner to decide
-The spec leaves these open, so they're unchanged. Most have a question at the top of NOTES.md.
+The spec left these open, so the review changed none. The owner has since had four mended: the wall
+past the limit, the lost update, the late message and the long blend. The rest are settled as they
+were, and NOTES.md has their rules.
 
 | What was tried | What happened | The alternative |
 |-|-|-|

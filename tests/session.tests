@@ -833,3 +833,34 @@ test "letting go takes just the blend's ticks or the heartbeat's, whichever is f
     expect is_limp == (ticks >= blend_of(settings))
   }
 }
+
+// Returns the commands for a motor that starts at once, on a link that takes `delay` ticks.
+fn starting_motor(settings: Settings, force: Int, speed: Int, delay: Int = 0) -> List<Command> {
+  var link = Link.new(settings), sent = List<Message?>(), commands = List<Command>()
+  for tick in 0..200 {
+    motion = Vector { x: speed * min(tick, 1) }
+    sent.push(link.sender.tick(Vector { x: force }, motion, true))
+    if sent.get(tick - delay) is some(some(message)) { _ = link.receiver.receive(message) }
+    commands.push(link.receiver.tick(motion))
+  }
+
+  commands
+}
+
+test "a motor of 5,000 at a speed of 300 drops to no force on 50 mJ, and is steady on 100" {
+  expect starting_motor(usual, 5000, 300).any(command => command.force == Vector {})
+  commands = starting_motor(Settings { ..usual, opening_credit: 100_000_000 }, 5000, 300)
+  expect commands[4..].all(command => command.force == Vector { x: 4992 })
+}
+
+test "with the opening credit that the README asks for, a motor starts smoothly" (seed: u64) {
+  var rng = random.new(seed)
+  settings = any_settings(edit rng)
+  (force, speed) = (rng.between(0, settings.force_limit), rng.between(0, settings.max_speed))
+  delay = rng.below(20)
+  opening_credit = 4 * settings.force_limit * settings.max_speed
+    + 2048
+    + 2 * force * speed * (settings.timeout / 4 + delay)
+  commands = starting_motor(Settings { ..settings, opening_credit }, force, speed, delay)
+  expect not commands.any(command => command.limits.energy)
+}
