@@ -269,8 +269,6 @@ proof fn mean_is_within_area(first: Int, second: Int, limit: Int) {
   require not (first < limit <= second)
   claim (min(first, limit) + min(second, limit)) * (first - second)
     <= area(first, limit) - area(second, limit)
-
-  if second < limit <= first { lemmas.product_grows(second, limit, first - limit) }
 }
 
 proof fn area_is_energy(energy: Int, stiffness: Int, depth: Int, limit: Int) {
@@ -322,6 +320,7 @@ pub fn force_after_late_messages(
   if receiver.receive(last_good) != :accepted { return none }
   spec last_tick = predictor_of(receiver).tick
   for at, moved in silence {
+    // The good message ended any run, and ticks alone don't begin one.
     invariant receiver.quiet_ticks() == at and predictor_of(receiver).tick == last_tick
     invariant late_run_of(receiver) is none
 

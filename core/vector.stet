@@ -207,6 +207,7 @@ proof fn work_is_within(force: Vector, motion: Vector, size: Int) {
   require size >= 0, force.dot(force) < (size + 1) * (size + 1)
   claim force.dot(motion).abs() <= size * motion.span()
 
+  // No axis of the force is over its size, so the bound holds on each axis by itself.
   lemmas.root_bounds(force.x, size)
   lemmas.root_bounds(force.y, size)
   lemmas.root_bounds(force.z, size)
