@@ -86,6 +86,16 @@ test "nor does a slanted wall, wherever it's met and left" (moves: List<(i8, i8,
   expect sender.credited == usual.opening_credit
 }
 
+test "nor does sliding along a slanted wall that's pressed past the force limit" {
+  var sender = Sender.new(Settings { ..usual, force_limit: 8000 })
+  way = each(-1, 1)
+  for _ in 0..10 {
+    _ = sender.tick(Vector { x: 10_000, y: 20_000 }, Vector { x: 800 * way, y: -400 * way }, true)
+  }
+
+  expect sender.credited == usual.opening_credit
+}
+
 test "a motor earns the work that it does, and the next message carries it" {
   var sender = Sender.new(Settings { ..usual, opening_credit: 0 })
   _ = sender.tick(Vector { x: 1024 }, still, false)
