@@ -1,34 +1,47 @@
 # Notes
 
 ## Open questions about the spec
-- **Does a late message that isn't newer begin a new run, if it comes after a long gap?** Taken as
-  no. It leaves the run as it is, so a repeat of an old message never helps to wake the handle.
+None.
 
 ## Rules that must always hold
 1. The handle never gives me more energy than the sender has credited.
 2. The handle never pushes me harder than the force limit.
 3. When I touch something or let go of it, an update is sent on that very tick.
 4. If messages stop, the handle goes limp within the configured number of ticks.
-5. A change that's big enough for me to notice is sent, and one that isn't waits for the heartbeat.
+5. A change that's big enough for me to notice is sent, and one that isn't waits for the heartbeat,
+   or for the repeat of an unconfirmed update.
 6. The force doesn't jump, unless a safety limit makes it.
 7. Whenever a limit changes what I feel, the record says so.
 8. Once an update is accepted, no earlier loss changes what the handle guesses.
 9. Pressing a plain wall past the force limit earns no credit, while `storage` holds my push.
 10. A late message on its own never makes a limp handle push.
+11. Whatever comes back on the link, even forged reports, top-ups never total more than the allowance.
+12. A shortfall is paid once: no top-up takes the expected balance above the opening credit.
+13. While my latest update is unconfirmed, the sender never waits longer than `repeat_after` ticks, if
+    that's set, to send another.
 
 ## Other rules that a user would notice
 - Returning the player's own push is free up to `storage`, and all beyond that needs credit. With a
   `storage` of 0, every push outward needs it.
 - The caller gives `max_speed`. A handle that exceeds it can overdraw the account for a tick, and is
-  then limp until credit covers the debt. A wall earns none, and nothing tells the sender to grant any.
-- Credit is the opening amount, what the simulation gives out beyond what the player put into it, and
-  whatever the game grants. It's metered even while the link is down, so a motor can go unpaid after
-  a push that the handle never resisted. A spring that isn't linear may earn some.
-- Credit waits for a message. It travels only with updates and heartbeats, rounded down to a multiple
+  then limp until credit covers the debt. A wall earns none, so that takes a grant or a top-up.
+- Credit is the opening amount, what the simulation gives out beyond what the player put into it,
+  whatever the game grants, and the top-ups. It's metered even while the link is down, so a motor can
+  go unpaid after a push that the handle never resisted. A spring that isn't linear may earn some.
+- Credit waits for a message. It travels only with updates of any kind, rounded down to a multiple
   of 1,024, so a motor that starts on too little opening credit stutters.
 - The link may lose, delay, repeat and reorder messages, but doesn't alter them. There's no checksum or
   authentication. A restart of either end needs a new session number.
 - The first tick of a session always sends an update.
+- A late message that isn't newer leaves the run as it is, even after a long gap.
+- A report tells of the handle as its tick left it. One that the caller doesn't collect before the next
+  tick is lost, and the limits that a lost report named aren't sent again.
+- Bytes that no handle could have written, such as a `spent` that no account can reach, aren't a report.
+  Before the sender's first update, a report that names any update is malformed.
+- The latest update stays confirmed until another is sent, whatever later reports name. Before the
+  first, nothing is confirmed.
+- A top-up that's cut to the session's room uses only that much of the allowance. The session is then
+  full, and ends when the simulation next earns credit.
 - A guess follows the line through the latest update and the one that was sent before it, for at most
   twice the gap between them, and by at most half of the latest force. It follows no line across a
   change of contact, or a gap of over 65,535 ticks.
@@ -54,4 +67,5 @@
 - A session ends after 2^32 ticks (49 days at 1 kHz), or at 2^50 of credit (1.1 MJ). The sender then
   fails with `SessionOver`.
 - A receiver's counts of ticks stop at 2^56 (two million years at 1 kHz), and it carries on working.
-  Only after a single silence of that length can a paused simulation no longer resume.
+  Only after a single silence of that length can a paused simulation no longer resume. Reports from
+  after that many ticks are stale.
