@@ -10,6 +10,7 @@ import ./core/account
 import ./core/meter
 import ./core/receiver
 import ./core/record
+import ./core/report
 import ./core/sender
 import ./core/settings
 import ./core/vector
@@ -34,6 +35,9 @@ pub type PerMille = zone.PerMille
 
 pub type Message = wire.Message
 pub const message_size = wire.message_size
+
+pub type ReportMessage = report.ReportMessage
+pub const report_size = report.report_size
 
 pub type Receiver = receiver.Receiver
 pub type Receipt = receiver.Receipt

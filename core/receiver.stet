@@ -8,6 +8,7 @@ import ./polar { max_force }
 import ./predictor { Predictor, max_ticks }
 import ./press { Press }
 import ./record { Limits, Override, Record, Seen }
+import ./report { Report, ReportMessage }
 import ./settings { Settings }
 import ./vector { Vector, zero }
 import ./wire
@@ -45,6 +46,13 @@ pub unique type Receiver {
 
   // The late messages since the last one accepted, until there have been enough to believe.
   late_run: LateRun? = none,
+
+  // The report that the latest tick made, if it made one.
+  due_report: Report? = none,
+
+  // The ticks since the last report, and the limits that their commands named.
+  unreported_ticks: Timespan = 0,
+  unreported_limits: Limits = Limits {},
 } where applied.fits(max_force)
   claim if @late_run is some(run) { not run.is_believed(@settings) }
   claim @account.covers(@applied, @settings.max_speed)
@@ -276,14 +284,47 @@ pub fn Receiver.tick(edit self, motion: Vector) -> Command {
     max(@recovery - 1, 0)
   }
 
+  @make_report(limits)
   @predictor.advance()
   @ticks = min(@ticks + 1, max_ticks)
   Command { force, wanted, is_in_contact, limits }
 }
 
+// Returns the report that the latest tick made, if it made one, for you to carry to the sender.
+// Call it after every tick, since the next one drops it.
+pub fn Receiver.report(self) -> ReportMessage? {
+  claim never allocates
+
+  report.encode(try @due_report)
+}
+
 // Returns where limits overrode fidelity since the last call, oldest first. A run that's still
 // going carries on in a new entry. This is the only call that allocates.
 pub fn Receiver.take_overrides(edit self) -> List<Override> { @record.take_all() }
+
+// Makes this tick's report if one is due, and otherwise keeps its limits for the next.
+fn Receiver.make_report(edit self, limits: Limits) {
+  named = @unreported_limits.union(limits)
+
+  // The age is 0 on the first tick, and on any tick before which an update was accepted.
+  if @predictor.age > 0 and @unreported_ticks + 1 < @settings.heartbeat() {
+    @due_report = none
+    @unreported_ticks += 1
+    @unreported_limits = named
+    return
+  }
+
+  @due_report = Report {
+    session: @settings.session,
+    tick: @ticks,
+    update: @predictor.tick,
+    spent: @account.delivered() - @account.stored(),
+    limits: named,
+  }
+
+  @unreported_ticks = 0
+  @unreported_limits = Limits {}
+}
 
 // Returns the next force on a straight line that reaches zero at the timeout.
 fn Receiver.faded(self) -> Vector {

@@ -286,3 +286,47 @@ test "whatever a resting hand's sensor does, a starved force lies still, and com
   for _ in 0..400 { _ = receiver.tick(press) }
   expect not receiver.tick(still).limits.energy
 }
+
+fn Receiver.next_report(edit self, motion: Vector = still) -> Report? {
+  _ = @tick(motion)
+  report.decode(try @report())
+}
+
+test "the handle reports after its first tick, after an accepted update, and on a heartbeat" {
+  var receiver = Receiver.new(usual), reported = List<(Int, u32?)>()
+  expect receiver.report() is none
+  for tick in 0..140 {
+    if tick == 30 { expect receiver.receive(update_at(7, zero)) == :accepted }
+    if tick == 40 { expect receiver.receive(update_at(6, zero)) == :stale }
+    if tick == 135 { expect receiver.receive(update_at(8, zero)) == :late }
+    if receiver.next_report() is some(made) { reported.push((made.tick, made.update)) }
+  }
+
+  expect reported == [(0, none), (25, none), (30, 7), (55, 7), (80, 7), (105, 7), (130, 7)]
+}
+
+test "a report names each limit since the one before, and no earlier one" {
+  var receiver = receiver_given(Settings { ..usual, timeout: 16 }, Vector { x: 4096 })
+  expect receiver.next_report()?.limits == Limits { change: true }
+  expect receiver.next_report(Vector { y: 1001 }) is none
+  _ = receiver.next_forces(2)
+  expect receiver.next_report()?.limits == Limits { change: true, speed: true }
+  _ = receiver.next_forces(3)
+  expect receiver.next_report()?.limits == Limits { silence: true }
+}
+
+test "what's spent is exact, and negative while the player is ahead on pushing" {
+  var receiver = receiver_given(Settings { ..direct, timeout: 4 }, Vector { x: 201 })
+  expect receiver.next_report()?.spent == 0
+  expect receiver.next_report(Vector { x: -3 })?.spent == -603
+  expect receiver.next_report(Vector { x: 4 })?.spent == 201
+}
+
+test "a report tells of its own tick, whatever arrives before it's collected" {
+  var receiver = receiver_given(usual, Vector { x: 200 })
+  _ = receiver.tick(still)
+  made = receiver.report() else panic("it's the first tick")
+  expect receiver.receive(update_at(11, zero)) == :accepted
+  expect receiver.receive(made) == :malformed
+  expect receiver.report() == made
+}

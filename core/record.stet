@@ -22,7 +22,7 @@ pub data Limits {
 
 pub fn Limits.is_clear(self) -> Bool { self == Limits {} }
 
-fn Limits.union(self, other: Limits) -> Limits {
+internal fn Limits.union(self, other: Limits) -> Limits {
   Limits {
     force: @force or other.force,
     change: @change or other.change,
