@@ -29,6 +29,7 @@ pub type Timeout = settings.Timeout
 pub type Energy = meter.Energy
 
 pub type Sender = sender.Sender
+pub type ReportReceipt = sender.ReportReceipt
 pub type SessionOver = sender.SessionOver
 pub type Zone = zone.Zone
 pub type PerMille = zone.PerMille
@@ -36,6 +37,8 @@ pub type PerMille = zone.PerMille
 pub type Message = wire.Message
 pub const message_size = wire.message_size
 
+pub type Report = report.Report
+pub type Spent = report.Spent
 pub type ReportMessage = report.ReportMessage
 pub const report_size = report.report_size
 

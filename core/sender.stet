@@ -5,6 +5,7 @@ must only panic explicitly
 import ./meter { Energy, Meter }
 import ./polar { Polar, max_force }
 import ./predictor { Predictor }
+import ./report { Report }
 import ./settings { Settings }
 import ./vector { Vector, cut_work, zero }
 import ./wire { Message, Previous, Update }
@@ -23,6 +24,9 @@ SessionOver is Shown {
   }
 }
 
+// What became of a report. Only one that's accepted changes anything.
+pub type ReportReceipt = accepted | stale | other_session | malformed
+
 // It's unique because a copy would send different updates under the same tick.
 pub unique type Sender {
   // This may be changed at any time, and the receiver needn't know.
@@ -31,6 +35,15 @@ pub unique type Sender {
 
   // The opening credit, the grants, and what the simulation has given out of its own.
   pub readonly credited: Energy,
+
+  // The latest report that was accepted.
+  pub readonly report: Report? = none,
+
+  // Whether an accepted report has named the latest update.
+  pub readonly is_confirmed: Bool = false,
+
+  // What `ticks` was when the latest report came.
+  reported_at: Size = 0,
   settings: Settings,
   meter: Meter,
   last_force: Vector = zero,
@@ -38,7 +51,7 @@ pub unique type Sender {
   // What the receiver is guessing, if it has had every update.
   mirror: Predictor,
   last_sent: Polar = polar.zero,
-} where meter.given <= credited, if mirror.tick is some(last) { last < ticks }
+} where meter.given <= credited, reported_at <= ticks, if mirror.tick is some(last) { last < ticks }
 
 pub fn Sender.new(settings: Settings, zone: Zone = Zone {}) -> Sender {
   Sender {
@@ -66,6 +79,31 @@ pub fn Sender.grant(edit self, energy: Energy) fails SessionOver {
   claim @credited == old @credited + if succeeds { energy } else { 0 }
 
   @credited = Energy.of(@credited + energy) else fail :out_of_credit
+}
+
+// Returns the sender's ticks since the latest report was accepted, or none before the first.
+pub fn Sender.ticks_since_report(self) -> Size? {
+  if @report is none { none } else { @ticks - @reported_at }
+}
+
+// Returns what the handle's balance would be if it had all of the credit, and had spent nothing
+// since the latest report. There's none before the first.
+pub fn Sender.expected_balance(self) -> Int? { @credited - try @report?.spent }
+
+// Takes one report from the link. Call it for each that has arrived, and then call `tick`.
+pub fn Sender.receive(edit self, message: [u8]) -> ReportReceipt {
+  claim never allocates
+  claim if result != :accepted { identical(self, old self) }
+
+  heard = report.decode(message) else return :malformed
+  if heard.session != @settings.session { return :other_session }
+  if heard.update is some(named) and @mirror.is_before(named) { return :malformed }
+  if @report is some(last) and heard.tick <= last.tick { return :stale }
+
+  @report = heard
+  @reported_at = @ticks
+  if heard.update is some(named) and @mirror.tick == named { @is_confirmed = true }
+  :accepted
 }
 
 // Takes the simulation's force for the coming tick, and how far the handle moved in the last one.
@@ -134,6 +172,7 @@ pub fn Sender.tick(edit self, force: Vector, motion: Vector, is_in_contact: Bool
     }
 
     @last_sent = update.force
+    @is_confirmed = false
     @mirror = Predictor.from(update)
     message = wire.encode(update)
     proof wire.updates_read_back(update)

@@ -1,3 +1,5 @@
+import ./record
+
 const usual = Settings { force_limit: 20_000, max_speed: 1000 }
 const still = Vector {}
 
@@ -145,4 +147,38 @@ test "a session ends before its credit would wrap around" {
   expect sender.tick(Vector { x: 12 }, Vector { x: 1 }, false) fails :out_of_credit
   sender.grant(5)
   expect sender.credited == meter.max_energy and sender.ticks == 0
+}
+
+fn report_of(tick: Size, update: u32?) -> report.ReportMessage {
+  report.encode(Report { session: 0, tick, update, spent: 0, limits: record.Limits {} })
+}
+
+test "before the first update, a report can name none, and confirms nothing" {
+  var sender = Sender.new(usual)
+  expect sender.receive(report_of(0, 0)) == :malformed
+  expect sender.receive(report_of(0, none)) == :accepted
+  expect not sender.is_confirmed
+}
+
+test "a report that's wrong in several ways gets the first receipt that fits" {
+  var sender = Sender.new(usual)
+  _ = sender.sent_of(List.filled(30, 5000))
+  expect sender.receive(report_of(9, 0)) == :accepted
+
+  // It's stale, and names a tick that has passed but is after the latest update's.
+  var bytes = report_of(9, 26)
+  expect sender.receive(bytes) == :malformed
+  bytes[0] = 1
+  expect sender.receive(bytes) == :other_session
+  bytes[9] = 0xff
+  expect sender.receive(bytes) == :malformed
+}
+
+test "an update stays confirmed until the next, whatever later reports name" {
+  var sender = Sender.new(usual)
+  _ = sender.sent_of(List.filled(26, 5000))
+  expect sender.receive(report_of(25, 25)) == :accepted and sender.is_confirmed
+  expect sender.receive(report_of(26, if each(true, false) { u32(0) } else { none })) == :accepted
+  expect sender.sent_of(List.filled(24, 5000)) == [] and sender.is_confirmed
+  expect sender.sent_of([5000]) == [0] and not sender.is_confirmed
 }
