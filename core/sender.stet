@@ -222,5 +222,6 @@ fn Sender.needs_update(self, force: Vector, motion: Vector, is_in_contact: Bool)
   @ticks == 0
     or is_in_contact != @mirror.is_in_contact
     or @mirror.age >= @settings.heartbeat()
+    or (not @is_confirmed and 0 < @settings.repeat_after <= @mirror.age)
     or @zone.is_noticeable(force, @mirror.force(), motion, @settings.max_speed)
 }

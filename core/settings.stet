@@ -42,6 +42,10 @@ pub data Settings {
   // A receiver ignores other sessions. Use a new number whenever the ends are made again, so that a
   // late message from the last session can't bring its credit with it.
   session: u8 = 0,
+
+  // If no report has confirmed the latest update after this many ticks, another is sent. With 0, it
+  // never is.
+  repeat_after: Size = 0,
 }
 
 // The sender is never quiet for longer than this, so that silence means a broken link.

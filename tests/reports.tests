@@ -5,6 +5,7 @@ import deadband {
 }
 
 const usual = Settings { force_limit: 8000, max_speed: 1000 }
+const repeating = Settings { ..usual, repeat_after: 5 }
 
 // Both ends, on a link that delays nothing, and all that has passed between them.
 unique type Link {
@@ -49,7 +50,7 @@ fn Link.run(edit self, force: Int, ticks: Int) {
 }
 
 test "on a good link, a report follows each update and confirms it" {
-  var link = Link.new(usual)
+  var link = Link.new(each(usual, repeating))
   expect link.sender.report is none and link.sender.ticks_since_report() is none
   expect link.sender.expected_balance() is none
   for tick in 0..100 {
@@ -62,6 +63,81 @@ test "on a good link, a report follows each update and confirms it" {
   }
 
   expect link.updates.keys() == [0, 25, 50, 75] and link.reports.keys() == [0, 25, 50, 75]
+}
+
+test "a repeat makes up for losing the update that ends a push" {
+  (settings, sent, limp_from) =
+    each((repeating, [0, 25, 40, 45, 70], 51), (usual, [0, 25, 40, 65, 90], 71))
+  var link = Link.new(settings)
+  link.run(6000, 40)
+  for tick in 40..95 {
+    link.simulate(0, is_lost: tick == 40)
+    link.move_handle()
+  }
+
+  expect link.updates.keys() == sent
+  for tick, command in link.commands { expect (command.force == Vector {}) == (tick >= limp_from) }
+}
+
+test "a heartbeat is repeated until a report gets through, and the next counts from there" {
+  var link = Link.new(repeating)
+  for tick in 0..100 {
+    link.simulate(3000)
+    link.move_handle(is_lost: 25 <= tick <= 39)
+  }
+
+  expect link.updates.keys() == [0, 25, 30, 35, 40, 65, 90]
+}
+
+test "a report of an earlier update doesn't confirm the latest" {
+  var link = Link.new(repeating)
+  for tick in 0..100 {
+    if tick == 32 {
+      expect link.sender.receive(link.reports[25]) == :accepted and not link.sender.is_confirmed
+    }
+
+    link.simulate(3000, is_lost: tick == 30)
+    link.move_handle(is_lost: tick == 25)
+  }
+
+  expect link.updates.keys() == [0, 25, 30, 35, 60, 85]
+}
+
+test "a repeat carries its own tick's force and credit" {
+  var link = Link.new(repeating)
+  link.simulate(200, is_lost: true)
+  link.move_handle()
+  link.sender.grant(1 << 20)
+
+  // This change is inside the zone.
+  link.run(210, 5)
+  expect link.updates.keys() == [0, 5]
+  expect link.commands[5].wanted == Vector { x: 210 }
+  expect link.receiver.account.credited == (50_000_000 + (1 << 20)) / 1024 * 1024
+}
+
+test "the handle reports all through a pause, and a late update isn't confirmed" {
+  var link = Link.new(repeating)
+  link.run(6000, 100)
+  for tick in 100..5100 {
+    link.move_handle()
+    expect link.reports.has(tick) == (tick % 25 == 0)
+    expect link.sender.report?.update == 75
+    expect link.sender.report?.limits == Limits { silence: tick >= 125 }
+  }
+
+  for tick in 100..200 {
+    link.run(6000, 1)
+    expect link.sender.is_confirmed == (tick >= 150)
+    expect link.receipts.get(tick)
+      == if tick < 150 and tick % 5 == 0 {
+        :late
+      } else if tick % 25 == 0 {
+        :accepted
+      } else {
+        none
+      }
+  }
 }
 
 // Returns a link just after its tick 75. Its handle was jerked into debt on tick 60.
