@@ -33,8 +33,9 @@ pub unique type Sender {
   pub zone: Zone,
   pub readonly ticks: Size = 0,
 
-  // The opening credit, the grants, and what the simulation has given out of its own.
+  // The opening credit, the grants, the top-ups, and what the simulation has given out of its own.
   pub readonly credited: Energy,
+  pub readonly allowance_left: Energy,
 
   // The latest report that was accepted.
   pub readonly report: Report? = none,
@@ -57,6 +58,7 @@ pub fn Sender.new(settings: Settings, zone: Zone = Zone {}) -> Sender {
   Sender {
     zone,
     credited: settings.opening_credit,
+    allowance_left: settings.allowance,
     settings,
     meter: Meter.new(),
     mirror: Predictor.new(),
@@ -103,7 +105,19 @@ pub fn Sender.receive(edit self, message: [u8]) -> ReportReceipt {
   @report = heard
   @reported_at = @ticks
   if heard.update is some(named) and @mirror.tick == named { @is_confirmed = true }
+  if heard.limits.energy { @top_up() }
   :accepted
+}
+
+// Raises the expected balance toward the opening credit. That counts credit which is still on its
+// way, so a later report of the same shortfall adds nothing.
+fn Sender.top_up(edit self) {
+  shortfall = @settings.opening_credit - (@expected_balance() else return)
+  if shortfall <= 0 { return }
+
+  energy = min(shortfall, min(@allowance_left, meter.max_energy - @credited))
+  @credited += energy
+  @allowance_left -= energy
 }
 
 // Takes the simulation's force for the coming tick, and how far the handle moved in the last one.

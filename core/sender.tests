@@ -1,4 +1,4 @@
-import ./record
+import ./record { Limits }
 
 const usual = Settings { force_limit: 20_000, max_speed: 1000 }
 const still = Vector {}
@@ -150,7 +150,7 @@ test "a session ends before its credit would wrap around" {
 }
 
 fn report_of(tick: Size, update: u32?) -> report.ReportMessage {
-  report.encode(Report { session: 0, tick, update, spent: 0, limits: record.Limits {} })
+  report.encode(Report { session: 0, tick, update, spent: 0, limits: Limits {} })
 }
 
 test "before the first update, a report can name none, and confirms nothing" {
@@ -181,4 +181,42 @@ test "an update stays confirmed until the next, whatever later reports name" {
   expect sender.receive(report_of(26, if each(true, false) { u32(0) } else { none })) == :accepted
   expect sender.sent_of(List.filled(24, 5000)) == [] and sender.is_confirmed
   expect sender.sent_of([5000]) == [0] and not sender.is_confirmed
+}
+
+fn report_of_spending(tick: Size, spent: report.Spent, limits: Limits) -> report.ReportMessage {
+  report.encode(Report { session: 0, tick, update: none, spent, limits })
+}
+
+test "a top-up takes a report of the energy limit, and a balance below the opening credit" {
+  (spent, limits, added) = each(
+    (700, Limits { energy: true }, 700),
+    (1, Limits { energy: true }, 1),
+    (0, Limits { energy: true }, 0),
+    (-700, Limits { energy: true }, 0),
+    (1 << 53, Limits { energy: true }, 1000),
+    (700, Limits { force: true, change: true, speed: true, silence: true }, 0),
+  )
+
+  var sender = Sender.new(Settings { ..usual, allowance: 1000 })
+  expect sender.receive(report_of_spending(0, spent, limits)) == :accepted
+  expect sender.credited == usual.opening_credit + added and sender.allowance_left == 1000 - added
+}
+
+test "a grant makes up part of a shortfall, and uses none of the allowance" {
+  var sender = Sender.new(Settings { ..usual, allowance: 1000 })
+  sender.grant(300)
+  expect sender.allowance_left == 1000
+  _ = sender.receive(report_of_spending(0, 700, Limits { energy: true }))
+  expect sender.expected_balance() == usual.opening_credit and sender.allowance_left == 600
+}
+
+test "a top-up stops at the session's room, and keeps the rest of the allowance" {
+  var sender =
+    Sender.new(Settings { ..usual, opening_credit: meter.max_energy - 5, allowance: 1000 })
+  for tick in 0..2 {
+    expect sender.receive(report_of_spending(tick, 700, Limits { energy: true })) == :accepted
+    expect sender.credited == meter.max_energy and sender.allowance_left == 995
+  }
+
+  expect sender.tick(still, still, true) is not none
 }

@@ -46,6 +46,10 @@ pub data Settings {
   // If no report has confirmed the latest update after this many ticks, another is sent. With 0, it
   // never is.
   repeat_after: Size = 0,
+
+  // The most energy that the sender may add by itself in the whole session, for a handle that
+  // reports that it's short.
+  allowance: Energy = 0,
 }
 
 // The sender is never quiet for longer than this, so that silence means a broken link.

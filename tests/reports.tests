@@ -6,6 +6,7 @@ import deadband {
 
 const usual = Settings { force_limit: 8000, max_speed: 1000 }
 const repeating = Settings { ..usual, repeat_after: 5 }
+const generous = Settings { ..usual, allowance: 100_000_000 }
 
 // Both ends, on a link that delays nothing, and all that has passed between them.
 unique type Link {
@@ -166,8 +167,32 @@ test "the game can see that the handle is in debt" {
   expect link.commands[60..].all(command => command.force == Vector {})
 }
 
+test "a top-up pays off a debt with the next update, and is paid once" {
+  var link = link_after_jerk(generous)
+  expect link.sender.report?.limits == Limits { speed: true, energy: true }
+  expect link.sender.report?.spent == 60_160_000
+  expect link.sender.credited == 110_160_000 and link.sender.allowance_left == 39_840_000
+
+  link.run(6000, 31)
+  expect link.commands[60..100].all(command => command.force == Vector {})
+  expect link.commands[100].force.x == 1000 and link.commands[106].force.x == 6016
+  expect link.sender.report is some(last) and last.tick == 100 and last.limits.energy
+  expect link.sender.credited == 110_160_000 and link.sender.allowance_left == 39_840_000
+}
+
+test "an allowance that's too small is used up, and the handle stays limp" {
+  var link = link_after_jerk(Settings { ..usual, allowance: 20_000_000 })
+  for _ in 0..300 {
+    expect link.sender.credited == 70_000_000 and link.sender.allowance_left == 0
+    expect link.sender.expected_balance() == 9_840_000
+    link.run(6000, 1)
+  }
+
+  expect link.commands[60..].all(command => command.force == Vector {})
+}
+
 test "a report that's old, cut short or from another run changes nothing" {
-  var link = link_after_jerk(usual)
+  var link = link_after_jerk(generous)
   var other = Link.new(Settings { ..usual, session: 1 }), longer = Link.new(usual)
   other.run(6000, 101)
   longer.run(6000, 501)
@@ -182,5 +207,5 @@ test "a report that's old, cut short or from another run changes nothing" {
   expect link.receiver.receive(latest) == :malformed
 
   expect link.sender.report == last and link.sender.is_confirmed
-  expect link.sender.credited == 50_000_000
+  expect link.sender.credited == 110_160_000 and link.sender.allowance_left == 39_840_000
 }
