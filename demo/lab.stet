@@ -1,7 +1,7 @@
 // A pretend lab: a player presses a handle into a springy wall, which is simulated at the far end
 // of a slow link. The units are millinewtons, micrometers and milliseconds.
 
-import deadband { Command, Message, Receiver, Sender, Settings, Vector }
+import deadband { Command, Message, Receiver, ReportMessage, Sender, Settings, Vector }
 import math { tau }
 import random
 
@@ -11,7 +11,7 @@ pub data Conditions {
   // The ticks that anything takes to cross the link, each way.
   delay: Size = 3,
 
-  // The chance that a message is lost.
+  // The chance that a message is lost, each way.
   loss: F64 = 0.0,
 
   // In newtons per millimeter.
@@ -41,20 +41,21 @@ pub unique type Lab {
   pub is_link_up: Bool = true,
   conditions: Conditions,
   rng: random.Rng,
+  report_rng: random.Rng,
 
   // The wall fills all that's below 0.
   position: F64 = 0.0,
   velocity: F64 = 0.0,
   last_reading: Int = 0,
   last_seen: Int = 0,
-  uplink: Deque<Int>,
+  uplink: Deque<(Int, ReportMessage?)>,
   downlink: Deque<Message?>,
 }
 
 pub fn Lab.new(conditions: Conditions) -> Lab {
-  var uplink = Deque<Int>(), downlink = Deque<Message?>()
+  var uplink = Deque<(Int, ReportMessage?)>(), downlink = Deque<Message?>()
   for _ in 0..conditions.delay {
-    uplink.push_back(0)
+    uplink.push_back((0, none))
     downlink.push_back(none)
   }
 
@@ -63,6 +64,7 @@ pub fn Lab.new(conditions: Conditions) -> Lab {
     receiver: Receiver.new(conditions.settings),
     conditions,
     rng: random.new(1),
+    report_rng: random.new(2),
     uplink,
     downlink,
   }
@@ -78,9 +80,13 @@ pub fn Lab.step(edit self, aim: F64) -> Sample {
   motion = reading - @last_reading
   @last_reading = reading
 
+  // The last tick's report goes up with this reading.
+  is_report_lost = not @is_link_up or @report_rng.chance(@conditions.loss)
+  @uplink.push_back((reading, if is_report_lost { none } else { @receiver.report() }))
+
   // The simulation's end.
-  @uplink.push_back(reading)
-  seen = @uplink.pop_front() else panic("one was just pushed")
+  (seen, report) = @uplink.pop_front() else panic("one was just pushed")
+  if report is some(arrived) { _ = @sender.receive(arrived) }
   seen_motion = seen - @last_seen
   simulated = @conditions.wall_force(seen, seen_motion)
   message = @sender.tick(Vector { x: simulated }, Vector { x: seen_motion }, seen < 0)

@@ -48,3 +48,35 @@ test "a wall that's short of energy doesn't buzz" {
     expect first * second >= 0 or min(first.abs(), second.abs()) <= 250
   }
 }
+
+const usual = Conditions {}.settings
+
+fn updates_in(samples: [Sample]) -> Int { samples.count(sample => sample.is_sent) }
+
+test "repeats cost nothing on a good link, unless they come sooner than the round trip" {
+  // A report leaves on the tick after the one that its update arrived for.
+  delay = each(1, 3, 10)
+  round_trip = 2 * delay + 1
+  patient = run(Conditions { settings: Settings { ..usual, repeat_after: round_trip }, delay }, 2)
+  expect patient == run(Conditions { delay }, 2)
+
+  repeat_after = round_trip - 1
+  hasty = run(Conditions { settings: Settings { ..usual, repeat_after }, delay }, 2)
+  expect updates_in(hasty) >= hasty.size / repeat_after
+}
+
+test "on a lossy link, repeats keep the force much nearer to the simulation's" {
+  [without, with_repeats] = [0, 8].map(repeat_after => {
+    samples = run(Conditions { settings: Settings { ..usual, repeat_after }, loss: 0.2 }, 10)
+    samples.count(sample => (sample.command.force.x - sample.simulated).abs() > 500)
+  }) else panic("there are two runs")
+
+  expect with_repeats < without / 10
+}
+
+test "a lively wall gives the whole allowance to the hand, and no more" {
+  settings = Settings { ..usual, allowance: 200_000_000 }
+  samples = run(Conditions { settings, delay: 25, stiffness: 2.0, damping: 0.0 }, 10)
+  gained = peak_energy_gained(samples)
+  expect settings.allowance < gained <= settings.opening_credit + settings.allowance
+}
