@@ -24,7 +24,7 @@ fn lap() -> List<(Vector, Vector)> {
   })
 }
 
-fn time_an_hour(name: Str, settings: Settings, zone: Zone) {
+fn time_an_hour(name: Str, settings: Settings, zone: Zone, has_reports: Bool = false) {
   inputs = lap()
   var sender = Sender.new(settings, zone), receiver = Receiver.new(settings)
   var sent = 0, limited = 0
@@ -36,6 +36,7 @@ fn time_an_hour(name: Str, settings: Settings, zone: Zone) {
     }
 
     limited += Int(not receiver.tick(motion).limits.is_clear())
+    if has_reports and receiver.report() is some(report) { _ = sender.receive(report) }
   }
 
   nanoseconds = (Clock.monotonic() - start).micros() * 1000 / hour
@@ -47,5 +48,9 @@ fn main() {
   time_an_hour("usual", usual, Zone {})
 
   starved = Settings { ..usual, force_limit: 2000, opening_credit: 1_000_000, storage: 0 }
-  time_an_hour("no zone, tight limits", starved, Zone { floor: 0, share: 0, fast_share: 0 })
+  no_zone = Zone { floor: 0, share: 0, fast_share: 0 }
+  time_an_hour("no zone, tight limits", starved, no_zone)
+
+  reporting = Settings { ..starved, repeat_after: 1, allowance: 1 << 40 }
+  time_an_hour("the same, with reports and top-ups", reporting, no_zone, has_reports: true)
 }

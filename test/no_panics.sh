@@ -18,12 +18,14 @@ must not panic
 import lab/deadband { Receiver, Sender, Settings, Vector }
 
 fn main() {
-  settings = Settings { force_limit: 8000, max_speed: 1000 }
+  settings = Settings { force_limit: 8000, max_speed: 1000, repeat_after: 5, allowance: 1000 }
   var sender = Sender.new(settings), receiver = Receiver.new(settings)
   for x in 0..1000 {
     sender.grant(x)
     if sender.tick(Vector { x }, Vector { x }, true) is some(bytes) { _ = receiver.receive(bytes) }
     _ = receiver.tick(Vector { x })
+    if receiver.report() is some(bytes) { _ = sender.receive(bytes) }
+    _ = (sender.expected_balance(), sender.ticks_since_report())
     _ = receiver.take_overrides()
   }
 }
