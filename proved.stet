@@ -7,6 +7,7 @@ import ./core/polar { capped }
 import ./core/predictor { max_ticks }
 import ./core/receiver { Receiver, is_recovering, late_run_of, overrides_of, predictor_of, seen_in }
 import ./core/record { Limits, Override, Seen, is_noted, reports }
+import ./core/report
 import ./core/sender { Sender, has_settings, last_force_of, meter_of, mirror_of }
 import ./core/settings { ForceSize, Settings }
 import ./core/vector { Vector, cut_work, zero }
@@ -14,12 +15,13 @@ import ./core/wire { Message }
 import ./core/zone { Zone }
 
 // These can come in any order, so the link can lose, delay, repeat or reorder any message, and the
-// two ends needn't keep time or see the same motion.
+// two ends needn't keep time or see the same motion. Any bytes at all may come back as a report.
 pub type Event =
   | simulate(Vector, Vector, Bool)
   | grant(Energy)
   | deliver(Size)
   | move_handle(Vector)
+  | hear(List<u8>)
 
 spec fn work_of(force: Vector, motion: Vector) -> Int {
   force.x * motion.x + force.y * motion.y + force.z * motion.z
@@ -92,6 +94,7 @@ pub fn energy_is_credited(settings: Settings, zone: Zone, events: [Event]) -> Pr
         if message is some(bytes) { sent.push(bytes) }
       }
       :grant(energy) => sender.grant(energy) catch _ {}
+      :hear(bytes) => _ = sender.receive(bytes)
       :deliver(at) => if at < sent.size { _ = receiver.receive(sent[at]) }
       :move_handle(motion) => {
         spec overdraft = if force == zero {
@@ -116,8 +119,9 @@ pub fn energy_is_credited(settings: Settings, zone: Zone, events: [Event]) -> Pr
   )
 }
 
-// The credit is the opening amount, the grants and what the simulation delivered, and no more. So a
-// simulation that only ever returns what it holds of the player's energy earns nothing.
+// The credit is the opening amount, the grants, the top-ups and what the simulation delivered, and
+// no more. So a simulation that only ever returns what it holds of the player's energy earns
+// nothing. All that reports add counts as a top-up, and never totals more than the allowance.
 pub fn credit_is_earned(settings: Settings, zone: Zone, events: [Event]) -> ProofOnly<Bool> {
   claim result
 
@@ -125,12 +129,14 @@ pub fn credit_is_earned(settings: Settings, zone: Zone, events: [Event]) -> Proo
   spec var force = zero
   spec var was_in_contact = false
   spec var granted = 0
+  spec var topped_up = 0
   spec var tally = Tally {}
   spec var is_passive = true
   for event in events {
     // The rule holds after every event, because the sender's meter keeps step with the tally.
     invariant has_settings(sender, settings)
-    invariant sender.credited == settings.opening_credit + granted + tally.delivered
+    invariant sender.credited == settings.opening_credit + granted + topped_up + tally.delivered
+    invariant topped_up >= 0 and sender.allowance_left == settings.allowance - topped_up
     invariant meter_of(sender).stored == tally.stored and meter_of(sender).given == tally.delivered
     invariant last_force_of(sender) == force and mirror_of(sender).is_in_contact == was_in_contact
     invariant if is_passive { tally.delivered == 0 and tally.stored == -tally.net }
@@ -157,13 +163,22 @@ pub fn credit_is_earned(settings: Settings, zone: Zone, events: [Event]) -> Proo
         sender.grant(energy) catch _ { continue }
         spec granted += energy
       }
+      :hear(bytes) => {
+        spec before = sender.credited
+        _ = sender.receive(bytes)
+        spec topped_up += sender.credited - before
+      }
       :deliver(_) | :move_handle(_) => {}
     }
   }
 
-  spec earned = sender.credited - settings.opening_credit - granted
+  spec earned = sender.credited - settings.opening_credit - granted - topped_up
   proof_only(
-    earned == tally.delivered and earned <= tally.outward and (not is_passive or earned == 0)
+    earned == tally.delivered
+      and earned <= tally.outward
+      and (not is_passive or earned == 0)
+      and 0 <= topped_up <= settings.allowance
+      and sender.allowance_left == settings.allowance - topped_up
   )
 }
 
@@ -356,11 +371,58 @@ pub fn contact_is_sent(
   sender.tick(second.0, second.1, is_in_contact)
 }
 
-// One tick of the simulation. The zone can be changed on any of them.
-pub data Input { zone: Zone, force: Vector, motion: Vector, is_in_contact: Bool }
+// Whatever comes back, an update is confirmed just if an accepted report has named it, and until
+// then the sender never waits longer than `repeat_after` ticks to send another.
+pub fn repeats_are_sent(settings: Settings, zone: Zone, events: [Event]) -> ProofOnly<Bool> {
+  claim result
 
-// On a link that loses and delays nothing, an update is sent just when one is due or the handle's
-// own guess would be noticed. Each is accepted, and the handle never reports silence.
+  var sender = Sender.new(settings, zone)
+  spec var ticks = 0
+  spec var sent_at = -1
+  spec var is_named = false
+  spec var has_waited_too_long = false
+  for event in events {
+    invariant not has_waited_too_long and sender.is_confirmed == is_named
+    invariant has_settings(sender, settings) and sender.ticks == ticks
+    invariant if mirror_of(sender).tick is some(last) {
+      last == sent_at and mirror_of(sender).age == ticks - sent_at
+    } else {
+      ticks == 0 and sent_at == -1
+    }
+
+    match event {
+      :simulate(force, motion, is_in_contact) => {
+        message = sender.tick(force, motion, is_in_contact) catch _ { continue }
+        spec sent_at = if message is none { sent_at } else { ticks }
+        spec is_named = is_named and message is none
+        spec has_waited_too_long = has_waited_too_long
+          or (settings.repeat_after > 0
+            and not is_named
+            and ticks - sent_at >= settings.repeat_after)
+        spec ticks += 1
+      }
+      :hear(bytes) => {
+        receipt = sender.receive(bytes)
+        spec is_named = is_named or (receipt == :accepted and names_update(bytes, sent_at))
+      }
+      :grant(energy) => sender.grant(energy) catch _ {}
+      :deliver(_) | :move_handle(_) => {}
+    }
+  }
+
+  proof_only(not has_waited_too_long and sender.is_confirmed == is_named)
+}
+
+spec fn names_update(bytes: [u8], tick: Int) -> Bool {
+  report.decode(bytes) is some(heard) and heard.update is some(named) and named == tick
+}
+
+// One tick of the simulation, and any bytes that came back before it. The zone can be changed on
+// any tick.
+pub data Input { heard: List<u8>, zone: Zone, force: Vector, motion: Vector, is_in_contact: Bool }
+
+// On a link that loses and delays no update, one is sent just when it's due or the handle's own
+// guess would be noticed. Each is accepted, and the handle never reports silence.
 pub fn noticeable_changes_are_sent(settings: Settings, inputs: [Input]) -> ProofOnly<Bool> {
   claim if succeeds { result }
 
@@ -369,7 +431,7 @@ pub fn noticeable_changes_are_sent(settings: Settings, inputs: [Input]) -> Proof
   spec var quiet_ticks = 0
   spec var is_sent_when_due = true
   spec var is_followed = true
-  for at, Input { zone, force, motion, is_in_contact } in inputs {
+  for at, Input { heard, zone, force, motion, is_in_contact } in inputs {
     invariant is_sent_when_due
     invariant is_followed
     invariant has_settings(sender, settings)
@@ -388,11 +450,15 @@ pub fn noticeable_changes_are_sent(settings: Settings, inputs: [Input]) -> Proof
 
     invariant quiet_ticks <= settings.timeout / 4
 
+    _ = sender.receive(heard)
     spec simulated = capped(force)
     spec guess = predictor_of(receiver).force()
     spec is_due = at == 0
       or is_in_contact != was_in_contact
       or quiet_ticks >= settings.timeout / 4
+      or (settings.repeat_after > 0
+        and not sender.is_confirmed
+        and quiet_ticks >= settings.repeat_after)
       or not guess.is_near(
         simulated,
         zone.radius(simulated.size(), motion.size(), settings.max_speed),

@@ -97,6 +97,38 @@ pub fn Sender.receive(edit self, message: [u8]) -> ReportReceipt {
   claim never allocates
   claim if result != :accepted { identical(self, old self) }
 
+  // The receipt is the first of these that fits.
+  spec latest = old @mirror.tick
+  claim match report.decode(message) {
+    none => result == :malformed
+    some(given) => if given.session != @settings.session {
+      result == :other_session
+    } else if given.update is some(at) and not (latest is some(sent) and at <= sent) {
+      result == :malformed
+    } else if old @report is some(before) and given.tick <= before.tick {
+      result == :stale
+    } else {
+      result == :accepted
+    }
+  }
+
+  // An accepted report can be read, confirms just the update that it names, and may earn a top-up.
+  claim @credited + @allowance_left == old @credited + old @allowance_left
+  claim if result == :accepted and report.decode(message) is some(given) {
+    shortfall = max(@settings.opening_credit - (old @credited - given.spent), 0)
+    most = min(old @allowance_left, (1 << 50) - 1 - old @credited)
+    @report == given
+      and @ticks_since_report() == 0
+      and @expected_balance() == @credited - given.spent
+      and @is_confirmed == (old @is_confirmed or (latest is not none and given.update == latest))
+      and @credited == old @credited + if given.limits.energy { min(shortfall, most) } else { 0 }
+  }
+
+  // A shortfall is paid once.
+  claim if @credited != old @credited {
+    @expected_balance() is some(balance) and balance <= @settings.opening_credit
+  }
+
   heard = report.decode(message) else return :malformed
   if heard.session != @settings.session { return :other_session }
   if heard.update is some(named) and @mirror.is_before(named) { return :malformed }
@@ -156,6 +188,9 @@ pub fn Sender.tick(edit self, force: Vector, motion: Vector, is_in_contact: Bool
   claim if succeeds {
     (result is not none) == (old self).needs_update(polar.capped(force), motion, is_in_contact)
   }
+
+  // Every update needs confirming.
+  claim if succeeds { @is_confirmed == (old @is_confirmed and result is none) }
 
   // The mirror does what a receiver does with the message, or without one.
   claim if succeeds and result is none { identical(@mirror, (old @mirror).advanced()) }
