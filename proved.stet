@@ -5,7 +5,9 @@ import ./core/lemmas
 import ./core/meter { Energy }
 import ./core/polar { capped }
 import ./core/predictor { max_ticks }
-import ./core/receiver { Receiver, is_recovering, late_run_of, overrides_of, predictor_of, seen_in }
+import ./core/receiver {
+  Receiver, is_recovering, late_run_of, overrides_of, predictor_of, seen_in, unreported_of,
+}
 import ./core/record { Limits, Override, Seen, is_noted, reports }
 import ./core/report
 import ./core/sender { Sender, has_settings, last_force_of, meter_of, mirror_of }
@@ -576,6 +578,74 @@ pub fn limits_are_recorded(edit receiver: Receiver, calls: [Call]) -> ProofOnly<
 }
 
 pub type Call = receive(List<u8>) | tick(Vector)
+
+// Whatever a receiver is given, it makes a report just when one is due, and the bytes tell the
+// truth. What's spent is added up here from the commands and the motions.
+pub fn reports_are_true(settings: Settings, calls: [Call]) -> ProofOnly<Bool> {
+  claim result
+
+  var receiver = Receiver.new(settings), force = zero
+  spec var ticks = 0
+  spec var reported_at = -1
+  spec var accepted: u32? = none
+  spec var has_news = true
+  spec var named = Limits {}
+  spec var tally = Tally {}
+  spec var is_true = true
+  for at, call in calls {
+    invariant is_true
+    invariant receiver.settings == settings and receiver.applied == force
+    invariant receiver.ticks == ticks and ticks <= at
+    invariant predictor_of(receiver).tick == accepted and (receiver.quiet_ticks() == 0) == has_news
+    invariant unreported_of(receiver).0 == ticks - reported_at - 1
+    invariant unreported_of(receiver).1 == named
+    invariant tally.delivered == receiver.account.delivered()
+    invariant tally.stored == receiver.account.stored()
+
+    match call {
+      :receive(bytes) => if receiver.receive(bytes) == :accepted {
+        spec accepted = wire.decode(bytes)?.tick
+        spec has_news = true
+      }
+      :tick(motion) => {
+        spec tally = tally.after(work_of(force, motion), settings.storage)
+        command = receiver.tick(motion)
+        force = command.force
+        message = receiver.report()
+        spec named = either(named, command.limits)
+        spec is_due = has_news or ticks - reported_at >= settings.timeout / 4
+        spec is_true = is_true and (message is not none) == is_due
+        spec is_true = is_true
+          and if message is some(bytes) {
+            report.decode(bytes) is some(made)
+              and made.session == settings.session
+              and made.tick == ticks
+              and made.update == accepted
+              and made.spent == tally.delivered - tally.stored
+              and made.limits == named
+          }
+
+        spec named = if is_due { Limits {} } else { named }
+        spec reported_at = if is_due { ticks } else { reported_at }
+        spec has_news = false
+        spec ticks += 1
+      }
+    }
+  }
+
+  proof_only(is_true)
+}
+
+// It's kept apart from the package's own union.
+spec fn either(a: Limits, b: Limits) -> Limits {
+  Limits {
+    force: a.force or b.force,
+    change: a.change or b.change,
+    energy: a.energy or b.energy,
+    speed: a.speed or b.speed,
+    silence: a.silence or b.silence,
+  }
+}
 
 proof fn noting_keeps_record(
   before: [Override],

@@ -84,6 +84,10 @@ pub spec fn late_run_of(receiver: Receiver) -> LateRun? { receiver.late_run }
 
 pub spec fn is_recovering(receiver: Receiver) -> Bool { receiver.recovery > 0 }
 
+pub spec fn unreported_of(receiver: Receiver) -> (Int, Limits) {
+  (receiver.unreported_ticks, receiver.unreported_limits)
+}
+
 // Takes one message from the link. Call it for each that has arrived, and then call `tick`.
 pub fn Receiver.receive(edit self, message: [u8]) -> Receipt {
   claim never allocates
@@ -225,6 +229,22 @@ pub fn Receiver.tick(edit self, motion: Vector) -> Command {
     record.is_noted((old @record).listed(), @record.listed(), old @ticks, seen_in(result))
   }
 
+  // It goes in the next report too, which is this tick's if one is due.
+  spec is_due = old @quiet_ticks() == 0 or old @unreported_ticks + 1 >= old @settings.timeout / 4
+  claim (@due_report is not none) == is_due
+  claim if @due_report is some(made) {
+    made.session == @settings.session
+      and made.tick == old @ticks
+      and made.update == @predictor.tick
+      and made.spent == @account.delivered() - @account.stored()
+      and made.limits == (old @unreported_limits).union(result.limits)
+      and @unreported_ticks == 0
+      and @unreported_limits == Limits {}
+  } else {
+    @unreported_ticks == old @unreported_ticks + 1
+      and @unreported_limits == (old @unreported_limits).union(result.limits)
+  }
+
   wanted = @predictor.force()
   is_silent = @predictor.age >= @settings.patience()
   var limits = Limits {
@@ -294,8 +314,15 @@ pub fn Receiver.tick(edit self, motion: Vector) -> Command {
 // Call it after every tick, since the next one drops it.
 pub fn Receiver.report(self) -> ReportMessage? {
   claim never allocates
+  claim if result is some(bytes) {
+    @due_report is some(made) and report.decode(bytes) == made
+  } else {
+    @due_report is none
+  }
 
-  report.encode(try @due_report)
+  due = try @due_report
+  proof report.reports_read_back(due)
+  report.encode(due)
 }
 
 // Returns where limits overrode fidelity since the last call, oldest first. A run that's still

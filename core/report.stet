@@ -14,6 +14,7 @@ must only panic explicitly
 import ./meter { max_energy, max_work }
 import ./predictor { max_ticks }
 import ./record { Limits }
+import ./wire { Update }
 
 pub const report_size = 22
 
@@ -79,3 +80,8 @@ pub fn decode(bytes: [u8]) -> Report? {
 }
 
 pub proof fn reports_read_back(report: Report) { claim decode(encode(report)) == report }
+
+pub proof fn kinds_are_told_apart(report: Report, update: Update) {
+  claim wire.decode(encode(report)) is none
+  claim decode(wire.encode(update)) is none
+}
