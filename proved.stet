@@ -138,7 +138,10 @@ pub fn credit_is_earned(settings: Settings, zone: Zone, events: [Event]) -> Proo
     // The rule holds after every event, because the sender's meter keeps step with the tally.
     invariant has_settings(sender, settings)
     invariant sender.credited == settings.opening_credit + granted + topped_up + tally.delivered
+
+    // Whatever a report adds comes out of the allowance, which can't go below 0.
     invariant topped_up >= 0 and sender.allowance_left == settings.allowance - topped_up
+
     invariant meter_of(sender).stored == tally.stored and meter_of(sender).given == tally.delivered
     invariant last_force_of(sender) == force and mirror_of(sender).is_in_contact == was_in_contact
     invariant if is_passive { tally.delivered == 0 and tally.stored == -tally.net }
@@ -384,6 +387,8 @@ pub fn repeats_are_sent(settings: Settings, zone: Zone, events: [Event]) -> Proo
   spec var is_named = false
   spec var has_waited_too_long = false
   for event in events {
+    // The rule holds after every event, because the mirror's age is the ticks since the last
+    // update.
     invariant not has_waited_too_long and sender.is_confirmed == is_named
     invariant has_settings(sender, settings) and sender.ticks == ticks
     invariant if mirror_of(sender).tick is some(last) {
@@ -593,6 +598,7 @@ pub fn reports_are_true(settings: Settings, calls: [Call]) -> ProofOnly<Bool> {
   spec var tally = Tally {}
   spec var is_true = true
   for at, call in calls {
+    // Every report so far was right, because the receiver keeps step with what's tracked here.
     invariant is_true
     invariant receiver.settings == settings and receiver.applied == force
     invariant receiver.ticks == ticks and ticks <= at

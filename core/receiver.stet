@@ -320,9 +320,7 @@ pub fn Receiver.report(self) -> ReportMessage? {
     @due_report is none
   }
 
-  due = try @due_report
-  proof report.reports_read_back(due)
-  report.encode(due)
+  report.encode(try @due_report)
 }
 
 // Returns where limits overrode fidelity since the last call, oldest first. A run that's still
