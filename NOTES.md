@@ -14,6 +14,7 @@ None.
 7. Whenever a limit changes what I feel, the record says so.
 8. Once an update is accepted, no earlier loss changes what the handle guesses.
 9. Pressing a plain wall past the force limit earns no credit, while `storage` holds my push.
+   (A top-up isn't earned, and rule 11 limits it.)
 10. A late message on its own never makes a limp handle push.
 11. Whatever comes back on the link, even forged reports, top-ups never total more than the allowance.
 12. A shortfall is paid once: no top-up takes the expected balance above the opening credit.
@@ -63,7 +64,7 @@ None.
 - A slanted force or step that's cut to a length of 1 goes along its largest axis.
 - When energy cuts a step that the rate limit had shortened, the rate limit is named too, unless the
   force would have been the same without it.
-- A receiver that hasn't yet had a message reports silence too, from half of the timeout.
+- A receiver that hasn't yet had a message names silence too, from half of the timeout.
 - A session ends after 2^32 ticks (49 days at 1 kHz), or at 2^50 of credit (1.1 MJ). The sender then
   fails with `SessionOver`.
 - A receiver's counts of ticks stop at 2^56 (two million years at 1 kHz), and it carries on working.

@@ -2,7 +2,8 @@
 A Stet package that links a force-feedback handle to a remote simulation over a narrow connection.
 The sender skips forces that the player shouldn't notice, and packs the rest into 20-byte messages.
 The receiver predicts between them, and gives a smooth integer force on every tick, within a force
-limit and an energy account. You carry the bytes and keep the time: the package does no I/O.
+limit and an energy account. It reports back in 22 bytes, so that the sender can repeat a lost update
+or top up its energy. You carry the bytes and keep the time: the package does no I/O.
 
 Add it to a program with `stet add PATH/TO/THIS/FOLDER lab/deadband`.
 
@@ -27,6 +28,9 @@ fn main() {
     // At the handle, on every tick, whether or not a message came:
     command = receiver.tick(motion)
     if tick % 300 == 0 { Console.print("apply {command.force.x} mN") }
+
+    // Carry any report back to the simulation.
+    if receiver.report() is some(report) { _ = sender.receive(report) }
   }
 
   for entry in receiver.take_overrides() {
@@ -39,8 +43,8 @@ The demo puts a simulated hand in the loop, on a link that's slow, lossy and bri
 
     stet build demo/main.stet -o tmp/demo && tmp/demo
 
-It sends about 50 messages a second in place of 1,000. In bench/main.stet, both ends together take
-about 150 ns a tick.
+It sends about 50 updates a second in place of 1,000, and then compares runs with and without repeats
+and an allowance. In bench/main.stet, both ends together take about 150 ns a tick.
 
 ## Settings
 Any units will do. The defaults suit millinewtons, micrometers and a tick of 1 ms, which makes energy
@@ -56,6 +60,8 @@ nanojoules. A `Vector` has `x`, `y` and `z`, each within a billion of zero.
 | `blend_ticks` | 3 | The ticks that an update's step is spread over, or the heartbeat's `timeout / 4` if that's fewer. Each message starts it again |
 | `max_change` | 1000 | The largest step between commands. The fade and the energy limit can exceed it, and rounding at the force limit can add up to 3 |
 | `session` | 0 | If either end restarts, make both again with a new number, since credit is a total for the session |
+| `repeat_after` | 0 | If the latest update is unconfirmed this many ticks after it was sent, another is sent. 0 means never |
+| `allowance` | 0 | The most energy that the sender may add by itself in the whole session. **It's real energy, given to the player** |
 
 An update is sent when the receiver's guess would be off by more than
 
@@ -67,9 +73,9 @@ Those three are the fields of `Zone`, and start at 20, 100 and 150. Pass one to 
 ## Energy
 Each end meters force times motion. What the player puts in is stored, and giving it back is free.
 Anything beyond that is *delivered*. The sender credits the opening amount, what the simulation
-delivers, and whatever you add with `sender.grant(energy)`. So a motor earns credit, and a plain
-springy wall doesn't. The extra energy that delay and prediction would give that wall runs out, and
-the force then eases off early as the player backs out. A little damping in the wall avoids that.
+delivers, whatever you add with `sender.grant(energy)`, and any top-ups. So a motor earns credit, and
+a plain springy wall doesn't. The extra energy that delay and prediction would give that wall runs out,
+and the force then eases off early as the player backs out. A little damping in the wall avoids that.
 
 The sender meters the simulation's force as cut to `force_limit`, so a motor above the limit earns
 what one at the limit would. A wall does earn credit if the work against that cut force is more than
@@ -93,8 +99,66 @@ the `limits` that acted: `force`, `change`, `energy`, `speed` (the handle exceed
 `silence`. `take_overrides()` returns the runs of such ticks since you last asked, with each one's
 worst error. After 128 runs, the rest are merged into the last, which is marked `is_merged`.
 
+## Reports
+Call `receiver.report()` after every tick, and give any bytes to `sender.receive`. There's a report
+after the handle's first tick, after any tick before which it accepted an update, and when a
+heartbeat's ticks (`timeout / 4`) have passed since the last one, even in a silence. If you leave
+`repeat_after` and `allowance` at 0, you needn't carry them.
+
+Reports may be lost, delayed, repeated or reordered. The sender's receipt is the first of these that
+fits, and only an accepted report changes anything.
+
+| Receipt | When |
+|-|-|
+| `:malformed` | It isn't a report. core/report.stet describes the format |
+| `:other_session` | It's from another session |
+| `:malformed` | It names an update from after the sender's latest |
+| `:stale` | Its tick is no newer than that of the last one accepted |
+| `:accepted` | Otherwise |
+
+The game can read these from the sender. The first three are none until a report is accepted.
+
+| `Sender` | Meaning |
+|-|-|
+| `report` | The latest accepted `Report`. It has the `session`, the handle's `tick`, the sender's tick for the `update` that the handle last accepted (if any), the energy `spent` (delivered less stored, so it may be negative), and all the `limits` that commands have named since the handle's report before |
+| `ticks_since_report()` | The sender's ticks since that came |
+| `expected_balance()` | All that the sender has credited, less that report's `spent` |
+| `is_confirmed` | Whether an accepted report has named the latest update |
+| `allowance_left` | What top-ups haven't used of the allowance |
+
+Reports have no checksum or authentication. A forged one can use up the allowance, confirm an update
+that was lost, or make the real ones stale.
+
+### Repeats
+If the latest update is unconfirmed `repeat_after` ticks after it was sent, the sender sends another,
+whatever the zone says. It's an ordinary update, with that tick's force, contact and credit, and the
+next heartbeat counts from it. Repeats and heartbeats need confirming too.
+
+**Choose a number a little above the longest usual round trip.** That's the sender's ticks from
+sending an update to the first tick that has its report: the delay each way, and one more. A lost
+update is then made up for in that many ticks, and a good link carries nothing extra. At `timeout / 4`
+or more it does nothing, since the heartbeat comes first.
+
+**A number shorter than the round trip costs bandwidth all the time.** Each update is replaced before
+its report gets back, so none is ever confirmed. The sender sends at least every `repeat_after` ticks,
+even for a steady force on a perfect link, and each update brings a report. Each also starts the blend
+again, and shortens the line that the guess follows. In the demo, whose round trip is 7 ticks, 4 takes
+over four times the updates that 8 does, and is no more faithful. A sender that's given no reports
+repeats in the same way.
+
+### Top-ups
+When an accepted report names the `energy` limit, and the expected balance is below the opening credit,
+the sender credits the difference. It adds no more than is left of the `allowance`, or than the session
+has room for. A top-up travels with the next update, as a grant does, and can pay off a debt. Your own
+grants don't use the allowance. A top-up can't make up for an opening credit that's too small.
+
+**An allowance is real energy given to the player,** beyond any that the simulation meant to give. Set
+it to no more than is safe for them to receive. **A wall that delay has made lively will use it up,**
+since top-ups feed the very bouncing that the energy limit was holding back. The demo's stiff wall takes
+all of 200 mJ in three presses.
+
 ## The link
-`receive` returns `:accepted`, `:stale`, `:late`, `:other_session` or `:malformed`. The link may lose,
+`Receiver.receive` returns `:accepted`, `:stale`, `:late`, `:other_session` or `:malformed`. The link may lose,
 delay, repeat or reorder messages, but there's no checksum, so it mustn't alter them. core/wire.stet
 describes the format.
 
@@ -124,12 +188,12 @@ that none is altered, that each command is applied until the next, and that your
   credit covers all of the outward work.
 - A faster handle is charged in full, and the force is zero until the debt is covered. So debts never
   add up: the most that's owed is one tick's force times the distance beyond `max_speed`.
-- The credit is exactly the opening amount, the grants and what the sender's meter says that the
-  simulation delivered, on all three axes. The meter sees the force only once a tick, and cuts it to
-  `force_limit`.
+- The credit is exactly the opening amount, the grants, the top-ups and what the sender's meter says
+  that the simulation delivered, on all three axes. The meter sees the force only once a tick, and cuts
+  it to `force_limit`.
 - A plain springy wall earns nothing, however far past the limit it's pressed and however it's left,
   while the work against its cut force fits in `storage`. That's proved for a wall across the x axis,
-  and tested for a slanted one.
+  and tested for a slanted one. It can still draw top-ups.
 
 **Force.** These hold whatever bytes and motions the receiver is given.
 - No command is longer than `force_limit`.
@@ -152,10 +216,10 @@ that none is altered, that each command is applied until the next, and that your
 
 **Messages.**
 - Making or breaking contact sends an update on that tick, which says so, unless the session is over.
-- On a perfect link, an update is sent just on the first tick, a change of contact, a heartbeat, or
-  when the receiver's guess is outside the zone, and the receiver never reports silence.
-- Once an update is accepted, no earlier loss changes the guess. The sender can't see a loss, so the
-  guess can be wrong until then.
+- On a perfect link, an update is sent just on the first tick, a change of contact, a heartbeat, a
+  repeat that's due, or when the receiver's guess is outside the zone, and no command names silence.
+- Once an update is accepted, no earlier loss changes the guess. After a loss, the guess can be wrong
+  until then.
 - The zone is the formula above, less under 2 for rounding, with the force and the speed rounded down.
   It never narrows as either grows.
 - A message reads back as it was written, with its credit rounded down. It's accepted just if it's
@@ -165,8 +229,20 @@ that none is altered, that each command is applied until the next, and that your
 - A late message on its own doesn't make a limp handle push, and nor do any number that arrive between
   the same two ticks.
 
+**Reports.** These hold whatever bytes either end is given, even forged ones.
+- The handle makes a report just when one is due. Its bytes give the session, the tick, the update last
+  accepted, exactly what was spent, and just the limits named since the report before. An update is never
+  taken for a report, or a report for an update.
+- A report's receipt is the one in the table, and one that isn't accepted changes nothing.
+- The latest update is confirmed just if an accepted report has named it. Until then, the sender never
+  waits longer than `repeat_after` ticks, if that's set, to send another.
+- A top-up is exactly the shortfall, or what's left of the allowance or the session's room if that's
+  less, and needs an accepted report that names `energy`.
+- Top-ups never total more than the allowance, and nothing else uses it.
+- No top-up takes the expected balance above the opening credit.
+
 **The loop.** No call into the package can panic, so your program can say `must not panic` too.
-`Sender.tick`, `Receiver.receive` and `Receiver.tick` don't allocate. `take_overrides` does, and
+Neither end's `tick` or `receive` allocates, and nor does `Receiver.report`. `take_overrides` does, and
 running out of memory isn't covered.
 
 ## What's only tested
@@ -182,6 +258,9 @@ running out of memory isn't covered.
   it's pressed. That needs sensor noise to be well under `max_speed / 8`.
 - That a force comes back slowly after a silence.
 - How a run of late messages is kept track of, and so that a paused simulation does resume.
+- That `ticks_since_report()` counts up from the 0 that an accepted report gives it.
+- That a `repeat_after` of the round trip adds no updates on a good link, and what a shorter one costs.
+- That with both settings at 0, carrying reports changes no update.
 - That each limit is named when several act on one tick, and that `force` is named for any simulated
   force that's well over the limit.
 
