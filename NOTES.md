@@ -8,10 +8,11 @@ None.
 2. The handle never pushes me harder than the force limit.
 3. When I touch something or let go of it, an update is sent on that very tick.
 4. If messages stop, the handle goes limp within the configured number of ticks.
-5. A change that's big enough for me to notice is sent, and one that isn't waits for the heartbeat,
-   or for the repeat of an unconfirmed update.
+5. A change that's big enough for me to notice is sent as soon as the rest after the latest update is
+   over, if it's still there. One that isn't waits for the heartbeat, or for the repeat of an
+   unconfirmed update.
 6. The force doesn't jump, unless a safety limit makes it.
-7. Whenever a limit changes what I feel, the record says so.
+7. Whenever a limit changes what I feel, the record says so. (The zone and a rest aren't limits.)
 8. Once an update is accepted, no earlier loss changes what the handle guesses.
 9. Pressing a plain wall past the force limit earns no credit, while `storage` holds my push.
    (A top-up isn't earned, and rule 11 limits it.)
@@ -20,6 +21,8 @@ None.
 12. A shortfall is paid once: no top-up takes the expected balance above the opening credit.
 13. While my latest update is unconfirmed, the sender never waits longer than `repeat_after` ticks, if
     that's set, to send another.
+14. However fast the force shakes, that never brings an update fewer than `spacing` ticks after the one
+    before. (A change of contact, a heartbeat or a repeat doesn't wait for a rest, and starts a new one.)
 
 ## Other rules that a user would notice
 - Returning the player's own push is free up to `storage`, and all beyond that needs credit. With a
