@@ -268,9 +268,11 @@ fn Sender.credit_work(edit self, force: Vector, motion: Vector, is_in_contact: B
 fn Sender.needs_update(self, force: Vector, motion: Vector, is_in_contact: Bool) -> Bool {
   require force.is_within(max_force)
 
+  // A rest holds back only a change of force. A heartbeat that waited could let the handle go limp.
+  is_resting = @mirror.age < @settings.spacing
   @ticks == 0
     or is_in_contact != @mirror.is_in_contact
     or @mirror.age >= @settings.heartbeat()
     or (not @is_confirmed and 0 < @settings.repeat_after <= @mirror.age)
-    or @zone.is_noticeable(force, @mirror.force(), motion, @settings.max_speed)
+    or (not is_resting and @zone.is_noticeable(force, @mirror.force(), motion, @settings.max_speed))
 }

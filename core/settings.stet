@@ -50,6 +50,10 @@ pub data Settings {
   // The most energy that the sender may add by itself in the whole session, for a handle that
   // reports that it's short.
   allowance: Energy = 0,
+
+  // After each update the sender rests, and a change of force brings no other until this many ticks
+  // later. With 0 or 1, there's no rest.
+  spacing: Size = 0,
 }
 
 // The sender is never quiet for longer than this, so that silence means a broken link.
