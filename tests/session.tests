@@ -40,6 +40,7 @@ fn any_settings(edit rng: random.Rng) -> Settings {
     storage: force_limit * max_speed * rng.below(3) * rng.below(30),
     blend_ticks: any_scale(edit rng, 3),
     max_change: any_scale(edit rng, 20),
+    spacing: rng.below(2) * any_scale(edit rng, 5),
   }
 }
 
@@ -407,7 +408,7 @@ test "the record has every tick on which a limit acted, and no other" (seed: u64
   }
 }
 
-test "on a perfect link, an update is sent just when the guess would be noticed" (seed: u64) {
+test "on a perfect link, a guess that would be noticed is corrected, except in a rest" (seed: u64) {
   var rng = random.new(seed)
   settings = any_settings(edit rng)
   zone = Zone { floor: any_scale(edit rng, 8), share: rng.below(300), fast_share: rng.below(300) }
@@ -430,13 +431,14 @@ test "on a perfect link, an update is sent just when the guess would be noticed"
     radius = F64(zone.floor) + size * (F64(zone.share) + F64(zone.fast_share) * speed) / 1000.0
     is_due =
       tick == 0 or was_touching != scene.is_touching or tick - last_sent_at >= settings.timeout / 4
+    is_resting = tick < last_sent_at + settings.spacing
 
     if sender.tick(scene.force, motion, scene.is_touching) is some(message) {
-      expect is_due or error > radius - 3.0
+      expect is_due or (not is_resting and error > radius - 3.0)
       sent.push(message)
       last_sent_at = tick
     } else {
-      expect not is_due and error <= radius + 0.001
+      expect not is_due and (is_resting or error <= radius + 0.001)
     }
   }
 }

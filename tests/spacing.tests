@@ -1,6 +1,7 @@
 // Sessions in which the sender rests after each update, through the public calls alone.
 
 import deadband { Command, Receiver, Sender, Settings, Vector }
+import random
 
 const spaced = Settings { force_limit: 8000, max_speed: 1000, spacing: 5 }
 
@@ -133,4 +134,26 @@ test "a heartbeat doesn't wait for a rest, so no spacing makes the handle go lim
   link = run(Settings { ..spaced, spacing: each(25, 26, 60, 1 << 56) }, shaking)
   expect link.updates == [0, 25, 50, 75]
   expect link.commands.all(command => not command.limits.silence)
+}
+
+test "however a force shakes, the link carries an update and a report a rest at most" (seed: u64) {
+  var rng = random.new(seed)
+  spacing = rng.between(1, 25)
+  size = 1 << rng.below(30)
+  link = run(Settings { ..spaced, spacing }, _ => rng.between(-size, size))
+  for at in 1..link.updates.size { expect link.updates[at] - link.updates[at - 1] >= spacing }
+  expect link.reports == link.updates
+}
+
+test "a rest changes no credit, whatever the forces, motions and contacts" (
+  inputs: List<(i16, i8, Bool)>,
+  spacing: u8,
+) {
+  var rested = Link.new(Settings { ..spaced, spacing })
+  var unrested = Link.new(Settings { ..spaced, spacing: 0 })
+  for (force, motion, is_in_contact) in inputs {
+    rested.tick(force, motion, is_in_contact)
+    unrested.tick(force, motion, is_in_contact)
+    expect rested.sender.credited == unrested.sender.credited
+  }
 }

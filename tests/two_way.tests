@@ -120,6 +120,7 @@ fn any_settings(edit rng: random.Rng) -> Settings {
     session: u8(rng.below(256)),
     repeat_after: rng.below(12),
     allowance: rng.below(4) * rng.below(5_000_000),
+    spacing: rng.below(2) * rng.below(20),
   }
 }
 
@@ -143,7 +144,8 @@ fn check_session(seed: u64) -> (Int, Int) {
   var rng = random.new(seed)
   settings = any_settings(edit rng)
 
-  // No change of force leaves this zone, so each update has one of the model's causes.
+  // No change of force leaves this zone, so each update has one of the model's causes. None of
+  // those waits for a rest.
   var sender = Sender.new(settings, Zone { floor: 1_000_000 }), receiver = Receiver.new(settings)
   var model = SenderModel { settings }, handle = HandleModel { settings }
   var updates = List<Message>(), is_touching = false, is_paused = false, speed = 0, repeats = 0
