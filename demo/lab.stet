@@ -19,11 +19,15 @@ pub data Conditions {
 
   // In newtons for each meter a second.
   damping: F64 = 6.0,
+
+  // The share of its force that the wall shakes by, 40 times a second.
+  buzz: F64 = 0.0,
 }
 
-fn Conditions.wall_force(self, position: Int, motion: Int) -> Int {
+fn Conditions.wall_force(self, position: Int, motion: Int, tick: Int) -> Int {
   if position >= 0 { return 0 }
-  push = -F64(position) * @stiffness - F64(motion) * @damping
+  shake = @buzz * (tau * 40.0 * F64(tick) / 1000.0).sin()
+  push = (-F64(position) * @stiffness - F64(motion) * @damping) * (1.0 + shake)
   max(push.round().to_int() else panic("the wall is finite"), 0)
 }
 
@@ -88,7 +92,7 @@ pub fn Lab.step(edit self, aim: F64) -> Sample {
   (seen, report) = @uplink.pop_front() else panic("one was just pushed")
   if report is some(arrived) { _ = @sender.receive(arrived) }
   seen_motion = seen - @last_seen
-  simulated = @conditions.wall_force(seen, seen_motion)
+  simulated = @conditions.wall_force(seen, seen_motion, @sender.ticks)
   message = @sender.tick(Vector { x: simulated }, Vector { x: seen_motion }, seen < 0)
   @last_seen = seen
 

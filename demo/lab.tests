@@ -80,3 +80,26 @@ test "a lively wall gives the whole allowance to the hand, and no more" {
   gained = peak_energy_gained(samples)
   expect settings.allowance < gained <= settings.opening_credit + settings.allowance
 }
+
+fn lean_on_buzz(spacing: Size) -> List<Sample> {
+  var lab = Lab.new(Conditions { settings: Settings { ..usual, spacing }, buzz: 0.5 })
+  List.filled_by(3000, _ => lab.step(-12_000.0))
+}
+
+test "spacing holds a buzz down, and its lag can't pump energy into the hand" {
+  spacing = each(5, 10, 25)
+  samples = lean_on_buzz(spacing)
+
+  // The wall was met in the first second, and that update didn't wait.
+  expect updates_in(samples[1000..]) <= 2000 / spacing
+  expect updates_in(lean_on_buzz(0)[1000..]) > 600
+  expect peak_energy_gained(samples) <= usual.opening_credit
+}
+
+test "a short rest costs a smooth press nothing to speak of" {
+  samples = run(Conditions { settings: Settings { ..usual, spacing: each(5, 10) } }, 10)
+  expect samples.all(sample => sample.command.limits.is_clear())
+
+  error = samples.sum(sample => (sample.command.force.x - sample.simulated).abs())
+  expect error < samples.sum(sample => sample.simulated) / 12
+}

@@ -1,5 +1,6 @@
 // Presses into a wall three times over a lossy link. The second press is too hard, and the link
-// fails during the third. Then it tries repeats and an allowance, each against a run without.
+// fails during the third. Then it tries repeats, an allowance and spacing, each against a run
+// without.
 
 import deadband { Limits, Settings }
 import ./lab { Conditions, Lab, Sample, pressing }
@@ -81,6 +82,21 @@ fn show_top_ups(title: Str, conditions: Conditions) {
   }
 }
 
+fn show_spacing(title: Str, conditions: Conditions, aim_at: fn(Int) -> F64) {
+  Console.print("\n{title}:")
+  for spacing in [0, 3, 5, 10] {
+    var lab = Lab.new(Conditions { ..conditions, settings: Settings { ..usual, spacing } })
+    samples = List.filled_by(10_000, tick => lab.step(aim_at(tick)))
+    sent = samples.count(sample => sample.is_sent)
+    error = samples.sum(sample => (sample.command.force.x - sample.simulated).abs()) / samples.size
+    short = samples.count(sample => sample.command.limits.energy)
+    Console.print(
+      "spacing {spacing}: {sent / 10} updates a second, off by {error} mN on average, "
+        + "short of energy for {short} ms"
+    )
+  }
+}
+
 fn main() {
   show_presses()
   show_repeats()
@@ -90,4 +106,11 @@ fn main() {
     stiffness: 2.0,
     damping: 0.0,
   })
+
+  show_spacing(
+    "Ten seconds on a wall that buzzes at 40 Hz",
+    Conditions { buzz: 0.5 },
+    _ => -12_000.0,
+  )
+  show_spacing("Ten smooth presses", Conditions {}, tick => pressing(tick, 22_000.0))
 }
