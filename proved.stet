@@ -424,12 +424,67 @@ spec fn names_update(bytes: [u8], tick: Int) -> Bool {
   report.decode(bytes) is some(heard) and heard.update is some(named) and named == tick
 }
 
+// Whatever the forces are and whatever comes back, only a change of contact, a heartbeat or a
+// repeat brings an update fewer than `spacing` ticks after the one before.
+//
+// So no force floods the link. Apart from the first and those for contact, there's at most one
+// update for each `spacing` ticks, or for each heartbeat or `repeat_after` if that's shorter.
+pub fn updates_are_spaced(settings: Settings, zone: Zone, events: [Event]) -> ProofOnly<Bool> {
+  claim result
+
+  var sender = Sender.new(settings, zone)
+  spec usual_gap = min(settings.spacing, settings.timeout / 4)
+  spec least_gap = if settings.repeat_after > 0 {
+    min(usual_gap, settings.repeat_after)
+  } else {
+    usual_gap
+  }
+
+  spec var ticks = 0
+  spec var sent_at = 0
+  spec var counted = 0
+  spec var was_in_contact = false
+  spec var is_spaced = true
+  for event in events {
+    // The rule holds after every event, because the mirror's age is the ticks since the last
+    // update.
+    invariant is_spaced and counted * least_gap <= sent_at <= ticks
+    invariant has_settings(sender, settings) and sender.ticks == ticks
+    invariant mirror_of(sender).age == ticks - sent_at
+    invariant mirror_of(sender).is_in_contact == was_in_contact
+
+    match event {
+      :simulate(force, motion, is_in_contact) => {
+        spec gap = ticks - sent_at
+        spec is_repeat_due = not sender.is_confirmed and 0 < settings.repeat_after <= gap
+        message = sender.tick(force, motion, is_in_contact) catch _ { continue }
+        spec is_counted = message is not none and ticks > 0 and is_in_contact == was_in_contact
+        spec is_spaced = is_spaced
+          and if is_counted {
+            gap >= settings.spacing or gap >= settings.timeout / 4 or is_repeat_due
+          }
+
+        spec counted += if is_counted { 1 } else { 0 }
+        spec sent_at = if message is none { sent_at } else { ticks }
+        spec was_in_contact = is_in_contact
+        spec ticks += 1
+      }
+      :hear(bytes) => _ = sender.receive(bytes)
+      :grant(energy) => sender.grant(energy) catch _ {}
+      :deliver(_) | :move_handle(_) => {}
+    }
+  }
+
+  proof_only(is_spaced and counted * least_gap <= ticks)
+}
+
 // One tick of the simulation, and any bytes that came back before it. The zone can be changed on
 // any tick.
 pub data Input { heard: List<u8>, zone: Zone, force: Vector, motion: Vector, is_in_contact: Bool }
 
-// On a link that loses and delays no update, one is sent just when it's due or the handle's own
-// guess would be noticed. Each is accepted, and the handle never reports silence.
+// On a link that loses and delays no update, one is sent just when it's due, or when no rest is
+// under way and the handle's own guess would be noticed. Each is accepted, and however long the
+// rests are, the handle never reports silence.
 pub fn noticeable_changes_are_sent(settings: Settings, inputs: [Input]) -> ProofOnly<Bool> {
   claim if succeeds { result }
 
@@ -466,10 +521,11 @@ pub fn noticeable_changes_are_sent(settings: Settings, inputs: [Input]) -> Proof
       or (settings.repeat_after > 0
         and not sender.is_confirmed
         and quiet_ticks >= settings.repeat_after)
-      or not guess.is_near(
-        simulated,
-        zone.radius(simulated.size(), motion.size(), settings.max_speed),
-      )
+      or (quiet_ticks >= settings.spacing
+        and not guess.is_near(
+          simulated,
+          zone.radius(simulated.size(), motion.size(), settings.max_speed),
+        ))
 
     sender.zone = zone
     message = sender.tick(force, motion, is_in_contact)
