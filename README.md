@@ -43,8 +43,8 @@ The demo puts a simulated hand in the loop, on a link that's slow, lossy and bri
 
     stet build demo/main.stet -o tmp/demo && tmp/demo
 
-It sends about 50 updates a second in place of 1,000, and then compares runs with and without repeats
-and an allowance. In bench/main.stet, both ends together take about 150 ns a tick.
+It sends about 50 updates a second in place of 1,000, and then compares runs with and without repeats,
+an allowance and spacing. In bench/main.stet, both ends together take about 150 ns a tick.
 
 ## Settings
 Any units will do. The defaults suit millinewtons, micrometers and a tick of 1 ms, which makes energy
@@ -62,13 +62,39 @@ nanojoules. A `Vector` has `x`, `y` and `z`, each within a billion of zero.
 | `session` | 0 | If either end restarts, make both again with a new number, since credit is a total for the session |
 | `repeat_after` | 0 | If the latest update is unconfirmed this many ticks after it was sent, another is sent. 0 means never |
 | `allowance` | 0 | The most energy that the sender may add by itself in the whole session. **It's real energy, given to the player** |
+| `spacing` | 0 | After each update, a change of force brings no other until this many ticks later. 0 or 1 means no rest |
 
-An update is sent when the receiver's guess would be off by more than
+Unless the sender is resting, an update is sent when the receiver's guess would be off by more than
 
     floor + force * (share + fast_share * min(speed / max_speed, 1)) / 1000
 
 Those three are the fields of `Zone`, and start at 20, 100 and 150. Pass one to `Sender.new`, or set
 `sender.zone` at any time.
+
+### Spacing
+A force that shakes can take an update on every tick, and each brings a report back. With `spacing`,
+the sender rests after each update: with 5, an update on tick 25 holds a change back until tick 30.
+Nothing is queued. From then, that tick's force is compared with the guess as usual, so a change that
+has come and gone is never sent. Work is still metered during a rest, and its credit travels with the
+next update. Like the zone, a rest isn't a limit, and the record doesn't name it.
+
+**Choose the smallest number that the link can carry.** That's the ticks in a second over the updates
+that it can take in one, rounded up. An update is 20 bytes out and 22 back, so a link with room for 200
+of each needs 5 at 1 kHz. Leave some room, since **a change of contact, a heartbeat and a repeat don't
+wait for a rest,** though each starts a new one. So a contact that chatters isn't held down, and nor are
+the repeats from a short `repeat_after`. At `timeout / 4` or more, the heartbeat always comes first, so
+a change of force never brings an update of its own.
+
+What it costs:
+- **A change is felt later,** by up to `spacing - 1` ticks.
+- **A sudden step can overshoot.** The guess takes the step for a slope, and runs on uncorrected through
+  the next rest, by up to half of the latest force. With 5, a step from 1,000 to 2,000 just after an
+  update reaches 2,800 before it settles. The force, change and energy limits still apply.
+- **A buzz is felt less truly.** With fewer than two updates to a cycle, it's felt as a slower wobble,
+  or not at all. The lag can also use up energy, as the link's delay does.
+
+In the demo, 5 takes a 40 Hz buzz from 359 updates a second to 199. The mean error grows from 0.9 N to
+1.2 N, and the handle is short of energy for 4% of the time. A smooth press hardly changes, even at 10.
 
 ## Energy
 Each end meters force times motion. What the player puts in is stored, and giving it back is free.
@@ -217,7 +243,13 @@ that none is altered, that each command is applied until the next, and that your
 **Messages.**
 - Making or breaking contact sends an update on that tick, which says so, unless the session is over.
 - On a perfect link, an update is sent just on the first tick, a change of contact, a heartbeat, a
-  repeat that's due, or when the receiver's guess is outside the zone, and no command names silence.
+  repeat that's due, or when no rest is under way and the receiver's guess is outside the zone. So a
+  noticeable change that's still there is sent as soon as a rest is over. No command names silence,
+  whatever the `spacing`.
+- Whatever the forces are and whatever comes back, only a change of contact, a heartbeat or a repeat
+  brings an update fewer than `spacing` ticks after the one before. Apart from the first and those for
+  contact, there's at most one for each `spacing` ticks, or each heartbeat or `repeat_after` if that's
+  shorter.
 - Once an update is accepted, no earlier loss changes the guess. After a loss, the guess can be wrong
   until then.
 - The zone is the formula above, less under 2 for rounding, with the force and the speed rounded down.
@@ -260,7 +292,8 @@ running out of memory isn't covered.
 - How a run of late messages is kept track of, and so that a paused simulation does resume.
 - That `ticks_since_report()` counts up from the 0 that an accepted report gives it.
 - That a `repeat_after` of the round trip adds no updates on a good link, and what a shorter one costs.
-- That with both settings at 0, carrying reports changes no update.
+- That with `repeat_after` and `allowance` at 0, carrying reports changes no update.
+- That on a perfect link, `spacing` holds the reports down with the updates, and how far a step overshoots.
 - That each limit is named when several act on one tick, and that `force` is named for any simulated
   force that's well over the limit.
 
