@@ -91,7 +91,8 @@ What it costs:
   the next rest, by up to half of the latest force. With 5, a step from 1,000 to 2,000 just after an
   update reaches 2,800 before it settles. The force, change and energy limits still apply.
 - **A buzz is felt less truly.** With fewer than two updates to a cycle, it's felt as a slower wobble,
-  or not at all. The lag can also use up energy, as the link's delay does.
+  or not at all. It can overshoot on every swing: with 5, a force that flips between 1,000 and 3,000 on
+  each tick is felt at up to 4,512. The lag can also use up energy, as the link's delay does.
 
 In the demo, 5 takes a 40 Hz buzz from 359 updates a second to 199. The mean error grows from 0.9 N to
 1.2 N, and the handle is short of energy for 4% of the time. A smooth press hardly changes, even at 10.
@@ -293,7 +294,8 @@ running out of memory isn't covered.
 - That `ticks_since_report()` counts up from the 0 that an accepted report gives it.
 - That a `repeat_after` of the round trip adds no updates on a good link, and what a shorter one costs.
 - That with `repeat_after` and `allowance` at 0, carrying reports changes no update.
-- That on a perfect link, `spacing` holds the reports down with the updates, and how far a step overshoots.
+- That on a perfect link, `spacing` holds the reports down with the updates, and how far a step or
+  a shake overshoots.
 - That each limit is named when several act on one tick, and that `force` is named for any simulated
   force that's well over the limit.
 

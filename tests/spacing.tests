@@ -60,6 +60,11 @@ test "a force that shakes brings an update and a report only as each rest ends" 
   expect link.updates == List.filled_by(20, at => 5 * at) and link.reports == link.updates
 }
 
+test "a force that shakes can overshoot by half of the latest force" {
+  // A force of 3,000 is packed as 3,008.
+  expect run(spaced, shaking).commands.map(command => command.force.x).max() == 4512
+}
+
 test "with a spacing of 0 or 1, which is as if it weren't set, it brings one on every tick" {
   link = run(Settings { ..spaced, spacing: each(0, 1) }, shaking)
   expect link.updates.size == 100 and link.reports == link.updates
