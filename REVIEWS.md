@@ -39,3 +39,29 @@ motion. With 30 micrometers of noise, all 16 lab sessions kept at least 24 of th
 which is near the `max_speed / 8` that counts as a press, four lost 7 to 15 mJ in ten minutes, and their
 walls came back weak. Before the fix, three of those four were emptied, and one lost nothing. A press
 slower than about 1 mm/s no longer brings a starved wall back.
+
+## 2027-01-09: second review, after reports and spacing
+**No bug was found.** I read the code and the claims, and drove the package from a program that imports
+it. The trials were README.md's example, the demo's figures, 20 million packed forces, 3,000 rough
+sessions with random settings and a hand that tries to gain energy, twenty-minute leans on the demo's
+wall, walls and motors with known work, timeouts from 4 to 10,000, and one whole session of 2^32 ticks.
+
+### For the owner to decide
+Each of these follows the written rules, but could hurt a user. The worst are first. Figures are for a
+limit of 8 N and 1 m/s, with other settings at their defaults.
+
+| What was tried | What happened | The alternative |
+|-|-|-|
+| A link that queues, and carries 25 messages a second, which is fewer than the 40 heartbeats. A 6 N push ends after a minute | The handle pushed for 36 s more, and named no limit. No message was late, since the delay grew slowly. No `spacing` would help | Limit the total lag, and not just its growth |
+| A 40 Hz buzz between -3 N and 3 N, with a `spacing` of 25 | It was felt as a steady 3 N push one way, with no limit named. README.md warns only of a wobble, an overshoot or nothing | Warn of it, or send the mean force of a rest |
+| A click of 5 N for one tick, on a steady 1 N, with a `spacing` of 10 | The handle reached 7.5 N, and was over 2 N for 14 ticks. With no spacing it reached 2 N | Follow no line during a rest |
+| Heartbeats that are a minute late: one, and then two more 50 ticks after it | The limp handle pushed with 5.9 N | Believe a run only once it answers a recent report |
+| One false motion of 1,000,000 at the sender, under 6 N | 6 J was credited | Meter no more than `max_speed` on an axis |
+| 1,000 taps on a plain 2 N/mm wall while resting on a floor, so that contact never changes | They earned 180 mJ | Let the caller say that a contact changed |
+| One forged report, with an `allowance` of 200 mJ, a `repeat_after` of 4 and a `spacing` of 10 | It took the whole allowance. The real reports were then stale, so a steady force took 250 updates a second | Authenticate reports |
+| Letting go of 6 N, with a `blend_ticks` of 25, a `repeat_after` of 4 and no reports | It took 160 ticks in place of 24, since each repeat starts the blend again | Start it again only if the force changed |
+| A 5 N motor that guides the hand to and fro once a second, at up to 0.3 m/s, on README.md's 107 mJ | From tick 2,009 it was short of energy at times, by up to 1.8 N. A steady 6 N motor, on its 122 mJ, dipped by up to 0.2 N from tick 2,774 | Say that a motor which keeps running needs grants or an allowance |
+| A steady force of (5,000, 5,000, 0), in a `Zone` with both shares at 0 | It took 1,000 updates a second, since packing alone leaves it just over the floor of 20 off | Compare the guess with the packed force |
+| A contact that flickers at random, with a `spacing` of 5 | It took about 500 updates a second, where the link was meant to carry 200 | Advise the game to steady its contact |
+| A `timeout` of 10,000, and a long outage under 1 N | There was no force for 4,001 ticks after the link came back, and then it rose | Carry the rounding over from tick to tick |
+| The demo's stiffness of 0.5 N/mm, with forces rounded to whole mN, pressed 40 mm at 2 a tick and let out at 37 | Ten presses earned 0.04 mJ. That's harmless, but rule 9 in NOTES.md says none | Allow for rounding in the rule |
