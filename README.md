@@ -208,59 +208,67 @@ The two ends share no clock, so this can't see:
 The laws about whole sessions are in proved.stet, and the rest are on the functions in core/.
 
 **Energy.** These hold however the sender's messages are lost, repeated or reordered. They assume
-that none is altered, that each command is applied until the next, and that your motions are true.
-- While the handle keeps within `max_speed`, what it delivers is never more than the sender has
-  credited, and so nor is its net work on the player. Over any stretch of time, however long the
-  push before it, the player gains at most the credit plus `storage`. With a `storage` of 0, the
-  credit covers all of the outward work.
+that none is altered or forged, that neither end restarts within a session, that each command is
+applied until the next, and that your motions are true.
+- While the handle keeps within `max_speed`, it never delivers more than the sender has credited. So the
+  player gets out at most what they put in, plus the credit. Over any stretch of time, however long
+  they pushed before it, they gain at most the session's credit plus `storage`. With a `storage` of 0,
+  credit pays for all the work that the handle does on them.
 - A faster handle is charged in full, and the force is zero until the debt is covered. So debts never
   add up: the most that's owed is one tick's force times the distance beyond `max_speed`.
 - The credit is exactly the opening amount, the grants, the top-ups and what the sender's meter says
   that the simulation delivered, on all three axes. The meter sees the force only once a tick, and cuts
   it to `force_limit`.
 - A plain springy wall earns nothing, however far past the limit it's pressed and however it's left,
-  while the work against its cut force fits in `storage`. That's proved for a wall across the x axis,
-  and tested for a slanted one. It can still draw top-ups.
+  while `storage` holds the player's push. That's proved for one wall across the x axis, met from
+  outside, whose force is a whole number times the depth, and which is in contact just while it's
+  pressed. A slanted one is only tested. A wall whose force you round can earn a little, and one that's
+  met while something else keeps `is_in_contact` true can earn much more. Any wall can draw top-ups.
 
-**Force.** These hold whatever bytes and motions the receiver is given.
+**Force.** These hold whatever bytes and motions the receiver is given. The *guess* is a command's
+`wanted` force, and a command *names* the limits that are set in its `limits`.
 - No command is longer than `force_limit`.
 - With no message accepted, the force is zero by the `timeout`th tick, and stays zero.
 - A command is within `max_change` of the last, or 3 more if it names `force`, unless it names
   `energy` or is fading. A fade only weakens the force, in even steps unless energy cuts it too.
-- An update is blended in after `blend_ticks` or a heartbeat's ticks, whichever is fewer. From then, a
-  command that doesn't name `energy`, `change` or `silence` is the guess, cut to the force limit. Until
-  then, one that names no limit takes an even step toward the guess, and never stands still.
-- Once an update is blended in, the handle never pushes harder than the guess on any axis, or against
-  it, unless the command names `change` or is fading.
-- A limit is named only with cause. For `force`, the guess is over the limit, or else the command is
-  within 3 of it or was cut by energy too. For `change`, the guess, cut to the force limit, is more
-  than `max_change` away. For `energy`, the balance is below half of the opening credit plus
-  `2 * force_limit * max_speed`, or the handle's own speed if that's higher. `speed` and `silence`
-  are named just when they apply.
+- During a blend, a command that names no limit takes an even step toward the guess, and never stands
+  still short of it. A blend takes `blend_ticks` or a heartbeat's ticks, whichever is fewer. Each
+  accepted update starts it again, so it doesn't end while updates or repeats come faster than that.
+- Once the blend has ended, a command that doesn't name `energy`, `change` or `silence` is the guess,
+  cut to the force limit. And no command pushes harder than the guess on any axis, or against it,
+  unless it names `change` or is fading.
+- A limit is named only with cause:
+  - `force`, if the guess is over the limit, the command is within 3 of it, or `energy` is named too.
+  - `change`, if the guess, cut to the force limit, is more than `max_change` from the last command.
+  - `energy`, if the balance is below `opening_credit / 2 + 2 * force_limit * speed`, where `speed` is
+    `max_speed` or the handle's own, whichever is higher.
+  - `speed` and `silence`, just when they apply.
 - With the opening credit that the table asks for, the first command isn't short of energy.
 - `take_overrides` has every tick whose command named a limit, with those limits and at least its
-  error. The entries are in order, and name just the limits of their ticks, apart from a merged 128th.
+  error. That's its distance from the guess, and not from the simulation's force. The entries are in
+  order, and name just the limits of their ticks, apart from a merged 128th.
 
 **Messages.**
 - Making or breaking contact sends an update on that tick, which says so, unless the session is over.
-- On a perfect link, an update is sent just on the first tick, a change of contact, a heartbeat, a
-  repeat that's due, or when no rest is under way and the receiver's guess is outside the zone. So a
-  noticeable change that's still there is sent as soon as a rest is over. No command names silence,
-  whatever the `spacing`.
+- On a perfect link, which loses and delays no update, one is sent just on the first tick, a change of
+  contact, a heartbeat, a repeat that's due, or when no rest is under way and the guess is outside the
+  zone. So a noticeable change that's still there is sent as soon as a rest is over. On that link, no
+  command names `silence`, whatever the `spacing`.
 - Whatever the forces are and whatever comes back, only a change of contact, a heartbeat or a repeat
   brings an update fewer than `spacing` ticks after the one before. Apart from the first and those for
   contact, there's at most one for each `spacing` ticks, or each heartbeat or `repeat_after` if that's
   shorter.
 - Once an update is accepted, no earlier loss changes the guess. After a loss, the guess can be wrong
   until then.
-- The zone is the formula above, less under 2 for rounding, with the force and the speed rounded down.
-  It never narrows as either grows.
+- The zone follows the formula above, with the force and the speed rounded down. Other rounding takes
+  less than 2 off it. It never narrows as the force or the speed grows.
 - A message reads back as it was written, with its credit rounded down. It's accepted just if it's
   well formed, of this session, newer than the last one accepted, and either on time or the end of a
   long enough run. Its force, contact and credit then take effect. A late one changes only the run,
   and any other changes nothing.
-- A late message on its own doesn't make a limp handle push, and nor do any number that arrive between
-  the same two ticks.
+- Once silence has left the handle limp, the first late message doesn't make it push, and nor do any
+  that arrive with it, before the same tick. Late ones that follow can, and so can delays that don't
+  count as late. "The link" lists those.
 
 **Reports.** These hold whatever bytes either end is given, even forged ones.
 - The handle makes a report just when one is due. Its bytes give the session, the tick, the update last
