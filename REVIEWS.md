@@ -65,3 +65,52 @@ limit of 8 N and 1 m/s, with other settings at their defaults.
 | A contact that flickers at random, with a `spacing` of 5 | It took about 500 updates a second, where the link was meant to carry 200 | Advise the game to steady its contact |
 | A `timeout` of 10,000, and a long outage under 1 N | There was no force for 4,001 ticks after the link came back, and then it rose | Carry the rounding over from tick to tick |
 | The demo's stiffness of 0.5 N/mm, with forces rounded to whole mN, pressed 40 mm at 2 a tick and let out at 37 | Ten presses earned 0.04 mJ. That's harmless, but rule 9 in NOTES.md says none | Allow for rounding in the rule |
+
+## 2027-01-09: third review, where the second didn't look
+**One bug was found.** I read the code and the claims, and drove the package from a program that imports
+it. The trials were scenes in two dimensions, one exercise after another in the same session, a limp
+hand, delay in both directions, ripples inside the zone, a simulation that runs in bursts or slowly,
+20,000 slanted motors in random units, and the benchmark. Figures are for a limit of 8 N and 1 m/s, with
+other settings at their defaults.
+
+### Bug: a corner of two plain walls, pressed past the force limit, earns credit without end
+**Input.** Two walls meet at a right angle. At depths `a` and `b`, the handle is at `(-a, -b)` and the
+force is `(2 * a, b)`. It's in contact while either depth is above 0, and the link is perfect. Both ends
+get the same motion, of 100 a tick on each axis that moves. The depths go from (0, 0) to (1,000, 1,000),
+then in laps through (11,000, 1,000), (11,000, 11,000), (1,000, 11,000) and (1,000, 1,000), and at last
+back to (0, 0).
+
+**The right answer** is that `sender.credited` stays at 50,000,000. The simulation's work over the trip
+is exactly 0. Rule 9 in NOTES.md, which the owner gave as one that must hold, says that pressing a plain
+wall past the force limit earns no credit. None of README.md's exceptions applies: the stiffnesses are
+fixed whole numbers, both walls are met and left just as contact changes, and the handle never stores
+more than 92 mJ of its 1 J. With a `force_limit` of 100,000, the same trip does earn nothing.
+
+**What it did.** Each lap, of 0.4 s, earned 17 mJ, and the handle gave that to the player.
+
+| Laps | `sender.credited` | The commands' net work on the hand |
+|-|-|-|
+| 1 | 67,132,606 | 20 mJ |
+| 5 | 135,783,030 | 99 mJ |
+| 1,000 | 17,212,576,000 | 17.2 J |
+
+A corner of two equally stiff walls earned nothing, but other passive scenes did:
+- Two walls at 45 degrees, with a force of `(3 * a + b, a + b)`, earned 0.9 J in 100 of those laps.
+- One wall and a 3 N weight that pulls along it, with a force of `(2 * a, -3,000)`, earned 1.9 J in 100
+  laps the other way round. Under the higher limit, it earned just the 32 mJ of the weight's fall.
+- The demo's hand, stirring once a second in a corner of 2 and 0.5 N/mm with no delay, gained 1.4 J in a
+  minute. With the demo's damping and delay, it earned nothing.
+
+NOTES.md also says that the simulation's force is metered as cut to the force limit. Here, that line
+and rule 9 seem to disagree.
+
+### For the owner to decide
+Each of these follows the written rules, but could hurt a user. The worst are first.
+
+| What was tried | What happened | The alternative |
+|-|-|-|
+| Ten of the demo's presses on its wall, with a delay of 10 each way. Then a spring is to draw a limp hand 100 mm along | The hand never moved. For a minute, the simulation pulled with up to 10 N and the handle gave none, naming `energy`. A hand that doesn't move earns no credit, so it can't recover. Sixty presses on an undamped wall did the same with no delay. With no presses first, the hand went all the way | Say that a game must grant energy before it guides a passive hand |
+| README.md's opening credit for a motor of 5,000 at a speed of 300, where the motion also takes the link's delay to reach the sender, as in the demo | With 10 each way it dipped to 3.5 N, and with 25 it had no force for 11 ticks. With the round trip as "the link's delay", it was steady | Say that the formula takes the round trip |
+| A 250 Hz ripple of 135 mN on 3 N, whose whole swing is inside the zone | It took 498 updates a second, where heartbeats take 40. Flipping between 2,880 and 3,120 on each tick took 996. Random noise of 135 mN was felt as up to 456, since the guess follows it | Follow no line between updates that are within the zone of each other |
+| 1,000 taps, 3 mm into a plain 2 N/mm wall at 300 a tick, on a perfect link and 107 mJ. Then a 2 N motor at 100 a tick | The motor was under half of its force for 926 ticks. An `allowance` of 200 mJ made no difference | Start a motor's credit from the handle's reported balance |
+| A 40 Hz shake between 12 N and 28 N, all of it past the force limit | It took 280 updates a second, though every command was 8 N. With a `spacing` of 10, the commands dipped to 6.2 N | Compare and predict the force as cut to the limit |
