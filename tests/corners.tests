@@ -1,0 +1,86 @@
+// What scenes earn when they go past the force limit, through the public calls alone.
+
+import deadband { Receiver, Sender, Settings, Vector }
+
+const usual = Settings { force_limit: 8000, max_speed: 1000 }
+const highest = Settings { ..usual, force_limit: 1_000_000 }
+
+// Both ends, on a perfect link, and the commands' net work on the hand.
+unique type Link { sender: Sender, receiver: Receiver, gained: Int = 0 }
+
+fn Link.new(settings: Settings) -> Link {
+  Link { sender: Sender.new(settings), receiver: Receiver.new(settings) }
+}
+
+fn Link.tick(edit self, force: Vector, motion: Vector, is_in_contact: Bool) {
+  @gained += @receiver.applied.x * motion.x + @receiver.applied.y * motion.y
+  if @sender.tick(force, motion, is_in_contact) is some(message) {
+    expect @receiver.receive(message) == :accepted
+  }
+
+  _ = @receiver.tick(motion)
+}
+
+// These are the depths that a lap goes through, from (1000, 1000).
+const lap = [(11_000, 1000), (11_000, 11_000), (1000, 11_000), (1000, 1000)]
+const lap_backward = [(1000, 11_000), (11_000, 11_000), (11_000, 1000), (1000, 1000)]
+
+// Goes into a corner, round it and out again. At depths a and b, the handle is at (-a, -b).
+fn Link.stir(edit self, route: [(Int, Int)], laps: Int, force_at: fn(Int, Int) -> Vector) {
+  var stops: List<(Int, Int)> = [(1000, 1000)], a = 0, b = 0
+  for _ in 0..laps { stops.extend(route) }
+  stops.push((0, 0))
+
+  @tick(force_at(0, 0), Vector {}, false)
+  for (to_a, to_b) in stops {
+    while a != to_a or b != to_b {
+      motion = Vector { x: 100 * (a - to_a).sign(), y: 100 * (b - to_b).sign() }
+      a -= motion.x
+      b -= motion.y
+      @tick(force_at(a, b), motion, a > 0 or b > 0)
+    }
+  }
+}
+
+fn Link.run_motor(edit self, push: Int) {
+  for tick in 0..=100 {
+    @tick(Vector { x: push }, Vector { x: 100 * min(tick, 1) }, true)
+  }
+
+  @tick(Vector {}, Vector {}, false)
+}
+
+fn square_corner(a: Int, b: Int) -> Vector { Vector { x: 2 * a, y: b } }
+
+test "stirring in a corner past the force limit earns nothing" {
+  var link = Link.new(usual)
+  link.stir(lap, each(1, 100), square_corner)
+  expect link.sender.credited == 50_000_000 and link.gained <= 50_000_000
+}
+
+test "nor does it when the walls meet at a slant" {
+  var link = Link.new(usual)
+  link.stir(lap, each(1, 100), (a, b) => Vector { x: 3 * a + b, y: a + b })
+  expect link.sender.credited == 50_000_000 and link.gained <= 50_000_000
+}
+
+test "a wall and a weight earn just the weight's fall" {
+  var link = Link.new(each(usual, highest))
+  link.stir(lap_backward, 100, (a, _) => Vector { x: 2 * a, y: -3000 })
+  expect link.sender.credited == 81_990_000
+}
+
+test "what a motor wasn't paid for past the limit doesn't pay for a corner later" {
+  var link = Link.new(usual)
+  link.run_motor(20_000)
+  expect link.sender.credited == 130_000_000
+  link.stir(lap, 100, square_corner)
+  expect link.sender.credited == 130_000_000
+}
+
+test "a motor that follows a corner is paid" {
+  var link = Link.new(usual)
+  link.stir(lap, 100, square_corner)
+  link.run_motor(5000)
+  expect link.sender.credited == 99_970_000
+}
