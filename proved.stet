@@ -187,6 +187,22 @@ pub fn credit_is_earned(settings: Settings, zone: Zone, events: [Event]) -> Proo
   )
 }
 
+// Whatever the scene, no tick earns more than it would have under the highest force limit.
+pub fn limit_never_raises_credit(settings: Settings, ticks: [(Vector, Vector, Bool)]) -> Bool {
+  claim if succeeds { result }
+
+  highest = Settings { ..settings, force_limit: 1_000_000 }
+  var limited = Sender.new(settings), free = Sender.new(highest)
+  for (force, motion, is_in_contact) in ticks {
+    behind = free.credited - limited.credited
+    _ = limited.tick(force, motion, is_in_contact)
+    _ = free.tick(force, motion, is_in_contact)
+    if free.credited - limited.credited < behind { return false }
+  }
+
+  true
+}
+
 // Says whether pressing a springy wall to `depth` takes at most `energy`, against a force that's
 // cut to `limit`. That's the area under a line that rises to the limit, and is level from there.
 spec fn is_pressed_within(energy: Int, stiffness: Int, depth: Int, limit: Int) -> Bool {

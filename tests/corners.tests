@@ -1,6 +1,7 @@
 // What scenes earn when they go past the force limit, through the public calls alone.
 
 import deadband { Receiver, Sender, Settings, Vector }
+import random
 
 const usual = Settings { force_limit: 8000, max_speed: 1000 }
 const highest = Settings { ..usual, force_limit: 1_000_000 }
@@ -83,4 +84,38 @@ test "a motor that follows a corner is paid" {
   link.stir(lap, 100, square_corner)
   link.run_motor(5000)
   expect link.sender.credited == 99_970_000
+}
+
+fn any_vector(edit rng: random.Rng, top: Int) -> Vector {
+  Vector { x: rng.between(-top, top), y: rng.between(-top, top), z: rng.between(-top, top) }
+}
+
+test "no springs earn credit under any limit, while the storage holds the whole push" (seed: u64) {
+  var rng = random.new(seed)
+
+  // Each spring pulls along its own direction, toward a plane through the start.
+  springs = List.filled_by(rng.between(1, 3), _ => any_vector(edit rng, 3))
+  var positions = List<Vector>(), push = 0
+  for _ in 0..300 {
+    position = any_vector(edit rng, 5000)
+    positions.push(position)
+    push = max(push, springs.sum(along => along.dot(position).pow(2)))
+  }
+
+  settings = Settings { ..usual, force_limit: rng.below(50_000), storage: push }
+  var sender = Sender.new(settings), last = Vector {}
+  _ = sender.tick(Vector {}, Vector {}, true)
+  for position in positions {
+    force = Vector {
+      x: springs.sum(along => -2 * along.dot(position) * along.x),
+      y: springs.sum(along => -2 * along.dot(position) * along.y),
+      z: springs.sum(along => -2 * along.dot(position) * along.z),
+    }
+
+    motion = Vector { x: position.x - last.x, y: position.y - last.y, z: position.z - last.z }
+    _ = sender.tick(force, motion, true)
+    last = position
+  }
+
+  expect sender.credited == usual.opening_credit
 }
