@@ -15,7 +15,8 @@ None.
 7. Whenever a limit changes what I feel, the record says so. (The zone and a rest aren't limits.)
 8. Once an update is accepted, no earlier loss changes what the handle guesses.
 9. Pressing a plain wall past the force limit earns no credit, while `storage` holds my push.
-   (A top-up isn't earned, and rule 11 limits it.)
+   (It can earn some if its force is rounded, if its stiffness varies with depth, or if contact doesn't
+   change as it's met and left. A top-up isn't earned, and rule 11 limits it.)
 10. A late message on its own never makes a limp handle push.
 11. Whatever comes back on the link, even forged reports, top-ups never total more than the allowance.
 12. A shortfall is paid once: no top-up takes the expected balance above the opening credit.
@@ -23,6 +24,7 @@ None.
     that's set, to send another.
 14. However fast the force shakes, that never brings an update fewer than `spacing` ticks after the one
     before. (A change of contact, a heartbeat or a repeat doesn't wait for a rest, and starts a new one.)
+15. The force limit never makes a scene earn more credit than the highest limit would.
 
 ## Other rules that a user would notice
 - Returning the player's own push is free up to `storage`, and all beyond that needs credit. With a
@@ -51,9 +53,10 @@ None.
   change of contact, or a gap of over 65,535 ticks.
 - A simulated force above 1,000,000 is sent as 1,003,520 in the same direction, so that every force
   limit acts on it, and the record's error is measured from there.
-- The simulation's work over a tick goes by the mean of the forces at its two ends, each cut to the
-  force limit. It goes by the one that gives the player less if contact changed in that tick, or if
-  the force rose to the limit while the player pressed into it. A cut is rounded against the player.
+- In each of the sender's two meters, the simulation's work over a tick goes by the mean of the forces
+  at its two ends, each cut to that meter's limit. It goes by the one that gives the player less if
+  contact changed in that tick, or if the force rose to the limit while the player pressed into it.
+  A cut is rounded against the player. What only one meter would pay for is never paid later.
 - The receiver holds back half of the opening credit. As its balance nears that, the force is capped
   like a spring that reaches the force limit in four ticks at top speed. Below it, a resting hand feels
   nothing, and one that presses in meets a light force of up to 1/64 of the limit, which refills the

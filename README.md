@@ -104,10 +104,20 @@ delivers, whatever you add with `sender.grant(energy)`, and any top-ups. So a mo
 a plain springy wall doesn't. The extra energy that delay and prediction would give that wall runs out,
 and the force then eases off early as the player backs out. A little damping in the wall avoids that.
 
-The sender meters the simulation's force as cut to `force_limit`, so a motor above the limit earns
-what one at the limit would. A wall does earn credit if the work against that cut force is more than
-`storage`. It can also earn some if its stiffness varies with depth, or if `is_in_contact` doesn't
-change as it's met and left.
+The sender meters the simulation's force twice: as cut to `force_limit`, and as cut to the highest
+limit, 1,000,000. Each tick earns the lesser amount, so **the force limit may lower what a scene earns,
+but never raises it.** A motor above the limit earns no more than one at the limit would.
+
+- **A motor that follows a push past the limit may go unpaid for longer,** until it has given back the
+  whole push, as if that hadn't been cut. After 10 mm against 20 N, that's 200 mJ, though the hand put
+  in only 80. The handle can run short in the meantime, so grant the difference if that matters.
+- **A wall does earn credit** if the work against the cut force is more than `storage`. It can also earn
+  some if you round its force, if its stiffness varies with depth, or if `is_in_contact` doesn't change
+  as it's met and left.
+- **A corner can still earn whenever it would under the highest limit.** That's in a wall's cases, as
+  when one wall is met or left while the other keeps `is_in_contact` true. It's also when the work
+  against the *uncut* force is more than `storage`, or that force is over 1,000,000. Then it can earn on
+  every lap, so choose a `storage` that holds the deepest push. The same goes for a wall and a weight.
 
 Credit waits for the next message, so a motor that starts up runs on the opening credit until then,
 and the receiver holds half of that back. To keep it from stuttering, add
@@ -216,9 +226,10 @@ applied until the next, and that your motions are true.
   credit pays for all the work that the handle does on them.
 - A faster handle is charged in full, and the force is zero until the debt is covered. So debts never
   add up: the most that's owed is one tick's force times the distance beyond `max_speed`.
-- The credit is exactly the opening amount, the grants, the top-ups and what the sender's meter says
-  that the simulation delivered, on all three axes. The meter sees the force only once a tick, and cuts
-  it to `force_limit`.
+- The credit is exactly the opening amount, the grants, the top-ups and, for each tick, the lesser of
+  what the sender's two meters say that the simulation delivered, on all three axes. They see the force
+  only once a tick.
+- Whatever the scene, no tick earns more than it would have under the highest force limit.
 - A plain springy wall earns nothing, however far past the limit it's pressed and however it's left,
   while `storage` holds the player's push. That's proved for one wall across the x axis, met from
   outside, whose force is a whole number times the depth, and which is in contact just while it's
@@ -292,7 +303,8 @@ running out of memory isn't covered.
 - How the guess moves between updates. It's proved to start at the update, to depend on that message
   alone, and to be the same at both ends of a perfect link.
 - That the opening credit which is given for a motor covers its first 200 ticks.
-- That a motor above the force limit earns just what one at the limit would.
+- That a motor above the force limit earns just what one at the limit would, unless it follows a push.
+- That a corner, or any set of springs, earns nothing while `storage` holds the uncut push.
 - That a force or a step that's cut keeps its direction, and that the rate and energy limits take no
   more than they must.
 - That a force whose spare credit has run out doesn't buzz under a resting hand, and comes back when

@@ -10,7 +10,7 @@ import ./core/receiver {
 }
 import ./core/record { Limits, Override, Seen, is_noted, reports }
 import ./core/report
-import ./core/sender { Sender, has_settings, last_force_of, meter_of, mirror_of }
+import ./core/sender { Sender, full_meter_of, has_settings, last_force_of, meter_of, mirror_of }
 import ./core/settings { ForceSize, Settings }
 import ./core/vector { Vector, cut_work, zero }
 import ./core/wire { Message }
@@ -121,9 +121,27 @@ pub fn energy_is_credited(settings: Settings, zone: Zone, events: [Event]) -> Pr
   )
 }
 
+// The simulation's work over a tick in which its force went from `force` to `next`.
+spec fn metered_work(
+  force: Vector,
+  next: Vector,
+  motion: Vector,
+  is_same_contact: Bool,
+  limit: ForceSize,
+) -> Int {
+  (before, after) = (cut_work(force, motion, limit), cut_work(next, motion, limit))
+  is_pressed_to_limit = after < 0 and force.size() < limit <= next.size()
+  if is_same_contact and not is_pressed_to_limit {
+    (before + after).floor_div(2)
+  } else {
+    min(before, after)
+  }
+}
+
 // The credit is the opening amount, the grants, the top-ups and what the simulation delivered, and
-// no more. So a simulation that only ever returns what it holds of the player's energy earns
-// nothing. All that reports add counts as a top-up, and never totals more than the allowance.
+// no more. Each tick delivers the lesser of its amounts under the force limit and the highest one.
+// So a simulation that by either measure only ever returns what it holds of the player's energy
+// earns nothing. All that reports add counts as a top-up, and never totals more than the allowance.
 pub fn credit_is_earned(settings: Settings, zone: Zone, events: [Event]) -> ProofOnly<Bool> {
   claim result
 
@@ -132,35 +150,36 @@ pub fn credit_is_earned(settings: Settings, zone: Zone, events: [Event]) -> Proo
   spec var was_in_contact = false
   spec var granted = 0
   spec var topped_up = 0
-  spec var tally = Tally {}
-  spec var is_passive = true
+  spec var delivered = 0
+  spec var cut = Tally {}
+  spec var full = Tally {}
+  spec var is_cut_passive = true
+  spec var is_full_passive = true
   for event in events {
-    // The rule holds after every event, because the sender's meter keeps step with the tally.
+    // The rule holds after every event, because the sender's meters keep step with the tallies.
     invariant has_settings(sender, settings)
-    invariant sender.credited == settings.opening_credit + granted + topped_up + tally.delivered
+    invariant sender.credited == settings.opening_credit + granted + topped_up + delivered
 
     // Whatever a report adds comes out of the allowance, which can't go below 0.
     invariant topped_up >= 0 and sender.allowance_left == settings.allowance - topped_up
 
-    invariant meter_of(sender).stored == tally.stored and meter_of(sender).given == tally.delivered
+    invariant meter_of(sender).stored == cut.stored and full_meter_of(sender).stored == full.stored
+    invariant 0 <= delivered <= min(cut.outward, full.outward)
     invariant last_force_of(sender) == force and mirror_of(sender).is_in_contact == was_in_contact
-    invariant if is_passive { tally.delivered == 0 and tally.stored == -tally.net }
+    invariant if is_cut_passive { delivered == 0 and cut.stored == -cut.net }
+    invariant if is_full_passive { delivered == 0 and full.stored == -full.net }
 
     match event {
       :simulate(next, motion, is_in_contact) => {
         _ = sender.tick(next, motion, is_in_contact) catch _ { continue }
-        spec limit = settings.force_limit
-        spec before = cut_work(force, motion, limit)
-        spec after = cut_work(next, motion, limit)
-        spec is_pressed_to_limit = after < 0 and force.size() < limit <= next.size()
-        spec work = if is_in_contact == was_in_contact and not is_pressed_to_limit {
-          (before + after).floor_div(2)
-        } else {
-          min(before, after)
-        }
-
-        spec tally = tally.after(work, settings.storage)
-        spec is_passive = is_passive and 0 <= -tally.net <= settings.storage
+        spec is_same = is_in_contact == was_in_contact
+        spec cut_part = metered_work(force, next, motion, is_same, settings.force_limit)
+        spec full_part = metered_work(force, next, motion, is_same, 1_000_000)
+        spec delivered += max(min(cut_part - cut.stored, full_part - full.stored), 0)
+        spec cut = cut.after(cut_part, settings.storage)
+        spec full = full.after(full_part, settings.storage)
+        spec is_cut_passive = is_cut_passive and 0 <= -cut.net <= settings.storage
+        spec is_full_passive = is_full_passive and 0 <= -full.net <= settings.storage
         spec force = next
         spec was_in_contact = is_in_contact
       }
@@ -179,9 +198,9 @@ pub fn credit_is_earned(settings: Settings, zone: Zone, events: [Event]) -> Proo
 
   spec earned = sender.credited - settings.opening_credit - granted - topped_up
   proof_only(
-    earned == tally.delivered
-      and earned <= tally.outward
-      and (not is_passive or earned == 0)
+    earned == delivered
+      and earned <= min(cut.outward, full.outward)
+      and (not (is_cut_passive or is_full_passive) or earned == 0)
       and 0 <= topped_up <= settings.allowance
       and sender.allowance_left == settings.allowance - topped_up
   )
@@ -194,6 +213,13 @@ pub fn limit_never_raises_credit(settings: Settings, ticks: [(Vector, Vector, Bo
   highest = Settings { ..settings, force_limit: 1_000_000 }
   var limited = Sender.new(settings), free = Sender.new(highest)
   for (force, motion, is_in_contact) in ticks {
+    // Both of the free sender's meters read what the limited one's second does.
+    invariant has_settings(limited, settings) and has_settings(free, highest)
+    invariant meter_of(free).stored == full_meter_of(limited).stored
+    invariant full_meter_of(free).stored == full_meter_of(limited).stored
+    invariant last_force_of(free) == last_force_of(limited)
+    invariant mirror_of(free).is_in_contact == mirror_of(limited).is_in_contact
+
     behind = free.credited - limited.credited
     _ = limited.tick(force, motion, is_in_contact)
     _ = free.tick(force, motion, is_in_contact)

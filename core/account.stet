@@ -12,19 +12,19 @@ import ./press { Press }
 import ./settings { ForceSize, Settings }
 import ./vector { Vector, zero }
 
-pub type Account { pub readonly credited: Energy = 0, meter: Meter }
-  where meter.given <= 2 * max_work
+pub type Account { pub readonly credited: Energy = 0, given: Int = 0, meter: Meter }
+  where 0 <= given <= 2 * max_work
 
 internal fn Account.new() -> Account { Account { meter: Meter.new() } }
 
 // The energy that the handle has given to the player, apart from returning the player's own.
-pub fn Account.delivered(self) -> Int { @meter.given }
+pub fn Account.delivered(self) -> Int { @given }
 
 // The player's own energy that the handle can still return.
 pub fn Account.stored(self) -> Energy { @meter.stored }
 
 // This is negative only after the handle has gone faster than `max_speed`.
-pub fn Account.balance(self) -> Int { @credited + @meter.stored - @meter.given }
+pub fn Account.balance(self) -> Int { @credited + @meter.stored - @given }
 
 // Takes the sender's total, and not an amount to add.
 internal fn Account.raise_credit(edit self, total: Energy) { @credited = max(@credited, total) }
@@ -41,7 +41,7 @@ internal fn Account.settle(edit self, force: Vector, motion: Vector, settings: S
   }
 
   proof vector.work_is_bounded(force, motion, settings.max_speed)
-  @meter.count(force.dot(motion), settings.storage)
+  @given += @meter.count(force.dot(motion), settings.storage)
 }
 
 // Says whether the balance covers `force` over any motion that's within `speed` on each axis.

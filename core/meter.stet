@@ -14,30 +14,26 @@ pub const max_work = 1 << 52
 pub type Meter {
   // What the player has put in and not had back, as when a spring is pressed.
   pub readonly stored: Energy = 0,
-
-  // All that the player has been given, apart from what came out of `stored`. It never falls.
-  pub readonly given: Int = 0,
-} where given >= 0
+}
 
 pub fn Meter.new() -> Meter { Meter {} }
 
-// Counts one tick's work, which is positive if the force pushed the way that the handle moved.
+// Counts one tick's work, which is positive if the force pushed the way that the handle moved, and
+// returns what it gave the player apart from what came out of `stored`.
+//
 // What the player puts in beyond `storage` is forgotten, as heat is. Otherwise an hour of pushing
 // through honey would pay for one violent kick.
-pub fn Meter.count(edit self, work: Int, storage: Energy) {
-  require -max_work <= work <= max_work, @given <= 2 * max_work
+pub fn Meter.count(edit self, work: Int, storage: Energy) -> Int {
+  require -max_work <= work <= max_work
 
   // No energy goes uncounted.
-  claim @given - @stored >= old @given - old @stored + work
+  claim result - @stored >= work - old @stored
 
   // Only what was stored comes back free, and no more than `storage` is kept.
-  claim @given == old @given + max(work - old @stored, 0)
+  claim result == max(work - old @stored, 0)
   claim @stored == min(max(old @stored - work, 0), storage)
 
-  if work <= @stored {
-    @stored = min(@stored - work, storage)
-  } else {
-    @given += work - @stored
-    @stored = 0
-  }
+  left = @stored - work
+  @stored = left.clamp(0, storage)
+  if left < 0 { -left } else { 0 }
 }

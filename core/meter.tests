@@ -1,7 +1,7 @@
 fn readings_after(works: [Int], storage: Energy) -> (Int, Int) {
-  var meter = Meter.new()
-  for work in works { meter.count(work, storage) }
-  (meter.stored, meter.given)
+  var meter = Meter.new(), given = 0
+  for work in works { given += meter.count(work, storage) }
+  (meter.stored, given)
 }
 
 test "returning the player's own energy gives nothing" {

@@ -6,7 +6,7 @@ import ./meter { Energy, Meter }
 import ./polar { Polar, max_force }
 import ./predictor { Predictor }
 import ./report { Report }
-import ./settings { Settings }
+import ./settings { ForceSize, Settings }
 import ./vector { Vector, cut_work, zero }
 import ./wire { Message, Previous, Update }
 import ./zone { Zone }
@@ -46,13 +46,16 @@ pub unique type Sender {
   // What `ticks` was when the latest report came.
   reported_at: Size = 0,
   settings: Settings,
+
+  // These meter the simulation's force as cut to the force limit, and to the highest one.
   meter: Meter,
+  full_meter: Meter,
   last_force: Vector = zero,
 
   // What the receiver is guessing, if it has had every update.
   mirror: Predictor,
   last_sent: Polar = polar.zero,
-} where meter.given <= credited, reported_at <= ticks, if mirror.tick is some(last) { last < ticks }
+} where reported_at <= ticks, if mirror.tick is some(last) { last < ticks }
 
 pub fn Sender.new(settings: Settings, zone: Zone = Zone {}) -> Sender {
   Sender {
@@ -61,6 +64,7 @@ pub fn Sender.new(settings: Settings, zone: Zone = Zone {}) -> Sender {
     allowance_left: settings.allowance,
     settings,
     meter: Meter.new(),
+    full_meter: Meter.new(),
     mirror: Predictor.new(),
   }
 }
@@ -71,6 +75,8 @@ pub spec fn has_settings(sender: Sender, settings: Settings) -> Bool { sender.se
 pub spec fn mirror_of(sender: Sender) -> Predictor { sender.mirror }
 
 pub spec fn meter_of(sender: Sender) -> Meter { sender.meter }
+
+pub spec fn full_meter_of(sender: Sender) -> Meter { sender.full_meter }
 
 pub spec fn last_force_of(sender: Sender) -> Vector { sender.last_force }
 
@@ -164,12 +170,15 @@ pub fn Sender.tick(edit self, force: Vector, motion: Vector, is_in_contact: Bool
     result is some(bytes) and wire.decode(bytes)?.is_in_contact == is_in_contact
   }
 
-  // The last tick's work is metered, and what the meter doesn't hold is credited.
-  spec work = (old self).work(force, motion, is_in_contact)
+  // The last tick's work is metered twice, and only what neither meter holds is credited.
+  spec work = (old self).work(force, motion, is_in_contact, old @settings.force_limit)
+  spec full_work = (old self).work(force, motion, is_in_contact, max_force)
   claim if succeeds {
     @last_force == force
       and @meter.stored == min(max(old @meter.stored - work, 0), @settings.storage)
-      and @credited == old @credited + max(work - old @meter.stored, 0)
+      and @full_meter.stored == min(max(old @full_meter.stored - full_work, 0), @settings.storage)
+      and @credited
+        == old @credited + max(min(work - old @meter.stored, full_work - old @full_meter.stored), 0)
   }
 
   claim @credited >= old @credited
@@ -238,11 +247,10 @@ fn Sender.previous(self, tick: u32) -> Previous {
   Previous { gap, is_in_contact: @mirror.is_in_contact, force: @last_sent }
 }
 
-// Returns the simulation's work over the last tick, with its force cut to the force limit. Taking
+// Returns the simulation's work over the last tick, with its force cut to `limit`. Taking
 // the mean of the forces at its two ends is exact for a spring, which would otherwise seem to give
 // back more than it took.
-fn Sender.work(self, force: Vector, motion: Vector, is_in_contact: Bool) -> Int {
-  limit = @settings.force_limit
+fn Sender.work(self, force: Vector, motion: Vector, is_in_contact: Bool, limit: ForceSize) -> Int {
   (before, after) = (cut_work(@last_force, motion, limit), cut_work(force, motion, limit))
 
   // A contact may have begun or ended anywhere in the tick, so only the lesser work is certain.
@@ -256,12 +264,19 @@ fn Sender.work(self, force: Vector, motion: Vector, is_in_contact: Bool) -> Int 
   (before + after).floor_div(2)
 }
 
+// Cutting a force can make a passive scene, such as a corner, give out energy on every lap. So a
+// tick earns no more than it would have under the highest limit.
 fn Sender.credit_work(edit self, force: Vector, motion: Vector, is_in_contact: Bool)
     fails SessionOver {
-  var counted = @meter
-  counted.count(@work(force, motion, is_in_contact), @settings.storage)
-  @credited = Energy.of(@credited + counted.given - @meter.given) else fail :out_of_credit
-  @meter = counted
+  var cut = @meter, full = @full_meter
+  earned = min(
+    cut.count(@work(force, motion, is_in_contact, @settings.force_limit), @settings.storage),
+    full.count(@work(force, motion, is_in_contact, max_force), @settings.storage),
+  )
+
+  @credited = Energy.of(@credited + earned) else fail :out_of_credit
+  @meter = cut
+  @full_meter = full
   @last_force = force
 }
 

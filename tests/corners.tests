@@ -86,6 +86,28 @@ test "a motor that follows a corner is paid" {
   expect link.sender.credited == 99_970_000
 }
 
+test "a corner still earns if the storage doesn't hold the whole push, uncut" {
+  // The far end of the lap holds 181.5 mJ.
+  (storage, does_earn) = each((181_500_000, false), (100_000_000, true))
+  var link = Link.new(Settings { ..usual, storage })
+  link.stir(lap, 100, square_corner)
+  expect (link.sender.credited > 50_000_000) == does_earn
+}
+
+test "a motor that follows a push past the limit is unpaid until it has made up for all of it" {
+  var link = Link.new(usual)
+
+  // The hand puts in 200 mJ, or 80 as cut, and the motor then gives out 0.5 mJ a tick.
+  for tick in 0..=100 {
+    link.tick(Vector { x: 20_000 }, Vector { x: -100 * min(tick, 1) }, true)
+  }
+
+  for tick in 0..500 {
+    link.tick(Vector { x: 5000 }, Vector { x: 100 * min(tick, 1) }, true)
+    expect link.sender.credited == 50_000_000 + 500_000 * max(tick - 400, 0)
+  }
+}
+
 fn any_vector(edit rng: random.Rng, top: Int) -> Vector {
   Vector { x: rng.between(-top, top), y: rng.between(-top, top), z: rng.between(-top, top) }
 }

@@ -235,7 +235,7 @@ test "the credit at both ends is the opening amount, the grants and the output" 
   var sender = Sender.new(settings), receiver = Receiver.new(settings)
   var scene = Scene { scale: settings.force_limit }
   var credit = Int(settings.opening_credit)
-  var stored = 0
+  var stored = [0, 0]
   for _ in 0..300 {
     if rng.chance(0.05) {
       energy = any_scale(edit rng, 30)
@@ -246,18 +246,22 @@ test "the credit at both ends is the opening amount, the grants and the output" 
     (last, was_touching) = (scene.force, scene.is_touching)
     scene.step(edit rng)
     motion = any_vector(edit rng, 2 * settings.max_speed)
-    limit = settings.force_limit
-    (before, after) = (cut_work(last, motion, limit), cut_work(scene.force, motion, limit))
-    is_pressed_to_limit =
-      after < 0 and distance(last, Vector {}) < F64(limit) <= distance(scene.force, Vector {})
-    stored -= if scene.is_touching == was_touching and not is_pressed_to_limit {
-      (before + after) >> 1
-    } else {
-      min(before, after)
+    var earned = [0, 0]
+    for at, limit in [settings.force_limit, 1_000_000] {
+      (before, after) = (cut_work(last, motion, limit), cut_work(scene.force, motion, limit))
+      is_pressed_to_limit =
+        after < 0 and distance(last, Vector {}) < F64(limit) <= distance(scene.force, Vector {})
+      stored[at] -= if scene.is_touching == was_touching and not is_pressed_to_limit {
+        (before + after) >> 1
+      } else {
+        min(before, after)
+      }
+
+      if stored[at] < 0 { earned[at] = -stored[at] }
+      stored[at] = stored[at].clamp(0, settings.storage)
     }
 
-    if stored < 0 { credit -= stored }
-    stored = stored.clamp(0, settings.storage)
+    credit += min(earned[0], earned[1])
 
     if sender.tick(scene.force, motion, scene.is_touching) is some(message) {
       expect receiver.receive(message) == :accepted
@@ -680,7 +684,16 @@ test "no wall earns credit, at any slant or depth, while the storage holds the p
   expect sender.credited == usual.opening_credit
 }
 
-test "no simulation earns more or less for going past the force limit" (seed: u64) {
+// Returns what one tick adds to the credit.
+fn earn(edit sender: Sender, force: Vector, motion: Vector, is_in_contact: Bool) -> Int {
+  before = sender.credited
+  _ = sender.tick(force, motion, is_in_contact)
+  sender.credited - before
+}
+
+test "a tick earns as if its force stopped at the limit, or had none, whichever is less" (
+  seed: u64,
+) {
   var rng = random.new(seed)
 
   // These have whole lengths, so that a force can be exactly at the limit.
@@ -688,13 +701,15 @@ test "no simulation earns more or less for going past the force limit" (seed: u6
   top = any_scale(edit rng, 17)
   settings = Settings { ..any_settings(edit rng), force_limit: top * size }
   var strong = Sender.new(settings), cut = Sender.new(settings), is_in_contact = false
+  var free = Sender.new(Settings { ..settings, force_limit: 1_000_000 })
   for _ in 0..300 {
     if rng.chance(0.1) { is_in_contact = not is_in_contact }
     n = rng.between(-top, top) * any_scale(edit rng, 10)
     motion = any_vector(edit rng, settings.max_speed)
-    _ = strong.tick(times(direction, n), motion, is_in_contact)
-    _ = cut.tick(times(direction, n.clamp(-top, top)), motion, is_in_contact)
-    expect strong.credited == cut.credited
+    expect earn(edit strong, times(direction, n), motion, is_in_contact) == min(
+      earn(edit cut, times(direction, n.clamp(-top, top)), motion, is_in_contact),
+      earn(edit free, times(direction, n), motion, is_in_contact),
+    )
   }
 }
 
