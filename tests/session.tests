@@ -851,6 +851,16 @@ test "letting go takes just the blend's ticks or the heartbeat's, whichever is f
   }
 }
 
+test "letting go takes no longer with repeats that no report answers" {
+  (blend_ticks, repeat_after, limp_from) = each((25, 4, 1024), (3, 1, 1006))
+  var link = Link.new(Settings { ..usual, blend_ticks, repeat_after: each(0, repeat_after) })
+  for _ in 0..1000 { _ = link.tick(steady, Vector {}) }
+  for tick in 1000..1300 {
+    force = link.tick(Vector {}, Vector {}, false).force
+    expect if tick < limp_from { force.x > 0 } else { force == Vector {} }
+  }
+}
+
 // Returns the commands for a motor that starts at once, on a link that takes `delay` ticks.
 fn starting_motor(settings: Settings, force: Int, speed: Int, delay: Int = 0) -> List<Command> {
   var link = Link.new(settings), sent = List<Message?>(), commands = List<Command>()
