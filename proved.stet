@@ -6,7 +6,7 @@ import ./core/meter { Energy }
 import ./core/polar { capped }
 import ./core/predictor { max_ticks }
 import ./core/receiver {
-  Receiver, is_recovering, late_run_of, overrides_of, predictor_of, seen_in, unreported_of,
+  Command, Receiver, is_recovering, late_run_of, overrides_of, predictor_of, seen_in, unreported_of,
 }
 import ./core/record { Limits, Override, Seen, is_noted, reports }
 import ./core/report
@@ -401,6 +401,31 @@ pub fn force_after_late_messages(
   }
 
   receiver.tick(motion).force
+}
+
+spec fn brings_no_force(message: [u8]) -> Bool {
+  if wire.decode(message) is some(update) { update.force.unpack() == zero } else { true }
+}
+
+// Whatever state a receiver is in, once it's told that the force is zero, it lets go within one
+// blend however often that's repeated, unless the rate limit holds it back and says so.
+pub fn command_after_letting_go(
+  edit receiver: Receiver,
+  first: Message,
+  ticks: [(List<u8>, Vector)],
+) -> Command? {
+  proved require brings_no_force(first), every (bytes, _) in ticks { brings_no_force(bytes) }
+  proved require ticks.size == min(receiver.settings.blend_ticks, receiver.settings.timeout / 4)
+  claim if result is some(last) { last.force == zero or last.limits.change }
+
+  if receiver.receive(first) != :accepted { return none }
+  var command: Command? = none
+  for (bytes, motion) in ticks {
+    _ = receiver.receive(bytes)
+    command = receiver.tick(motion)
+  }
+
+  command
 }
 
 // Whatever state a sender is in, and whatever the forces are, a change of contact sends an update.

@@ -861,6 +861,31 @@ test "letting go takes no longer with repeats that no report answers" {
   }
 }
 
+test "repeats change no command after letting go, whatever is lost or left pushing" (seed: u64) {
+  var rng = random.new(seed)
+  settings = Settings {
+    ..usual,
+    timeout: 3 + any_scale(edit rng, 8),
+    blend_ticks: any_scale(edit rng, 7),
+    max_change: 30 + any_scale(edit rng, 13),
+    spacing: rng.below(2) * any_scale(edit rng, 5),
+  }
+
+  var plain = Link.new(settings)
+  var repeating = Link.new(Settings { ..settings, repeat_after: any_scale(edit rng, 6) })
+  (push, weight) = (any_vector(edit rng, 6000), any_vector(edit rng, each(0, 500)))
+  for tick in 0..900 {
+    // Once the hand has let go, some repeats are lost, but too few to make a silence.
+    is_touching = tick < 500
+    repeating.is_up =
+      tick <= 500 or repeating.receiver.quiet_ticks() >= settings.timeout / 4 or rng.chance(0.7)
+
+    force = if is_touching { push } else { weight }
+    command = repeating.tick(force, Vector {}, is_touching)
+    expect command == plain.tick(force, Vector {}, is_touching) or is_touching
+  }
+}
+
 // Returns the commands for a motor that starts at once, on a link that takes `delay` ticks.
 fn starting_motor(settings: Settings, force: Int, speed: Int, delay: Int = 0) -> List<Command> {
   var link = Link.new(settings), sent = List<Message?>(), commands = List<Command>()
