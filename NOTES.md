@@ -25,6 +25,7 @@ None.
 14. However fast the force shakes, that never brings an update fewer than `spacing` ticks after the one
     before. (A change of contact, a heartbeat or a repeat doesn't wait for a rest, and starts a new one.)
 15. The force limit never makes a scene earn more credit than the highest limit would.
+16. Repeats of a force that hasn't changed never make letting go take longer.
 
 ## Other rules that a user would notice
 - Returning the player's own push is free up to `storage`, and all beyond that needs credit. With a
@@ -64,9 +65,10 @@ None.
 - After a silence, the force comes back over as many ticks as it was fading or gone, up to half of
   the timeout. The record puts those ticks down to silence. Force that's no longer wanted still goes
   at the usual pace.
-- A blend takes `blend_ticks` or the heartbeat's ticks, whichever is fewer, and each accepted message
-  starts it again. It moves by at least a unit a tick, so it always finishes. The return from a silence
-  can be slower than that.
+- A blend moves by at least a unit a tick, so it always finishes. The return from a silence can be
+  slower than that. An update ends a silence only if a command has already faded.
+- Letting go is a break of contact, or a force of zero. If a force only drops, the guess runs on past
+  it, and a repeat that corrects that starts a blend as any other correction does.
 - A slanted force or step that's cut to a length of 1 goes along its largest axis.
 - When energy cuts a step that the rate limit had shortened, the rate limit is named too, unless the
   force would have been the same without it.

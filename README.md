@@ -57,7 +57,7 @@ nanojoules. A `Vector` has `x`, `y` and `z`, each within a billion of zero.
 | `timeout` | 100 | The force is zero by this many ticks after a message arrives. It fades from half of it, and the sender sends a heartbeat after a quarter |
 | `opening_credit` | 50 mJ | The energy that a session starts with. To have the whole force from the start, give `4 * force_limit * max_speed + 2048` or more |
 | `storage` | 1 J | How much of the player's own energy can be given back without credit |
-| `blend_ticks` | 3 | The ticks that an update's step is spread over, or the heartbeat's `timeout / 4` if that's fewer. Each message starts it again |
+| `blend_ticks` | 3 | The ticks that an update's step is spread over, or the heartbeat's `timeout / 4` if that's fewer. An update starts it again, unless it brings just the force that the handle was guessing and ends no silence |
 | `max_change` | 1000 | The largest step between commands. The fade and the energy limit can exceed it, and rounding at the force limit can add up to 3 |
 | `session` | 0 | If either end restarts, make both again with a new number, since credit is a total for the session |
 | `repeat_after` | 0 | If the latest update is unconfirmed this many ticks after it was sent, another is sent. 0 means never |
@@ -178,10 +178,10 @@ or more it does nothing, since the heartbeat comes first.
 
 **A number shorter than the round trip costs bandwidth all the time.** Each update is replaced before
 its report gets back, so none is ever confirmed. The sender sends at least every `repeat_after` ticks,
-even for a steady force on a perfect link, and each update brings a report. Each also starts the blend
-again, and shortens the line that the guess follows. In the demo, whose round trip is 7 ticks, 4 takes
-over four times the updates that 8 does, and is no more faithful. A sender that's given no reports
-repeats in the same way.
+even for a steady force on a perfect link, and each update brings a report. Each also shortens the line
+that the guess follows, and starts the blend again if the force is changing. In the demo, whose round
+trip is 7 ticks, 4 takes over four times the updates that 8 does, and is no more faithful. A sender
+that's given no reports repeats in the same way.
 
 ### Top-ups
 When an accepted report names the `energy` limit, and the expected balance is below the opening credit,
@@ -243,8 +243,10 @@ applied until the next, and that your motions are true.
 - A command is within `max_change` of the last, or 3 more if it names `force`, unless it names
   `energy` or is fading. A fade only weakens the force, in even steps unless energy cuts it too.
 - During a blend, a command that names no limit takes an even step toward the guess, and never stands
-  still short of it. A blend takes `blend_ticks` or a heartbeat's ticks, whichever is fewer. Each
-  accepted update starts it again, so it doesn't end while updates or repeats come faster than that.
+  still short of it. A blend takes `blend_ticks` or a heartbeat's ticks, whichever is fewer. An
+  accepted update starts it again just if its force isn't the guess, or it ends a silence.
+- Once an update has brought a force of zero, the command is zero by the end of one blend, however often
+  that's repeated, unless it names `change`.
 - Once the blend has ended, a command that doesn't name `energy`, `change` or `silence` is the guess,
   cut to the force limit. And no command pushes harder than the guess on any axis, or against it,
   unless it names `change` or is fading.
@@ -309,6 +311,7 @@ running out of memory isn't covered.
   more than they must.
 - That a force whose spare credit has run out doesn't buzz under a resting hand, and comes back when
   it's pressed. That needs sensor noise to be well under `max_speed / 8`.
+- That repeats change no command after contact breaks, even if the rate limit acts or some force is left.
 - That a force comes back slowly after a silence.
 - How a run of late messages is kept track of, and so that a paused simulation does resume.
 - That `ticks_since_report()` counts up from the 0 that an accepted report gives it.

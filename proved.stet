@@ -6,7 +6,8 @@ import ./core/meter { Energy }
 import ./core/polar { capped }
 import ./core/predictor { max_ticks }
 import ./core/receiver {
-  Command, Receiver, is_recovering, late_run_of, overrides_of, predictor_of, seen_in, unreported_of,
+  Command, Receiver, blend_age_of, is_recovering, late_run_of, overrides_of, predictor_of, seen_in,
+  unreported_of,
 }
 import ./core/record { Limits, Override, Seen, is_noted, reports }
 import ./core/report
@@ -420,7 +421,14 @@ pub fn command_after_letting_go(
 
   if receiver.receive(first) != :accepted { return none }
   var command: Command? = none
-  for (bytes, motion) in ticks {
+  for at, (bytes, motion) in ticks {
+    // The guess stays at zero, so nothing starts the blend again.
+    invariant predictor_of(receiver).latest == zero and predictor_of(receiver).is_level()
+    invariant receiver.quiet_ticks() <= at <= blend_age_of(receiver)
+    invariant if at == ticks.size and command is some(last) {
+      last.force == zero or last.limits.change
+    }
+
     _ = receiver.receive(bytes)
     command = receiver.tick(motion)
   }

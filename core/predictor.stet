@@ -24,7 +24,9 @@ pub type Predictor {
 
   // The ticks that have passed at this end since the latest update.
   pub readonly age: Size = 0,
-  latest: Vector = zero,
+
+  // The force that the latest update brought.
+  pub readonly latest: Vector = zero,
 
   // The guess moves by `trend` over `span` ticks, and then holds.
   trend: Vector = zero,
@@ -62,6 +64,9 @@ pub fn Predictor.from(update: Update) -> Predictor {
   change = force.minus(previous.force.unpack())
   Predictor { ..held, trend: change.plus(change), span: 2 * Int(previous.gap) }
 }
+
+// Says whether the guess stays at the latest force.
+pub spec fn Predictor.is_level(self) -> Bool { @trend == zero or @max_drift == 0 }
 
 pub spec fn Predictor.advanced(self) -> Predictor {
   Predictor { ..self, age: min(@age + 1, max_ticks) }

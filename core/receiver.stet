@@ -41,6 +41,9 @@ pub unique type Receiver {
   // The latest command, which the handle is applying now.
   pub readonly applied: Vector = zero,
 
+  // The ticks since the latest blend began.
+  blend_age: Size = 0,
+
   // The ticks that it will take to undo a fade.
   recovery: Timespan = 0,
 
@@ -55,6 +58,7 @@ pub unique type Receiver {
   unreported_limits: Limits = Limits {},
 } where applied.fits(max_force)
   claim if @late_run is some(run) { not run.is_believed(@settings) }
+  claim @blend_age >= @predictor.age
   claim @account.covers(@applied, @settings.max_speed)
   claim @applied.is_within(@settings.force_limit)
 
@@ -81,6 +85,8 @@ pub spec fn seen_in(command: Command) -> Seen {
 }
 
 pub spec fn late_run_of(receiver: Receiver) -> LateRun? { receiver.late_run }
+
+pub spec fn blend_age_of(receiver: Receiver) -> Int { receiver.blend_age }
 
 pub spec fn is_recovering(receiver: Receiver) -> Bool { receiver.recovery > 0 }
 
@@ -127,6 +133,12 @@ pub fn Receiver.receive(edit self, message: [u8]) -> Receipt {
       and @predictor.force() == good.force.unpack()
   }
 
+  // It starts a blend just if its force isn't the guess, or it ends a silence.
+  claim if result == :accepted {
+    is_news = @predictor.force() != (old @predictor).force() or now > @settings.timeout / 2
+    @blend_age == if is_news { 0 } else { old @blend_age }
+  }
+
   update = wire.decode(message) else return :malformed
   if update.session != @settings.session { return :other_session }
   if not @predictor.is_before(update.tick) { return :stale }
@@ -138,8 +150,13 @@ pub fn Receiver.receive(edit self, message: [u8]) -> Receipt {
     }
   }
 
+  // If a repeat started the blend again, the force would trail off long after the hand let go.
+  next = Predictor.from(update)
+  has_faded = @predictor.age > @settings.patience()
+  if has_faded or next.latest != @predictor.force() { @blend_age = 0 }
+
   @late_run = none
-  @predictor = Predictor.from(update)
+  @predictor = next
   @account.raise_credit(update.credit)
   :accepted
 }
@@ -195,18 +212,19 @@ pub fn Receiver.tick(edit self, motion: Vector) -> Command {
   // Unless energy, the rate or silence is named, the command is the guess, cut to the force limit.
   // During a blend it's on its way there, and never stands still. No blend outlasts a heartbeat.
   spec blend_ticks = min(old @settings.blend_ticks, old @settings.timeout / 4)
+  claim @blend_age == min(old @blend_age + 1, max_ticks)
   claim if not (result.limits.energy or result.limits.change or result.limits.silence) {
-    if old @quiet_ticks() + 1 >= blend_ticks {
+    if old @blend_age + 1 >= blend_ticks {
       result.force == goal
         and result.limits.force == not result.wanted.is_within(@settings.force_limit)
     } else if not result.limits.force {
-      result.force.is_on_way(old @applied, result.wanted, blend_ticks - old @quiet_ticks())
+      result.force.is_on_way(old @applied, result.wanted, blend_ticks - old @blend_age)
     }
   }
 
   // While messages are coming, only the blend or the rate limit can keep up a push that's harder
   // than the guess, or against it.
-  claim if not (has_stopped or result.limits.change) and old @quiet_ticks() + 1 >= blend_ticks {
+  claim if not (has_stopped or result.limits.change) and old @blend_age + 1 >= blend_ticks {
     result.force.is_part_of(goal)
   }
 
@@ -305,6 +323,7 @@ pub fn Receiver.tick(edit self, motion: Vector) -> Command {
   }
 
   @make_report(limits)
+  @blend_age = min(@blend_age + 1, max_ticks)
   @predictor.advance()
   @ticks = min(@ticks + 1, max_ticks)
   Command { force, wanted, is_in_contact, limits }
@@ -365,12 +384,12 @@ fn Receiver.faded(self) -> Vector {
 fn Receiver.blend_step(self, target: Vector) -> Vector {
   require target.fits(max_force)
   claim result.is_part_of(target.minus(@applied))
-  claim if @quiet_ticks() + 1 >= @settings.blend() { @applied.plus(result).is_part_of(target) }
+  claim if @blend_age + 1 >= @settings.blend() { @applied.plus(result).is_part_of(target) }
   claim if @recovery == 0 {
-    @applied.plus(result).is_on_way(@applied, target, max(@settings.blend() - @quiet_ticks(), 1))
+    @applied.plus(result).is_on_way(@applied, target, max(@settings.blend() - @blend_age, 1))
   }
 
-  ticks_left = max(@settings.blend() - @predictor.age, 1)
+  ticks_left = max(@settings.blend() - @blend_age, 1)
   if @recovery > 0 {
     // Only new force comes back slowly. What's no longer wanted goes at the usual pace.
     kept = @applied.shared_with(target)
@@ -381,6 +400,6 @@ fn Receiver.blend_step(self, target: Vector) -> Vector {
   gap = target.minus(@applied)
   share = gap.scaled(1, ticks_left)
 
-  // Each message starts the blend again, so a share that rounds to nothing might never be made up.
+  // Updates may keep starting the blend again, so a share that rounds to nothing might be lost.
   if share == zero { gap.nearest_unit() } else { share }
 }

@@ -28,7 +28,25 @@ test "an update is blended in over a few ticks" {
   expect receiver.tick(still).limits.is_clear()
 }
 
-test "a blend finishes even if messages keep starting it again" {
+test "an update that brings the guess starts the blend again only if it ends a silence" {
+  (quiet_ticks, forces) = each((1, [160, 240, 240]), (50, [240, 240, 240]), (51, [236, 238, 240]))
+  var receiver = receiver_given(usual, Vector { x: 240 })
+  _ = receiver.next_forces(quiet_ticks)
+  expect receiver.receive(update_at(100, Vector { x: 240 })) == :accepted
+  expect receiver.next_forces(3) == forces
+}
+
+test "a blend finishes even if updates keep starting it again" {
+  var receiver = Receiver.new(Settings { ..usual, blend_ticks: 25 })
+  for tick in 0..300 {
+    _ = receiver.receive(update_at(u32(tick), Vector { x: 200 + tick % 2 }))
+    _ = receiver.tick(still)
+  }
+
+  expect receiver.applied == Vector { x: 201 }
+}
+
+test "a blend finishes however often its force is sent again" {
   (blend_ticks, gap) = each((3, 1), (100, 25), (1 << 32, 25), (1 << 32, 1))
   var receiver = Receiver.new(Settings { ..usual, blend_ticks })
   for tick in 0..2000 {

@@ -59,7 +59,7 @@ pub data Settings {
 // The sender is never quiet for longer than this, so that silence means a broken link.
 pub fn Settings.heartbeat(self) -> Int { @timeout / 4 }
 
-// The ticks that a blend takes. Each heartbeat would start a longer one again before it finished.
+// The ticks that a blend takes. Heartbeats could start a longer one again before it finished.
 pub fn Settings.blend(self) -> Int { min(@blend_ticks, @heartbeat()) }
 
 // The force starts to fade after this many quiet ticks. One lost heartbeat isn't enough.

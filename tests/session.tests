@@ -86,7 +86,22 @@ fn Door.answer(edit self, now: Arrival) -> Receipt {
 }
 
 // One tick at the handle. The motion is what came before the command.
-data Step { motion: Vector, command: Command, quiet_ticks: Int, credited: Int, account: Account }
+data Step {
+  motion: Vector,
+  command: Command,
+  quiet_ticks: Int,
+  blended_ticks: Int,
+  credited: Int,
+  account: Account,
+}
+
+// Returns what a handle guesses `age` ticks after a message, if no other comes.
+fn guess_after(message: Message, age: Int) -> Vector {
+  var receiver = Receiver.new(usual)
+  expect receiver.receive(message) == :accepted
+  for _ in 0..age { _ = receiver.tick(Vector {}) }
+  receiver.tick(Vector {}).wanted
+}
 
 // Runs a link that loses, repeats and reorders messages, and goes down for long spells. The player
 // sometimes runs from the force at top speed, which drains the account fastest, and sometimes
@@ -100,6 +115,7 @@ fn rough_session(
   var sender = Sender.new(settings), scene = Scene { scale: settings.force_limit }
   var sent = List<(Int, Message)>(), door = Door { timeout: settings.timeout }, steps = List<Step>()
   var is_up = true, heading = 0, quiet_ticks = 0, last = Vector {}
+  var latest: Message? = none, blended_ticks = 0
   top = settings.max_speed
   for tick in 0..400 {
     if rng.chance(0.02) { is_up = not is_up }
@@ -119,7 +135,15 @@ fn rough_session(
       (sent_at, message) = sent[sent.size - late_by]
       receipt = receiver.receive(message)
       expect receipt == door.answer(Arrival { sent: sent_at, arrived: tick })
-      if receipt == :accepted { quiet_ticks = 0 }
+      if receipt == :accepted {
+        guess = latest.map(earlier => guess_after(earlier, quiet_ticks)) else Vector {}
+        if guess_after(message, 0) != guess or quiet_ticks > settings.timeout / 2 {
+          blended_ticks = 0
+        }
+
+        latest = message
+        quiet_ticks = 0
+      }
     }
 
     speed = if rng.chance(jerk_chance) { top + top * any_scale(edit rng, 9) / 8 } else { top }
@@ -128,10 +152,12 @@ fn rough_session(
     command = receiver.tick(motion)
     last = command.force
     quiet_ticks += 1
+    blended_ticks += 1
     steps.push(Step {
       motion,
       command,
       quiet_ticks,
+      blended_ticks,
       credited: sender.credited,
       account: receiver.account,
     })
@@ -286,7 +312,7 @@ test "commands are smooth and faithful, except where they name a limit" (seed: u
       expect distance(command.force, last) <= F64(settings.max_change) + slack
     }
 
-    if command.limits == Limits {} and step.quiet_ticks >= blend_of(settings) {
+    if command.limits == Limits {} and step.blended_ticks >= blend_of(settings) {
       expect command.force == command.wanted
     }
 
@@ -355,8 +381,9 @@ test "a limit is named only with cause, and takes no more than it must" (seed: u
     } else {
       goal = exact(wanted).cut_to(settings.force_limit)
       kept = last.shared_with(goal)
-      release = kept.minus(last).times(1.0 / F64(max(blend_of(settings) - age, 1)))
-      growth = goal.minus(kept).times(1.0 / F64(max(blend_of(settings) - age, recovery + 1)))
+      blend_left = blend_of(settings) - step.blended_ticks + 1
+      release = kept.minus(last).times(1.0 / F64(max(blend_left, 1)))
+      growth = goal.minus(kept).times(1.0 / F64(max(blend_left, recovery + 1)))
       share = release.plus(growth)
       over = share.size() - F64(settings.max_change)
       expect if limits.change { over > -3.0 } else { over < 5.0 or limits.energy }
@@ -761,11 +788,9 @@ test "a paused simulation resumes after half of the timeout, and its force comes
       expect link.receiver.receive(message) == if tick < 150 { :late } else { :accepted }
     }
 
-    // 6000 is sent as 6016, which comes back in 51 even steps. The heartbeat of tick 200 starts a
-    // blend, which spreads the last of them over three ticks.
+    // 6000 is sent as 6016, which comes back in 51 even steps.
     command = link.receiver.tick(Vector {})
-    thirds = 3 * (tick - 149).clamp(0, 50) + (tick - 199).clamp(0, 3)
-    expect (command.force.x - 6016 * thirds / (3 * 51)).abs() <= 3
+    expect (command.force.x - 6016 * (tick - 149).clamp(0, 51) / 51).abs() <= 3
     expect command.limits.silence == (tick < 200)
   }
 }
