@@ -627,6 +627,44 @@ pub fn noticeable_changes_are_sent(settings: Settings, inputs: [Input]) -> Proof
   proof_only(is_sent_when_due and is_followed)
 }
 
+// A force is calm while it stays inside the zone of the latest update's, as a ripple does. Whatever
+// came before and whatever comes back, a calm force takes at most two updates in any heartbeat's
+// ticks, apart from repeats and changes of contact.
+pub fn ripples_are_skipped(settings: Settings, inputs: [Input]) -> ProofOnly<Bool> {
+  claim if succeeds { result }
+
+  var sender = Sender.new(settings)
+  spec heartbeat = settings.timeout / 4
+  spec var held = zero
+  spec var sent_at = 0
+  spec var was_in_contact = false
+
+  // The ticks of the last two updates that count. These start too long ago to matter.
+  spec var earlier = -heartbeat
+  spec var later = -heartbeat
+  spec var is_sparse = true
+  for at, Input { heard, zone, force, motion, is_in_contact } in inputs {
+    _ = sender.receive(heard)
+    spec simulated = capped(force)
+    spec radius = zone.radius(simulated.size(), motion.size(), settings.max_speed)
+    spec is_calm = at == 0 or held.is_near(simulated, radius)
+    spec is_excused = (at > 0 and is_in_contact != was_in_contact)
+      or (not sender.is_confirmed and 0 < settings.repeat_after <= at - sent_at)
+
+    sender.zone = zone
+    message = sender.tick(force, motion, is_in_contact)
+    spec is_counted = message is not none and is_calm and not is_excused
+    spec is_sparse = is_sparse and if is_counted { at - earlier >= heartbeat }
+    spec earlier = if is_counted { later } else if is_calm { earlier } else { -heartbeat }
+    spec later = if is_counted { at } else if is_calm { later } else { -heartbeat }
+    spec held = if message is none { held } else { polar.pack_any(force).unpack() }
+    spec sent_at = if message is none { sent_at } else { at }
+    spec was_in_contact = is_in_contact
+  }
+
+  proof_only(is_sparse)
+}
+
 // Whatever two receivers have had or missed, once both accept a message they guess alike, on that
 // tick and on each one until the next message.
 pub fn loss_leaves_no_trace(

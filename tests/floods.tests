@@ -1,6 +1,7 @@
 // Forces that shouldn't take many updates, through the public calls alone.
 
 import deadband { Command, Receiver, Sender, Settings, Vector, Zone }
+import random
 
 const usual = Settings { force_limit: 8000, max_speed: 1000 }
 
@@ -38,5 +39,90 @@ test "a steady ramp takes just its heartbeats, and is followed closely" {
   expect session.updates == List.filled_by(40, at => 25 * at)
   for tick in 50..1000 {
     expect (session.commands[tick].force.x - forces[tick].x).abs() <= 42
+  }
+}
+
+fn any_vector(edit rng: random.Rng, top: Int) -> Vector {
+  Vector { x: rng.between(-top, top), y: rng.between(-top, top), z: rng.between(-top, top) }
+}
+
+fn any_settings(edit rng: random.Rng) -> Settings {
+  Settings {
+    ..usual,
+    timeout: rng.between(4, 200),
+    repeat_after: rng.below(2) * rng.below(30),
+    spacing: rng.below(2) * rng.below(10),
+  }
+}
+
+// Returns `start`, moved by `part / whole` of `way`.
+fn moved(start: Vector, way: Vector, part: Int, whole: Int) -> Vector {
+  Vector {
+    x: start.x + way.x * part / whole,
+    y: start.y + way.y * part / whole,
+    z: start.z + way.z * part / whole,
+  }
+}
+
+fn distance(a: Vector, b: Vector) -> Int { moved(a, b, -1, 1).size() }
+
+type Shape = noise | square | zigzag
+
+test "no ripple inside any zone takes three updates in a heartbeat's ticks" (seed: u64) {
+  var rng = random.new(seed)
+  settings = any_settings(edit rng)
+  middle = any_vector(edit rng, 1 << rng.below(19))
+  swing = any_vector(edit rng, middle.size() / 8 + 20)
+
+  // The zone only just holds the swing, at its weakest force, and what packing can add.
+  share = rng.below(100)
+  (weakest, strongest) = (max(middle.size() - swing.size(), 0), middle.size() + swing.size())
+  floor = max(swing.size() + strongest * 6 / 1000 + 8 - weakest * share / 1000, 0)
+  zone = Zone { floor, share }
+
+  var sender = Sender.new(settings, zone), receiver = Receiver.new(settings)
+  var counted = List<Int>(), sent_at = 0, is_touching = true
+  (shape, period, heard) = (each(Shape.all), rng.between(1, 40), rng.float())
+  for tick in 0..500 {
+    phase = match shape {
+      :noise => rng.between(0, period)
+      :square => tick / period % 2 * period
+      :zigzag => (tick % (2 * period) - period).abs()
+    }
+
+    force = moved(middle, swing, phase, period)
+    has_changed = rng.chance(0.01)
+    is_touching = is_touching != has_changed
+    is_repeat = not sender.is_confirmed and 0 < settings.repeat_after <= tick - sent_at
+    if sender.tick(force, Vector {}, is_touching) is some(message) {
+      _ = receiver.receive(message)
+      sent_at = tick
+      if not (has_changed or is_repeat) { counted.push(tick) }
+    }
+
+    guess = receiver.tick(Vector {}).wanted
+    if tick >= sent_at + settings.spacing {
+      expect distance(guess, force) <= floor + force.size() * share / 1000
+    }
+
+    if receiver.report() is some(report) and rng.chance(heard) { _ = sender.receive(report) }
+  }
+
+  for at in 2..counted.size { expect counted[at] - counted[at - 2] >= settings.timeout / 4 }
+}
+
+test "on any steady ramp, the guess follows the line through the last two updates" (seed: u64) {
+  var rng = random.new(seed)
+  (start, slope) = (any_vector(edit rng, 8000), any_vector(edit rng, 1 << rng.below(12)))
+  forces = List.filled_by(500, tick => moved(start, slope, tick, 10))
+  session = run(forces, settings: any_settings(edit rng))
+  for at in 2..session.updates.size {
+    (first, second) = (session.updates[at - 2], session.updates[at - 1])
+    latest = session.commands[second].wanted
+    change = moved(latest, session.commands[first].wanted, -1, 1)
+    for tick in second..session.updates[at] {
+      line = moved(latest, change, min(tick - second, 2 * (second - first)), second - first)
+      if distance(line, latest) < latest.size() / 2 { expect session.commands[tick].wanted == line }
+    }
   }
 }
