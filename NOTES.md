@@ -26,6 +26,8 @@ None.
     before. (A change of contact, a heartbeat or a repeat doesn't wait for a rest, and starts a new one.)
 15. The force limit never makes a scene earn more credit than the highest limit would.
 16. Repeats of a force that hasn't changed never make letting go take longer.
+17. A force that stays inside the zone doesn't flood the link. It takes at most two updates for each
+    heartbeat's ticks, apart from repeats and changes of contact.
 
 ## Other rules that a user would notice
 - Returning the player's own push is free up to `storage`, and all beyond that needs credit. With a
@@ -52,6 +54,9 @@ None.
 - A guess follows the line through the latest update and the one that was sent before it, for at most
   twice the gap between them, and by at most half of the latest force. It follows no line across a
   change of contact, or a gap of over 65,535 ticks.
+- An update is a small change if the force of the one before is still inside the zone. If two in a row
+  are small, and the second finds the guess outside the zone, that's a ripple. For a heartbeat's ticks
+  from then, no small change brings a line. A step into a ripple takes its own update besides the two.
 - A simulated force above 1,000,000 is sent as 1,003,520 in the same direction, so that every force
   limit acts on it, and the record's error is measured from there.
 - In each of the sender's two meters, the simulation's work over a tick goes by the mean of the forces

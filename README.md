@@ -71,12 +71,19 @@ Unless the sender is resting, an update is sent when the receiver's guess would 
 Those three are the fields of `Zone`, and start at 20, 100 and 150. Pass one to `Sender.new`, or set
 `sender.zone` at any time.
 
+The guess follows the line through the last two updates, so a steady ramp needs only heartbeats. If that
+line was only a ripple, and takes the guess out of the zone, the update that corrects it tells the
+handle to hold still. So **a force whose whole swing is inside the zone takes at most two updates for
+each heartbeat's ticks,** apart from repeats and changes of contact. Leave room in the zone for packing,
+which moves a force by up to 0.6% and a unit and a half. The turn of a slow ramp can look like a ripple,
+and the guess is then held, inside the zone, for up to a heartbeat.
+
 ### Spacing
-A force that shakes can take an update on every tick, and each brings a report back. With `spacing`,
-the sender rests after each update: with 5, an update on tick 25 holds a change back until tick 30.
-Nothing is queued. From then, that tick's force is compared with the guess as usual, so a change that
-has come and gone is never sent. Work is still metered during a rest, and its credit travels with the
-next update. Like the zone, a rest isn't a limit, and the record doesn't name it.
+A force that shakes by more than the zone can take an update on every tick, and each brings a report
+back. With `spacing`, the sender rests after each update: with 5, an update on tick 25 holds a change
+back until tick 30. Nothing is queued. From then, that tick's force is compared with the guess as usual,
+so a change that has come and gone is never sent. Work is still metered during a rest, and its credit
+travels with the next update. Like the zone, a rest isn't a limit, and the record doesn't name it.
 
 **Choose the smallest number that the link can carry.** That's the ticks in a second over the updates
 that it can take in one, rounded up. An update is 20 bytes out and 22 back, so a link with room for 200
@@ -94,7 +101,7 @@ What it costs:
   or not at all. It can overshoot on every swing: with 5, a force that flips between 1,000 and 3,000 on
   each tick is felt at up to 4,512. The lag can also use up energy, as the link's delay does.
 
-In the demo, 5 takes a 40 Hz buzz from 359 updates a second to 199. The mean error grows from 0.9 N to
+In the demo, 5 takes a 40 Hz buzz from 358 updates a second to 199. The mean error grows from 0.9 N to
 1.2 N, and the handle is short of energy for 4% of the time. A smooth press hardly changes, even at 10.
 
 ## Energy
@@ -271,6 +278,8 @@ applied until the next, and that your motions are true.
   brings an update fewer than `spacing` ticks after the one before. Apart from the first and those for
   contact, there's at most one for each `spacing` ticks, or each heartbeat or `repeat_after` if that's
   shorter.
+- While the latest update's force, as packed, stays inside the zone of each tick's force, there are at
+  most two updates in any heartbeat's ticks, apart from repeats and changes of contact.
 - Once an update is accepted, no earlier loss changes the guess. After a loss, the guess can be wrong
   until then.
 - The zone follows the formula above, with the force and the speed rounded down. Other rounding takes
@@ -302,8 +311,8 @@ running out of memory isn't covered.
 ## What's only tested
 - That a packed force is within 0.6% and a unit and a half. The proofs follow the packed force from
   the sender to the command, but don't say that it's near the simulation's.
-- How the guess moves between updates. It's proved to start at the update, to depend on that message
-  alone, and to be the same at both ends of a perfect link.
+- How the guess moves between updates, and so that it follows a ramp. It's proved to start at the
+  update, to depend on that message alone, and to be the same at both ends of a perfect link.
 - That the opening credit which is given for a motor covers its first 200 ticks.
 - That a motor above the force limit earns just what one at the limit would, unless it follows a push.
 - That a corner, or any set of springs, earns nothing while `storage` holds the uncut push.

@@ -11,7 +11,10 @@ import ./core/receiver {
 }
 import ./core/record { Limits, Override, Seen, is_noted, reports }
 import ./core/report
-import ./core/sender { Sender, full_meter_of, has_settings, last_force_of, meter_of, mirror_of }
+import ./core/sender {
+  Sender, full_meter_of, has_settings, last_force_of, meter_of, mirror_of, ripple_until_of,
+  was_small_change,
+}
 import ./core/settings { ForceSize, Settings }
 import ./core/vector { Vector, cut_work, zero }
 import ./core/wire { Message }
@@ -644,6 +647,21 @@ pub fn ripples_are_skipped(settings: Settings, inputs: [Input]) -> ProofOnly<Boo
   spec var later = -heartbeat
   spec var is_sparse = true
   for at, Input { heard, zone, force, motion, is_in_contact } in inputs {
+    invariant is_sparse
+    invariant has_settings(sender, settings) and sender.ticks == at
+    invariant mirror_of(sender).latest == held and mirror_of(sender).age == at - sent_at
+    invariant mirror_of(sender).is_in_contact == was_in_contact
+    invariant -heartbeat <= earlier <= later <= sent_at and (at > 0 or later == -heartbeat)
+
+    // Two come close together only if the later corrected a line. No other line is drawn for a
+    // heartbeat's ticks after that, so there's nothing more to correct.
+    invariant earlier == -heartbeat
+      or later - earlier >= heartbeat
+      or ripple_until_of(sender) >= later + heartbeat
+    invariant later == -heartbeat
+      or mirror_of(sender).is_level()
+      or (was_small_change(sender) and sent_at >= ripple_until_of(sender))
+
     _ = sender.receive(heard)
     spec simulated = capped(force)
     spec radius = zone.radius(simulated.size(), motion.size(), settings.max_speed)

@@ -55,6 +55,12 @@ pub unique type Sender {
   // What the receiver is guessing, if it has had every update.
   mirror: Predictor,
   last_sent: Polar = polar.zero,
+
+  // Whether the latest update's change was small, which means inside the zone.
+  was_small_change: Bool = false,
+
+  // Before this tick, a small change is taken for a ripple, and not for a slope.
+  ripple_until: Size = 0,
 } where reported_at <= ticks, if mirror.tick is some(last) { last < ticks }
 
 pub fn Sender.new(settings: Settings, zone: Zone = Zone {}) -> Sender {
@@ -77,6 +83,10 @@ pub spec fn mirror_of(sender: Sender) -> Predictor { sender.mirror }
 pub spec fn meter_of(sender: Sender) -> Meter { sender.meter }
 
 pub spec fn full_meter_of(sender: Sender) -> Meter { sender.full_meter }
+
+pub spec fn was_small_change(sender: Sender) -> Bool { sender.was_small_change }
+
+pub spec fn ripple_until_of(sender: Sender) -> Int { sender.ripple_until }
 
 pub spec fn last_force_of(sender: Sender) -> Vector { sender.last_force }
 
@@ -216,17 +226,19 @@ pub fn Sender.tick(edit self, force: Vector, motion: Vector, is_in_contact: Bool
   @credit_work(force, motion, is_in_contact)
 
   // No force limit is higher than this, so the receiver would cut off the rest anyway.
-  is_due = @needs_update(force.limited(max_force), motion, is_in_contact)
+  capped = force.limited(max_force)
+  is_due = @needs_update(capped, motion, is_in_contact)
   @ticks += 1
   var message: Message? = none
   if is_due {
+    is_ripple = @check_for_ripple(capped, motion, tick)
     update = Update {
       session: @settings.session,
       tick,
       is_in_contact,
       force: polar.pack_any(force),
       credit: @credited,
-      previous: @previous(tick),
+      previous: if is_ripple { Previous {} } else { @previous(tick) },
     }
 
     @last_sent = update.force
@@ -238,6 +250,23 @@ pub fn Sender.tick(edit self, force: Vector, motion: Vector, is_in_contact: Bool
 
   @mirror.advance()
   message
+}
+
+// Says whether the update on `tick` should bring no line.
+//
+// Two updates can't tell a ripple from a slow ramp. So the line through a small change is trusted
+// until it takes the guess out of a zone that the latest force is still inside. Such lines are then
+// left out for a heartbeat's ticks, and not just once, or each repeat would bring one to correct.
+fn Sender.check_for_ripple(edit self, force: Vector, motion: Vector, tick: u32) -> Bool {
+  require force.is_within(max_force)
+
+  is_small = not @zone.is_noticeable(force, @mirror.latest, motion, @settings.max_speed)
+  has_misled = is_small
+    and @was_small_change
+    and @zone.is_noticeable(force, @mirror.force(), motion, @settings.max_speed)
+  if has_misled { @ripple_until = tick + @settings.heartbeat() }
+  @was_small_change = is_small
+  is_small and tick < @ripple_until
 }
 
 // Returns the latest update, for the one on `tick` to carry, unless none is recent enough.

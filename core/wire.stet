@@ -4,7 +4,7 @@
 //   bytes 1-4    the sender's tick
 //   bytes 5-8    from the lowest bit: contact (1), size (11), u + 511 (10) and v + 511 (10)
 //   bytes 9-13   all the energy credited in this session, in units of 1024
-//   bytes 14-15  the ticks since the update before, or 0 if there was none within 65,535
+//   bytes 14-15  the ticks since the update before, or 0 if the guess is to follow no line
 //   bytes 16-19  that update's contact and force, as in bytes 5-8
 //
 // Every field is a whole value and not a difference, so a message makes up for any that were lost
@@ -29,7 +29,8 @@ pub data Update {
   previous: Previous = Previous {},
 }
 
-// The update that was sent `gap` ticks before another. A gap of 0 means that there's none to go by.
+// The update that was sent `gap` ticks before another. A gap of 0 means that there's none to go by:
+// none was sent within 65,535 ticks, or the change since then is only a ripple.
 pub data Previous { gap: u16 = 0, is_in_contact: Bool = false, force: Polar = polar.zero }
 
 // Rounds the credit down to a whole unit, so that the receiver never sees more than there is.

@@ -42,6 +42,25 @@ test "a steady ramp takes just its heartbeats, and is followed closely" {
   }
 }
 
+test "a step into a ripple takes just one more update" {
+  session = run(List.filled_by(200, tick => {
+    Vector { x: if tick < 30 { 1000 } else if tick % 2 == 0 { 3120 } else { 2880 } }
+  }))
+
+  expect session.updates[..6] == [0, 25, 30, 31, 32, 57]
+}
+
+test "a ramp that follows a ripple is soon followed as closely as any other" {
+  forces = List.filled_by(1000, tick => {
+    Vector { x: if tick < 500 { 2880 + tick % 2 * 240 } else { 500 + 5 * tick } }
+  })
+
+  session = run(forces)
+  for tick in 575..1000 {
+    expect (session.commands[tick].force.x - forces[tick].x).abs() <= 42
+  }
+}
+
 fn any_vector(edit rng: random.Rng, top: Int) -> Vector {
   Vector { x: rng.between(-top, top), y: rng.between(-top, top), z: rng.between(-top, top) }
 }

@@ -475,24 +475,32 @@ test "on a perfect link, a guess that would be noticed is corrected, except in a
 }
 
 // An update, as the handle's end of a perfect link saw it.
-data Heard { tick: Int, force: Ideal, is_in_contact: Bool }
+data Heard { tick: Int, force: Ideal, is_in_contact: Bool, is_small: Bool, has_misled: Bool }
 
-// Returns the guess that NOTES.md describes, from the last two updates that were sent.
-fn ideal_guess(sent: [Heard], tick: Int) -> Ideal {
+// Says whether a guess is inside the default zone, for a still hand.
+fn is_inside_zone(guess: Ideal, force: Vector) -> Bool {
+  guess.minus(exact(force)).size() <= F64(20 + force.size() / 10)
+}
+
+// Returns the guess that NOTES.md describes, from the updates that were sent.
+fn ideal_guess(sent: [Heard], tick: Int, heartbeat: Int) -> Ideal {
   [before, latest] = sent.last_items(2) else return sent[0].force
   if before.is_in_contact != latest.is_in_contact { return latest.force }
+  is_rippling = sent.any(heard => heard.has_misled and latest.tick - heard.tick < heartbeat)
+  if is_rippling and latest.is_small { return latest.force }
   gaps = min(F64(tick - latest.tick) / F64(latest.tick - before.tick), 2.0)
   drift = latest.force.minus(before.force).times(gaps)
   latest.force.plus(drift.cut_to((latest.force.size() / 2.0).to_int() else panic("it's finite")))
 }
 
-test "whatever was lost, an update brings the line through the last two that were sent" (
+test "whatever was lost, an update brings the line through the last two, unless they ripple" (
   seed: u64,
 ) {
   var rng = random.new(seed)
   settings = any_settings(edit rng)
   var link = Link.new(settings), lossy = Receiver.new(settings)
   var scene = Scene { scale: settings.force_limit }, sent = List<Heard>(), has_latest = false
+  var last_message: Message? = none
   loss = rng.float()
   for tick in 0..300 {
     scene.step(edit rng)
@@ -504,11 +512,20 @@ test "whatever was lost, an update brings the line through the last two that wer
     }
 
     (guess, lossy_guess) = (link.receiver.tick(Vector {}).wanted, lossy.tick(Vector {}).wanted)
-    if message is not none {
-      sent.push(Heard { tick, force: exact(guess), is_in_contact: scene.is_touching })
+    if message is some(bytes) {
+      var (is_small, has_misled) = (is_inside_zone(exact(Vector {}), scene.force), false)
+      if sent.last() is some(last) and last_message is some(earlier) {
+        is_small = is_inside_zone(last.force, scene.force)
+        is_off = not is_inside_zone(exact(guess_after(earlier, tick - last.tick)), scene.force)
+        has_misled = last.is_small and is_small and is_off
+      }
+
+      is_in_contact = scene.is_touching
+      sent.push(Heard { tick, force: exact(guess), is_in_contact, is_small, has_misled })
+      last_message = bytes
     }
 
-    expect exact(guess).minus(ideal_guess(sent, tick)).size() < rounding
+    expect exact(guess).minus(ideal_guess(sent, tick, settings.timeout / 4)).size() < rounding
     if has_latest { expect lossy_guess == guess }
   }
 }
