@@ -145,3 +145,16 @@ test "on any steady ramp, the guess follows the line through the last two update
     }
   }
 }
+
+const narrow = Zone { floor: 20, share: 0, fast_share: 0 }
+const slanted = Vector { x: 5000, y: 5000 }
+
+test "a steady force takes only its heartbeats, even if packing puts it outside the zone" {
+  (floor, force) = each((20, slanted), (0, Vector { x: 3001 }))
+  expect run(List.filled(100, force), Zone { ..narrow, floor }).updates == [0, 25, 50, 75]
+}
+
+test "a change to such a force is still sent at once" {
+  forces = List.filled(60, slanted) + List.filled(40, Vector { x: 5100, y: 5000 })
+  expect run(forces, narrow).updates[..4] == [0, 25, 50, 60]
+}
