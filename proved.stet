@@ -561,8 +561,8 @@ pub fn updates_are_spaced(settings: Settings, zone: Zone, events: [Event]) -> Pr
 pub data Input { heard: List<u8>, zone: Zone, force: Vector, motion: Vector, is_in_contact: Bool }
 
 // On a link that loses and delays no update, one is sent just when it's due, or when no rest is
-// under way and the handle's own guess would be noticed. Each is accepted, and however long the
-// rests are, the handle never reports silence.
+// under way and it would change a guess of the handle's that would be noticed. Each is accepted,
+// and however long the rests are, the handle never reports silence.
 pub fn noticeable_changes_are_sent(settings: Settings, inputs: [Input]) -> ProofOnly<Bool> {
   claim if succeeds { result }
 
@@ -600,6 +600,7 @@ pub fn noticeable_changes_are_sent(settings: Settings, inputs: [Input]) -> Proof
         and not sender.is_confirmed
         and quiet_ticks >= settings.repeat_after)
       or (quiet_ticks >= settings.spacing
+        and guess != polar.pack_any(force).unpack()
         and not guess.is_near(
           simulated,
           zone.radius(simulated.size(), motion.size(), settings.max_speed),

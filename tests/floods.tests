@@ -158,3 +158,11 @@ test "a change to such a force is still sent at once" {
   forces = List.filled(60, slanted) + List.filled(40, Vector { x: 5100, y: 5000 })
   expect run(forces, narrow).updates[..4] == [0, 25, 50, 60]
 }
+
+test "no steady force, however large, takes more than its heartbeats in any zone" (
+  force: Vector,
+  zone: Zone,
+) {
+  narrowest = Zone { floor: 0, share: 0, fast_share: 0 }
+  expect run(List.filled(100, force), each(zone, narrowest)).updates == [0, 25, 50, 75]
+}
