@@ -69,7 +69,8 @@ Unless the sender is resting, an update is sent when the receiver's guess would 
     floor + force * (share + fast_share * min(speed / max_speed, 1)) / 1000
 
 Those three are the fields of `Zone`, and start at 20, 100 and 150. Pass one to `Sender.new`, or set
-`sender.zone` at any time.
+`sender.zone` at any time. However narrow it is, it brings no update whose packed force is just what the
+handle is already guessing. So in a very narrow zone, the guess can be off by packing's error.
 
 The guess follows the line through the last two updates, so a steady ramp needs only heartbeats. If that
 line was only a ripple, and takes the guess out of the zone, the update that corrects it tells the
@@ -271,9 +272,9 @@ applied until the next, and that your motions are true.
 **Messages.**
 - Making or breaking contact sends an update on that tick, which says so, unless the session is over.
 - On a perfect link, which loses and delays no update, one is sent just on the first tick, a change of
-  contact, a heartbeat, a repeat that's due, or when no rest is under way and the guess is outside the
-  zone. So a noticeable change that's still there is sent as soon as a rest is over. On that link, no
-  command names `silence`, whatever the `spacing`.
+  contact, a heartbeat, a repeat that's due, or when no rest is under way, the guess is outside the
+  zone, and the packed force isn't the guess. So a noticeable change that's still there is sent as soon
+  as a rest is over. On that link, no command names `silence`, whatever the `spacing`.
 - Whatever the forces are and whatever comes back, only a change of contact, a heartbeat or a repeat
   brings an update fewer than `spacing` ticks after the one before. Apart from the first and those for
   contact, there's at most one for each `spacing` ticks, or each heartbeat or `repeat_after` if that's

@@ -205,7 +205,7 @@ pub fn Sender.tick(edit self, force: Vector, motion: Vector, is_in_contact: Bool
   }
 
   claim if succeeds {
-    (result is not none) == (old self).needs_update(polar.capped(force), motion, is_in_contact)
+    (result is none) == ((old self).force_to_send(force, motion, is_in_contact) is none)
   }
 
   // Every update needs confirming.
@@ -225,18 +225,16 @@ pub fn Sender.tick(edit self, force: Vector, motion: Vector, is_in_contact: Bool
   tick = u32.of(@ticks) else fail :out_of_ticks
   @credit_work(force, motion, is_in_contact)
 
-  // No force limit is higher than this, so the receiver would cut off the rest anyway.
-  capped = force.limited(max_force)
-  is_due = @needs_update(capped, motion, is_in_contact)
+  to_send = @force_to_send(force, motion, is_in_contact)
   @ticks += 1
   var message: Message? = none
-  if is_due {
-    is_ripple = @check_for_ripple(capped, motion, tick)
+  if to_send is some(packed) {
+    is_ripple = @check_for_ripple(force, motion, tick)
     update = Update {
       session: @settings.session,
       tick,
       is_in_contact,
-      force: polar.pack_any(force),
+      force: packed,
       credit: @credited,
       previous: if is_ripple { Previous {} } else { @previous(tick) },
     }
@@ -258,12 +256,8 @@ pub fn Sender.tick(edit self, force: Vector, motion: Vector, is_in_contact: Bool
 // until it takes the guess out of a zone that the latest force is still inside. Such lines are then
 // left out for a heartbeat's ticks, and not just once, or each repeat would bring one to correct.
 fn Sender.check_for_ripple(edit self, force: Vector, motion: Vector, tick: u32) -> Bool {
-  require force.is_within(max_force)
-
-  is_small = not @zone.is_noticeable(force, @mirror.latest, motion, @settings.max_speed)
-  has_misled = is_small
-    and @was_small_change
-    and @zone.is_noticeable(force, @mirror.force(), motion, @settings.max_speed)
+  is_small = not @is_off(@mirror.latest, force, motion)
+  has_misled = is_small and @was_small_change and @is_off(@mirror.force(), force, motion)
   if has_misled { @ripple_until = tick + @settings.heartbeat() }
   @was_small_change = is_small
   is_small and tick < @ripple_until
@@ -309,14 +303,28 @@ fn Sender.credit_work(edit self, force: Vector, motion: Vector, is_in_contact: B
   @last_force = force
 }
 
-fn Sender.needs_update(self, force: Vector, motion: Vector, is_in_contact: Bool) -> Bool {
-  require force.is_within(max_force)
-
-  // A rest holds back only a change of force. A heartbeat that waited could let the handle go limp.
-  is_resting = @mirror.age < @settings.spacing
-  @ticks == 0
+// Returns the packed force, if this tick needs an update.
+fn Sender.force_to_send(self, force: Vector, motion: Vector, is_in_contact: Bool) -> Polar? {
+  is_due = @ticks == 0
     or is_in_contact != @mirror.is_in_contact
     or @mirror.age >= @settings.heartbeat()
     or (not @is_confirmed and 0 < @settings.repeat_after <= @mirror.age)
-    or (not is_resting and @zone.is_noticeable(force, @mirror.force(), motion, @settings.max_speed))
+  if is_due { return polar.pack_any(force) }
+
+  // A rest holds back only a change of force. A heartbeat that waited could let the handle go limp.
+  if @mirror.age < @settings.spacing { return none }
+  guess = @mirror.force()
+  if not @is_off(guess, force, motion) { return none }
+
+  // In a narrow zone, packing alone can leave the guess off, and no update would mend that.
+  packed = polar.pack_any(force)
+  if packed.unpack() == guess { none } else { packed }
+}
+
+// Says whether `guess` is outside the zone of the simulation's force.
+fn Sender.is_off(self, guess: Vector, force: Vector, motion: Vector) -> Bool {
+  require guess.fits(predictor.max_predicted)
+
+  // No force limit is higher than this, so the receiver would cut off the rest anyway.
+  @zone.is_noticeable(force.limited(max_force), guess, motion, @settings.max_speed)
 }

@@ -454,7 +454,12 @@ test "on a perfect link, a guess that would be noticed is corrected, except in a
     var receiver = Receiver.new(settings)
     for message in sent.last_items(2) { _ = receiver.receive(message) }
     for _ in last_sent_at..tick { _ = receiver.tick(Vector {}) }
-    error = distance(receiver.tick(Vector {}).wanted, scene.force)
+    guess = receiver.tick(Vector {}).wanted
+    error = distance(guess, scene.force)
+
+    // A new link shows what an update would bring.
+    var fresh = Link.new(settings)
+    is_news = fresh.tick(scene.force, motion).wanted != guess
 
     // The package rounds the speed, the force's size and the radius down.
     size = distance(scene.force, Vector {})
@@ -465,11 +470,11 @@ test "on a perfect link, a guess that would be noticed is corrected, except in a
     is_resting = tick < last_sent_at + settings.spacing
 
     if sender.tick(scene.force, motion, scene.is_touching) is some(message) {
-      expect is_due or (not is_resting and error > radius - 3.0)
+      expect is_due or (not is_resting and is_news and error > radius - 3.0)
       sent.push(message)
       last_sent_at = tick
     } else {
-      expect not is_due and (is_resting or error <= radius + 0.001)
+      expect not is_due and (is_resting or not is_news or error <= radius + 0.001)
     }
   }
 }
