@@ -817,6 +817,20 @@ test "a paused simulation resumes after half of the timeout, and its force comes
   }
 }
 
+test "a weak force comes back evenly after a long outage" {
+  var link = Link.new(Settings { ..usual, timeout: 10_000 }), commands = List<Command>()
+  for tick in 0..30_000 {
+    link.is_up = not (1 <= tick <= 19_999)
+    commands.push(link.tick(Vector { x: 1000 }, Vector {}))
+  }
+
+  for (tick, force) in [(21_250, 250), (22_500, 500), (23_750, 750)] {
+    expect (commands[tick].force.x - force).abs() <= 50 and commands[tick].limits.silence
+  }
+
+  expect commands[25_000..].all(it => it.force == Vector { x: 1000 } and it.limits.is_clear())
+}
+
 test "the first message after a long outage is on time" {
   var link = Link.new(usual)
   for tick in 0..5100 {
