@@ -831,6 +831,36 @@ test "a weak force comes back evenly after a long outage" {
   expect commands[25_000..].all(it => it.force == Vector { x: 1000 } and it.limits.is_clear())
 }
 
+test "any steady force comes back on a straight line, after any silence" (seed: u64) {
+  var rng = random.new(seed)
+  timeout = 3 + any_scale(edit rng, 12)
+  var link = Link.new(Settings { ..usual, timeout, repeat_after: rng.below(2) * rng.below(10) })
+  force = any_vector(edit rng, min(any_scale(edit rng, 12), 100 * timeout))
+  for _ in 0..10 { _ = link.tick(force, Vector {}) }
+
+  // The outage may end partway through the fade.
+  var start = link.receiver.applied, silent_ticks = 0
+  (packed, outage) = (start, timeout / 2 + rng.between(3, timeout))
+  loop {
+    link.is_up = link.receiver.quiet_ticks() >= outage
+    link.send(force, Vector {})
+    if link.is_up and link.receiver.quiet_ticks() == 0 { break }
+    command = link.receiver.tick(Vector {})
+    start = command.force
+    silent_ticks += Int(command.limits.silence)
+  }
+
+  steps = min(silent_ticks, timeout / 2) + 1
+  for step in 1..=steps {
+    command = link.receiver.tick(Vector {})
+    line = exact(start).plus(exact(force).minus(exact(start)).times(F64(step) / F64(steps)))
+    expect exact(command.force).minus(line).size() <= max(exact(force).size() / 20.0, 2.0)
+    expect command.limits == Limits { silence: step < steps }
+    expect (command.force == packed) == (step == steps or start == packed)
+    link.send(force, Vector {})
+  }
+}
+
 test "the first message after a long outage is on time" {
   var link = Link.new(usual)
   for tick in 0..5100 {
