@@ -70,6 +70,9 @@ None.
 - After a silence, the force comes back over as many ticks as it was fading or gone, up to half of
   the timeout. The record puts those ticks down to silence. Force that's no longer wanted still goes
   at the usual pace.
+- That return is even, however weak the force or long the timeout. With the default blend, a steady force
+  that no other limit cuts stays within a twentieth of its size, or 2 if that's more, of a straight line.
+- A fade takes at least a unit a tick off each axis, so a weak force is gone before the timeout.
 - A blend moves by at least a unit a tick, so it always finishes. The return from a silence can be
   slower than that. An update ends a silence only if a command has already faded.
 - Letting go is a break of contact, or a force of zero. If a force only drops, the guess runs on past

@@ -322,7 +322,7 @@ running out of memory isn't covered.
 - That a force whose spare credit has run out doesn't buzz under a resting hand, and comes back when
   it's pressed. That needs sensor noise to be well under `max_speed / 8`.
 - That repeats change no command after contact breaks, even if the rate limit acts or some force is left.
-- That a force comes back slowly after a silence.
+- That a force comes back slowly after a silence, and on a straight line, however weak it is.
 - How a run of late messages is kept track of, and so that a paused simulation does resume.
 - That `ticks_since_report()` counts up from the 0 that an accepted report gives it.
 - That a `repeat_after` of the round trip adds no updates on a good link, and what a shorter one costs.

@@ -3,6 +3,7 @@
 must only panic explicitly
 
 import ./account { Account }
+import ./carry { Carry }
 import ./lateness { LateRun }
 import ./polar { max_force }
 import ./predictor { Predictor, max_ticks }
@@ -44,8 +45,9 @@ pub unique type Receiver {
   // The ticks since the latest blend began.
   blend_age: Size = 0,
 
-  // The ticks that it will take to undo a fade.
+  // The ticks that it will take to undo a fade, and what the steps so far have rounded off.
   recovery: Timespan = 0,
+  carry: Carry,
 
   // The late messages since the last one accepted, until there have been enough to believe.
   late_run: LateRun? = none,
@@ -69,6 +71,7 @@ pub fn Receiver.new(settings: Settings) -> Receiver {
     predictor: Predictor.new(),
     press: Press.new(),
     record: Record.new(),
+    carry: Carry.new(),
   }
 }
 
@@ -272,6 +275,7 @@ pub fn Receiver.tick(edit self, motion: Vector) -> Command {
 
   var whole_step = zero
   smooth = if is_silent {
+    @carry = Carry.new()
     proof vector.part_is_shorter(@faded(), @applied)
     @faded()
   } else {
@@ -381,7 +385,7 @@ fn Receiver.faded(self) -> Vector {
 
 // Returns this tick's share of the way to `target`. Once an update has been blended in, that's all
 // of it, so the blending adds no lag between updates.
-fn Receiver.blend_step(self, target: Vector) -> Vector {
+fn Receiver.blend_step(edit self, target: Vector) -> Vector {
   require target.fits(max_force)
   claim result.is_part_of(target.minus(@applied))
   claim if @blend_age + 1 >= @settings.blend() { @applied.plus(result).is_part_of(target) }
@@ -394,7 +398,7 @@ fn Receiver.blend_step(self, target: Vector) -> Vector {
     // Only new force comes back slowly. What's no longer wanted goes at the usual pace.
     kept = @applied.shared_with(target)
     release = kept.minus(@applied).scaled(1, ticks_left)
-    return release.plus(target.minus(kept).scaled(1, max(ticks_left, @recovery + 1)))
+    return release.plus(@carry.step(target.minus(kept), max(ticks_left, @recovery + 1)))
   }
 
   gap = target.minus(@applied)
