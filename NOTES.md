@@ -9,8 +9,8 @@ None.
 3. When I touch something or let go of it, an update is sent on that very tick.
 4. If messages stop, the handle goes limp within the configured number of ticks.
 5. A change that's big enough for me to notice is sent as soon as the rest after the latest update is
-   over, if it's still there, unless the update would bring just what the handle is guessing. One that
-   isn't waits for the heartbeat, or for the repeat of an unconfirmed update.
+   over, if it's still there, unless the update would bring just what the handle is guessing.
+   A smaller one waits for the heartbeat, or for the repeat of an unconfirmed update.
 6. The force doesn't jump, unless a safety limit makes it.
 7. Whenever a limit changes what I feel, the record says so. (The zone and a rest aren't limits.)
 8. Once an update is accepted, no earlier loss changes what the handle guesses.

@@ -188,7 +188,7 @@ or more it does nothing, since the heartbeat comes first.
 its report gets back, so none is ever confirmed. The sender sends at least every `repeat_after` ticks,
 even for a steady force on a perfect link, and each update brings a report. Each also shortens the line
 that the guess follows, and starts the blend again if the force is changing. In the demo, whose round
-trip is 7 ticks, 4 takes over four times the updates that 8 does, and is no more faithful. A sender
+trip is 7 ticks, 4 takes over four times the updates that 8 does, and is hardly more faithful. A sender
 that's given no reports repeats in the same way.
 
 ### Top-ups
@@ -253,8 +253,8 @@ applied until the next, and that your motions are true.
 - During a blend, a command that names no limit takes an even step toward the guess, and never stands
   still short of it. A blend takes `blend_ticks` or a heartbeat's ticks, whichever is fewer. An
   accepted update starts it again just if its force isn't the guess, or it ends a silence.
-- Once an update has brought a force of zero, the command is zero by the end of one blend, however often
-  that's repeated, unless it names `change`.
+- Once an update has brought a force of zero, the command that ends one blend is zero unless it names
+  `change`, even if that force is repeated on every tick.
 - Once the blend has ended, a command that doesn't name `energy`, `change` or `silence` is the guess,
   cut to the force limit. And no command pushes harder than the guess on any axis, or against it,
   unless it names `change` or is fading.

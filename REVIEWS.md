@@ -47,8 +47,10 @@ sessions with random settings and a hand that tries to gain energy, twenty-minut
 wall, walls and motors with known work, timeouts from 4 to 10,000, and one whole session of 2^32 ticks.
 
 ### For the owner to decide
-Each of these follows the written rules, but could hurt a user. The worst are first. Figures are for a
-limit of 8 N and 1 m/s, with other settings at their defaults.
+Each of these followed the written rules, but could hurt a user. The worst are first. Figures are for a
+limit of 8 N and 1 m/s, with other settings at their defaults. The owner has since had three mended:
+letting go with repeats, the narrow zone and the long outage. Rule 9 now allows for rounding, and the
+rest are settled as they were.
 
 | What was tried | What happened | The alternative |
 |-|-|-|
@@ -73,7 +75,7 @@ hand, delay in both directions, ripples inside the zone, a simulation that runs 
 20,000 slanted motors in random units, and the benchmark. Figures are for a limit of 8 N and 1 m/s, with
 other settings at their defaults.
 
-### Bug: a corner of two plain walls, pressed past the force limit, earns credit without end
+### Bug, since fixed: a corner of two plain walls, pressed past the force limit, earns credit without end
 **Input.** Two walls meet at a right angle. At depths `a` and `b`, the handle is at `(-a, -b)` and the
 force is `(2 * a, b)`. It's in contact while either depth is above 0, and the link is perfect. Both ends
 get the same motion, of 100 a tick on each axis that moves. The depths go from (0, 0) to (1,000, 1,000),
@@ -105,7 +107,8 @@ NOTES.md also says that the simulation's force is metered as cut to the force li
 and rule 9 seem to disagree.
 
 ### For the owner to decide
-Each of these follows the written rules, but could hurt a user. The worst are first.
+Each of these followed the written rules, but could hurt a user. The worst are first. The owner has since
+had the ripple's flood mended, and the rest are settled as they were.
 
 | What was tried | What happened | The alternative |
 |-|-|-|
