@@ -1,7 +1,10 @@
 # Notes
 
 ## Open questions about the spec
-None.
+- Is it letting go, for rule 16, if the force drops to a small one while contact stays as it was? I took
+  letting go to be a break of contact, or a force of zero. After any other drop, the guess runs on past
+  the new force, so the first repeat corrects it and starts the blend again. That happens once, and can
+  add up to `repeat_after` ticks to a long blend.
 
 ## Rules that must always hold
 1. The handle never gives me more energy than the sender has credited.
@@ -75,8 +78,6 @@ None.
 - A fade takes at least a unit a tick off each axis, so a weak force is gone before the timeout.
 - A blend moves by at least a unit a tick, so it always finishes. The return from a silence can be
   slower than that. An update ends a silence only if a command has already faded.
-- Letting go is a break of contact, or a force of zero. If a force only drops, the guess runs on past
-  it, and a repeat that corrects that starts a blend as any other correction does.
 - A slanted force or step that's cut to a length of 1 goes along its largest axis.
 - When energy cuts a step that the rate limit had shortened, the rate limit is named too, unless the
   force would have been the same without it.

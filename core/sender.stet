@@ -270,9 +270,9 @@ fn Sender.previous(self, tick: u32) -> Previous {
   Previous { gap, is_in_contact: @mirror.is_in_contact, force: @last_sent }
 }
 
-// Returns the simulation's work over the last tick, with its force cut to `limit`. Taking
-// the mean of the forces at its two ends is exact for a spring, which would otherwise seem to give
-// back more than it took.
+// Returns the simulation's work over the last tick, with its force cut to `limit`. Taking the mean
+// of the forces at its two ends is exact for a spring, which would otherwise seem to give back more
+// than it took.
 fn Sender.work(self, force: Vector, motion: Vector, is_in_contact: Bool, limit: ForceSize) -> Int {
   (before, after) = (cut_work(@last_force, motion, limit), cut_work(force, motion, limit))
 
