@@ -136,6 +136,9 @@ to the opening credit that the table asks for, and more if heartbeats may be los
 for a motor of 5,000 at a speed of 300, with the example's settings and no delay. It's a little
 generous: that motor drops to no force on the default 50 mJ, and is steady on 100.
 
+A handle that exceeds `max_speed` can overdraw the account for a tick, and is then limp until credit
+covers the debt. A wall earns none, so that takes a grant or a top-up.
+
 `receiver.account` has `credited`, `delivered()`, `stored()` and `balance()`.
 
 ## Where limits overrode fidelity
@@ -168,7 +171,7 @@ The game can read these from the sender. The first three are none until a report
 | `report` | The latest accepted `Report`. It has the `session`, the handle's `tick`, the sender's tick for the `update` that the handle last accepted (if any), the energy `spent` (delivered less stored, so it may be negative), and all the `limits` that commands have named since the handle's report before |
 | `ticks_since_report()` | The sender's ticks since that came |
 | `expected_balance()` | All that the sender has credited, less that report's `spent` |
-| `is_confirmed` | Whether an accepted report has named the latest update |
+| `is_confirmed` | Whether an accepted report has named the latest update. It's false before the first update, and no later report undoes it |
 | `allowance_left` | What top-ups haven't used of the allowance |
 
 Reports have no checksum or authentication. A forged one can use up the allowance, confirm an update
@@ -212,7 +215,8 @@ since the last one that was accepted. It brings no force, contact or credit, and
 silence. So that a paused simulation can resume, a late message is accepted after all if it ends a
 run of late ones that began at least `timeout / 2` ticks earlier. Each message in a run is newer than
 the one before, and arrives less than `timeout` after it. One that isn't newer leaves the run as it
-is, one after a longer gap begins a new run, and any accepted message ends it.
+is, even after a longer gap. A newer one after such a gap begins a new run, and any accepted message
+ends it.
 
 The two ends share no clock, so this can't see:
 - How late a session's first accepted message is, or a delay that has been there from the start.
