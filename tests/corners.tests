@@ -2,8 +2,8 @@
 
 import deadband { Receiver, Sender, Settings, Vector }
 import random
+import ./helpers/common { any_vector, usual }
 
-const usual = Settings { force_limit: 8000, max_speed: 1000 }
 const highest = Settings { ..usual, force_limit: 1_000_000 }
 
 // Both ends, on a perfect link, and the commands' net work on the hand.
@@ -106,10 +106,6 @@ test "a motor that follows a push past the limit is unpaid until it has made up 
     link.tick(Vector { x: 5000 }, Vector { x: 100 * min(tick, 1) }, true)
     expect link.sender.credited == 50_000_000 + 500_000 * max(tick - 400, 0)
   }
-}
-
-fn any_vector(edit rng: random.Rng, top: Int) -> Vector {
-  Vector { x: rng.between(-top, top), y: rng.between(-top, top), z: rng.between(-top, top) }
 }
 
 test "no springs earn credit under any limit, while the storage holds the whole push" (seed: u64) {

@@ -2,8 +2,7 @@
 
 import deadband { Command, Receiver, Sender, Settings, Vector, Zone }
 import random
-
-const usual = Settings { force_limit: 8000, max_speed: 1000 }
+import ./helpers/common { any_vector, usual }
 
 // What passed on a perfect link. `updates` has the ticks that sent one.
 data Session { updates: List<Int> = [], commands: List<Command> = [] }
@@ -61,11 +60,8 @@ test "a ramp that follows a ripple is soon followed as closely as any other" {
   }
 }
 
-fn any_vector(edit rng: random.Rng, top: Int) -> Vector {
-  Vector { x: rng.between(-top, top), y: rng.between(-top, top), z: rng.between(-top, top) }
-}
-
-fn any_settings(edit rng: random.Rng) -> Settings {
+// Draws the settings that decide when updates are sent, and leaves the rest as usual.
+fn any_timing(edit rng: random.Rng) -> Settings {
   Settings {
     ..usual,
     timeout: rng.between(4, 200),
@@ -83,13 +79,14 @@ fn moved(start: Vector, way: Vector, part: Int, whole: Int) -> Vector {
   }
 }
 
-fn distance(a: Vector, b: Vector) -> Int { moved(a, b, -1, 1).size() }
+// Returns the distance, rounded down.
+fn whole_distance(a: Vector, b: Vector) -> Int { moved(a, b, -1, 1).size() }
 
 type Shape = noise | square | zigzag
 
 test "no ripple inside any zone takes three updates in a heartbeat's ticks" (seed: u64) {
   var rng = random.new(seed)
-  settings = any_settings(edit rng)
+  settings = any_timing(edit rng)
   middle = any_vector(edit rng, 1 << rng.below(19))
   swing = any_vector(edit rng, middle.size() / 8 + 20)
 
@@ -121,7 +118,7 @@ test "no ripple inside any zone takes three updates in a heartbeat's ticks" (see
 
     guess = receiver.tick(Vector {}).wanted
     if tick >= sent_at + settings.spacing {
-      expect distance(guess, force) <= floor + force.size() * share / 1000
+      expect whole_distance(guess, force) <= floor + force.size() * share / 1000
     }
 
     if receiver.report() is some(report) and rng.chance(heard) { _ = sender.receive(report) }
@@ -134,14 +131,16 @@ test "on any steady ramp, the guess follows the line through the last two update
   var rng = random.new(seed)
   (start, slope) = (any_vector(edit rng, 8000), any_vector(edit rng, 1 << rng.below(12)))
   forces = List.filled_by(500, tick => moved(start, slope, tick, 10))
-  session = run(forces, settings: any_settings(edit rng))
+  session = run(forces, settings: any_timing(edit rng))
   for at in 2..session.updates.size {
     (first, second) = (session.updates[at - 2], session.updates[at - 1])
     latest = session.commands[second].wanted
     change = moved(latest, session.commands[first].wanted, -1, 1)
     for tick in second..session.updates[at] {
       line = moved(latest, change, min(tick - second, 2 * (second - first)), second - first)
-      if distance(line, latest) < latest.size() / 2 { expect session.commands[tick].wanted == line }
+      if whole_distance(line, latest) < latest.size() / 2 {
+        expect session.commands[tick].wanted == line
+      }
     }
   }
 }

@@ -3,8 +3,8 @@
 import deadband {
   Command, Limits, Message, Receipt, Receiver, Report, ReportMessage, Sender, Settings, Vector,
 }
+import ./helpers/common { usual }
 
-const usual = Settings { force_limit: 8000, max_speed: 1000 }
 const repeating = Settings { ..usual, repeat_after: 5 }
 const generous = Settings { ..usual, allowance: 100_000_000 }
 

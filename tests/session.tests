@@ -5,46 +5,8 @@ import deadband {
   Account, Command, ForceSize, Limits, Message, Receipt, Receiver, Sender, Settings, Vector, Zone,
 }
 import random
-
-fn length(x: Int, y: Int, z: Int) -> F64 { F64(x * x + y * y + z * z).sqrt() }
-
-fn distance(a: Vector, b: Vector) -> F64 { length(a.x - b.x, a.y - b.y, a.z - b.z) }
-
-fn work(force: Vector, motion: Vector) -> Int {
-  force.x * motion.x + force.y * motion.y + force.z * motion.z
-}
-
-fn any_vector(edit rng: random.Rng, top: Int) -> Vector {
-  Vector { x: rng.between(-top, top), y: rng.between(-top, top), z: rng.between(-top, top) }
-}
-
-fn peak(v: Vector) -> Int { max(v.x.abs(), max(v.y.abs(), v.z.abs())) }
-
-fn span(v: Vector) -> Int { v.x.abs() + v.y.abs() + v.z.abs() }
-
-fn along(force: Vector, speed: Int) -> Vector {
-  Vector { x: force.x.sign() * speed, y: force.y.sign() * speed, z: force.z.sign() * speed }
-}
-
-// Small values and large ones are equally likely.
-fn any_scale(edit rng: random.Rng, bits: Int) -> Int { rng.between(1, 1 << rng.between(0, bits)) }
-
-fn any_settings(edit rng: random.Rng) -> Settings {
-  force_limit = any_scale(edit rng, 19)
-  max_speed = any_scale(edit rng, 19)
-  Settings {
-    force_limit,
-    max_speed,
-    timeout: 3 + any_scale(edit rng, 7),
-    opening_credit: force_limit * max_speed * rng.below(12),
-    storage: force_limit * max_speed * rng.below(3) * rng.below(30),
-    blend_ticks: any_scale(edit rng, 3),
-    max_change: any_scale(edit rng, 20),
-    spacing: rng.below(2) * any_scale(edit rng, 5),
-  }
-}
-
-fn blend_of(settings: Settings) -> Int { min(settings.blend_ticks, settings.timeout / 4) }
+import ./helpers/common { any_scale, any_settings, any_vector, blend_of, flags, usual }
+import ./helpers/vectors { Ideal, along, distance, exact, peak, rounding, span, times, work }
 
 // A force that drifts, and sometimes jumps or changes its contact.
 type Scene {
@@ -320,37 +282,6 @@ test "commands are smooth and faithful, except where they name a limit" (seed: u
   }
 }
 
-// A force before any rounding.
-data Ideal { x: F64, y: F64, z: F64 }
-
-fn exact(v: Vector) -> Ideal { Ideal { x: F64(v.x), y: F64(v.y), z: F64(v.z) } }
-
-fn Ideal.size(self) -> F64 { (@x * @x + @y * @y + @z * @z).sqrt() }
-
-fn Ideal.times(self, k: F64) -> Ideal { Ideal { x: @x * k, y: @y * k, z: @z * k } }
-
-fn Ideal.plus(self, other: Ideal) -> Ideal {
-  Ideal { x: @x + other.x, y: @y + other.y, z: @z + other.z }
-}
-
-fn Ideal.minus(self, other: Ideal) -> Ideal { @plus(other.times(-1.0)) }
-
-fn Ideal.shared_with(self, other: Ideal) -> Ideal {
-  Ideal { x: weaker(@x, other.x), y: weaker(@y, other.y), z: weaker(@z, other.z) }
-}
-
-fn weaker(a: F64, b: F64) -> F64 {
-  if a * b <= 0.0 { 0.0 } else if a.abs() < b.abs() { a } else { b }
-}
-
-fn Ideal.cut_to(self, limit: Int) -> Ideal {
-  if @size() <= F64(limit) { self } else { @times(F64(limit) / @size()) }
-}
-
-// A command is cut to a length up to three times, each of which loses less than 2.75, and is
-// divided once, which loses less than 1.75.
-const rounding = 10.0
-
 // The energy limit allows what NOTES.md says it does, and cuts a force no further than to that.
 fn check_energy_limit(step: Step, settings: Settings) {
   force = step.command.force
@@ -409,10 +340,6 @@ test "a limit is named only with cause, and takes no more than it must" (seed: u
     recovery = (recovery + if has_stopped { 1 } else { -1 }).clamp(0, settings.timeout / 2)
     last = exact(force)
   }
-}
-
-fn flags(limits: Limits) -> [Bool; 5] {
-  [limits.force, limits.change, limits.energy, limits.speed, limits.silence]
 }
 
 test "the record has every tick on which a limit acted, and no other" (seed: u64) {
@@ -566,8 +493,6 @@ fn Link.tick(edit self, force: Vector, motion: Vector, is_in_contact: Bool = tru
   @receiver.tick(motion)
 }
 
-const usual = Settings { force_limit: 8000, max_speed: 1000 }
-
 test "a flickering sensor doesn't make a starved wall buzz, or wear it out" {
   var link = Link.new(usual), rng = random.new(1), reading = 0
   wall = Vector { x: 4000 }
@@ -698,8 +623,6 @@ test "a motor above the force limit earns what one at the limit does, and is rec
   expect link.sender.credited == 130_000_000
   expect link.receiver.take_overrides().any(entry => entry.limits.force) == (push > 8000)
 }
-
-fn times(v: Vector, n: Int) -> Vector { Vector { x: v.x * n, y: v.y * n, z: v.z * n } }
 
 test "no wall earns credit, at any slant or depth, while the storage holds the push" (seed: u64) {
   var rng = random.new(seed)

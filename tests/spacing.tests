@@ -2,8 +2,9 @@
 
 import deadband { Command, Receiver, Sender, Settings, Vector }
 import random
+import ./helpers/common { usual }
 
-const spaced = Settings { force_limit: 8000, max_speed: 1000, spacing: 5 }
+const spaced = Settings { ..usual, spacing: 5 }
 
 // Both ends, on a link that delays nothing, and all that has passed between them.
 unique type Link {
@@ -68,7 +69,7 @@ test "a force that shakes can overshoot by half of the latest force" {
 test "with a spacing of 0 or 1, which is as if it weren't set, it brings one on every tick" {
   link = run(Settings { ..spaced, spacing: each(0, 1) }, shaking)
   expect link.updates.size == 100 and link.reports == link.updates
-  expect link.commands == run(Settings { force_limit: 8000, max_speed: 1000 }, shaking).commands
+  expect link.commands == run(usual, shaking).commands
 }
 
 test "a steady force is sent only on the heartbeat" {

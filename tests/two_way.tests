@@ -5,17 +5,14 @@ import deadband {
   Limits, Message, Receiver, Report, ReportMessage, ReportReceipt, Sender, Settings, Vector, Zone,
 }
 import random
-
-fn names_in(limits: Limits) -> [Bool; 5] {
-  [limits.force, limits.change, limits.energy, limits.speed, limits.silence]
-}
+import ./helpers/common { flags }
 
 // Writes the bytes as core/report.stet describes them.
 fn bytes_of(report: Report) -> List<u8> {
-  var bytes: List<u8> = [report.session], flags = if report.update is none { 0 } else { 32 }
-  for at, is_named in names_in(report.limits) { flags += Int(is_named) << at }
+  var bytes: List<u8> = [report.session], bits = if report.update is none { 0 } else { 32 }
+  for at, is_named in flags(report.limits) { bits += Int(is_named) << at }
   bytes.put_le_i64(report.tick)
-  bytes.push(u8(flags))
+  bytes.push(u8(bits))
   bytes.put_le32(report.update else 0)
   bytes.put_le_i64(report.spent)
   bytes
@@ -110,7 +107,8 @@ fn SenderModel.expect_to_match(self, sender: Sender) {
   expect sender.expected_balance() == @heard.last().map(report => @credited() - report.spent)
 }
 
-fn any_settings(edit rng: random.Rng) -> Settings {
+// Draws any session, repeats and allowance, with so little credit that the handle often runs short.
+fn any_two_way_settings(edit rng: random.Rng) -> Settings {
   Settings {
     force_limit: 4000,
     max_speed: 100,
@@ -142,7 +140,7 @@ fn any_recent(edit rng: random.Rng, count: Int) -> Int {
 // Returns the number of repeats, and of top-ups.
 fn check_session(seed: u64) -> (Int, Int) {
   var rng = random.new(seed)
-  settings = any_settings(edit rng)
+  settings = any_two_way_settings(edit rng)
 
   // No change of force leaves this zone, so each update has one of the model's causes. None of
   // those waits for a rest.
@@ -223,7 +221,7 @@ test "no forged reports get more than the allowance, or more than a shortfall" (
 
 test "with both settings left alone, carrying reports changes no update" (seed: u64) {
   var rng = random.new(seed)
-  settings = Settings { ..any_settings(edit rng), repeat_after: 0, allowance: 0 }
+  settings = Settings { ..any_two_way_settings(edit rng), repeat_after: 0, allowance: 0 }
   var told = Sender.new(settings), untold = Sender.new(settings), receiver = Receiver.new(settings)
   for _ in 0..300 {
     force = Vector { x: rng.between(2000, 2400) }
