@@ -1,52 +1,41 @@
 // Forces that shouldn't take many updates, through the public calls alone.
 
-import deadband { Command, Receiver, Sender, Settings, Vector, Zone }
+import deadband { Receiver, Sender, Settings, Vector, Zone }
 import random
 import ./helpers/common { any_vector, usual }
+import ./helpers/link { Link }
 
-// What passed on a perfect link. `updates` has the ticks that sent one.
-data Session { updates: List<Int> = [], commands: List<Command> = [] }
-
-// The handle is still and in contact.
-fn run(forces: [Vector], zone: Zone = Zone {}, settings: Settings = usual) -> Session {
-  var sender = Sender.new(settings, zone), receiver = Receiver.new(settings), session = Session {}
-  for tick, force in forces {
-    if sender.tick(force, Vector {}, true) is some(message) {
-      expect message.size == 20 and receiver.receive(message) == :accepted
-      session.updates.push(tick)
-    }
-
-    session.commands.push(receiver.tick(Vector {}))
-  }
-
-  session
+fn played(forces: [Vector], zone: Zone = Zone {}, settings: Settings = usual) -> Link {
+  var link = Link.new(settings, zone)
+  link.play(forces)
+  link
 }
 
 test "a ripple inside the zone takes at most two updates a heartbeat, and the guess stays inside" {
   cycle = each([3120, 2880, 3120, 2880], [3000, 3135, 3000, 2865])
   forces = List.filled_by(1000, tick => Vector { x: cycle[tick % 4] })
-  session = run(forces)
-  expect session.updates.size <= 80
+  link = played(forces)
+  expect link.updates.size <= 80
   for tick, force in forces {
-    expect (session.commands[tick].wanted.x - force.x).abs() <= 20 + force.x / 10
+    expect (link.commands[tick].wanted.x - force.x).abs() <= 20 + force.x / 10
   }
 }
 
 test "a steady ramp takes just its heartbeats, and is followed closely" {
   forces = List.filled_by(1000, tick => Vector { x: 1000 + 5 * tick })
-  session = run(forces)
-  expect session.updates == List.filled_by(40, at => 25 * at)
+  link = played(forces)
+  expect link.updates.keys() == List.filled_by(40, at => 25 * at)
   for tick in 50..1000 {
-    expect (session.commands[tick].force.x - forces[tick].x).abs() <= 42
+    expect (link.commands[tick].force.x - forces[tick].x).abs() <= 42
   }
 }
 
 test "a step into a ripple takes just one more update" {
-  session = run(List.filled_by(200, tick => {
+  link = played(List.filled_by(200, tick => {
     Vector { x: if tick < 30 { 1000 } else if tick % 2 == 0 { 3120 } else { 2880 } }
   }))
 
-  expect session.updates[..6] == [0, 25, 30, 31, 32, 57]
+  expect link.updates.keys()[..6] == [0, 25, 30, 31, 32, 57]
 }
 
 test "a ramp that follows a ripple is soon followed as closely as any other" {
@@ -54,9 +43,9 @@ test "a ramp that follows a ripple is soon followed as closely as any other" {
     Vector { x: if tick < 500 { 2880 + tick % 2 * 240 } else { 500 + 5 * tick } }
   })
 
-  session = run(forces)
+  link = played(forces)
   for tick in 575..1000 {
-    expect (session.commands[tick].force.x - forces[tick].x).abs() <= 42
+    expect (link.commands[tick].force.x - forces[tick].x).abs() <= 42
   }
 }
 
@@ -131,15 +120,16 @@ test "on any steady ramp, the guess follows the line through the last two update
   var rng = random.new(seed)
   (start, slope) = (any_vector(edit rng, 8000), any_vector(edit rng, 1 << rng.below(12)))
   forces = List.filled_by(500, tick => moved(start, slope, tick, 10))
-  session = run(forces, settings: any_timing(edit rng))
-  for at in 2..session.updates.size {
-    (first, second) = (session.updates[at - 2], session.updates[at - 1])
-    latest = session.commands[second].wanted
-    change = moved(latest, session.commands[first].wanted, -1, 1)
-    for tick in second..session.updates[at] {
+  link = played(forces, settings: any_timing(edit rng))
+  sent = link.updates.keys()
+  for at in 2..sent.size {
+    (first, second) = (sent[at - 2], sent[at - 1])
+    latest = link.commands[second].wanted
+    change = moved(latest, link.commands[first].wanted, -1, 1)
+    for tick in second..sent[at] {
       line = moved(latest, change, min(tick - second, 2 * (second - first)), second - first)
       if whole_distance(line, latest) < latest.size() / 2 {
-        expect session.commands[tick].wanted == line
+        expect link.commands[tick].wanted == line
       }
     }
   }
@@ -150,12 +140,12 @@ const slanted = Vector { x: 5000, y: 5000 }
 
 test "a steady force takes only its heartbeats, even if packing puts it outside the zone" {
   (floor, force) = each((20, slanted), (0, Vector { x: 3001 }))
-  expect run(List.filled(100, force), Zone { ..narrow, floor }).updates == [0, 25, 50, 75]
+  expect played(List.filled(100, force), Zone { ..narrow, floor }).updates.keys() == [0, 25, 50, 75]
 }
 
 test "a change to such a force is still sent at once" {
   forces = List.filled(60, slanted) + List.filled(40, Vector { x: 5100, y: 5000 })
-  expect run(forces, narrow).updates[..4] == [0, 25, 50, 60]
+  expect played(forces, narrow).updates.keys()[..4] == [0, 25, 50, 60]
 }
 
 test "no steady force, however large, takes more than its heartbeats in any zone" (
@@ -163,5 +153,5 @@ test "no steady force, however large, takes more than its heartbeats in any zone
   zone: Zone,
 ) {
   narrowest = Zone { floor: 0, share: 0, fast_share: 0 }
-  expect run(List.filled(100, force), each(zone, narrowest)).updates == [0, 25, 50, 75]
+  expect played(List.filled(100, force), each(zone, narrowest)).updates.keys() == [0, 25, 50, 75]
 }

@@ -6,6 +6,7 @@ import deadband {
 }
 import random
 import ./helpers/common { any_scale, any_settings, any_vector, blend_of, flags, usual }
+import ./helpers/link { Link }
 import ./helpers/vectors { Ideal, along, distance, exact, peak, rounding, span, times, work }
 
 // A force that drifts, and sometimes jumps or changes its contact.
@@ -475,31 +476,13 @@ test "any bytes, settings and motions keep within the force limit" (
   }
 }
 
-// Both ends, on a link that's perfect while it's up.
-unique type Link { sender: Sender, receiver: Receiver, is_up: Bool = true }
-
-fn Link.new(settings: Settings) -> Link {
-  Link { sender: Sender.new(settings), receiver: Receiver.new(settings) }
-}
-
-fn Link.send(edit self, force: Vector, motion: Vector, is_in_contact: Bool = true) {
-  if @sender.tick(force, motion, is_in_contact) is some(message) and @is_up {
-    _ = @receiver.receive(message)
-  }
-}
-
-fn Link.tick(edit self, force: Vector, motion: Vector, is_in_contact: Bool = true) -> Command {
-  @send(force, motion, is_in_contact)
-  @receiver.tick(motion)
-}
-
 test "a flickering sensor doesn't make a starved wall buzz, or wear it out" {
   var link = Link.new(usual), rng = random.new(1), reading = 0
   wall = Vector { x: 4000 }
 
   // The spare credit goes on motion that the simulation doesn't see, as it does behind a delay.
   for _ in 0..1000 {
-    link.send(wall, Vector {})
+    link.send(wall)
     _ = link.receiver.tick(Vector { x: 20 })
   }
 
@@ -507,7 +490,7 @@ test "a flickering sensor doesn't make a starved wall buzz, or wear it out" {
   var largest_step = 0
   for _ in 0..120_000 {
     (last, next) = (link.receiver.applied.x, 30 * rng.below(2))
-    link.send(wall, Vector {})
+    link.send(wall)
     command = link.receiver.tick(Vector { x: next - reading })
     largest_step = max(largest_step, (command.force.x - last).abs())
     reading = next
@@ -519,11 +502,10 @@ test "a flickering sensor doesn't make a starved wall buzz, or wear it out" {
 }
 
 test "a wall earns no credit by being pressed slowly and left quickly" {
-  var link = Link.new(usual), last = 0, gained = 0
+  var link = Link.new(usual), last = 0
   for _ in 0..1000 {
     // The wall fills all that's below 0, and the hand leaves it halfway through a tick.
     for position in [0, -100, -200, -300, -400, -500, 500] {
-      gained += link.receiver.applied.x * (position - last)
       _ = link.tick(
         Vector { x: 2 * max(-position, 0) },
         Vector { x: position - last },
@@ -533,15 +515,15 @@ test "a wall earns no credit by being pressed slowly and left quickly" {
     }
   }
 
-  expect gained <= usual.opening_credit
+  expect link.gained <= usual.opening_credit
   expect link.sender.credited == usual.opening_credit
 }
 
 test "letting go takes effect at once, even while the force is coming back from a silence" {
   var link = Link.new(Settings { ..usual, timeout: 1000 })
   for tick in 0..2250 {
-    link.is_up = not (250 <= tick < 2000)
-    _ = link.tick(Vector { x: 4000 }, Vector {})
+    link.carries_updates = not (250 <= tick < 2000)
+    _ = link.tick(Vector { x: 4000 })
   }
 
   expect link.receiver.applied.x > 1500
@@ -551,7 +533,7 @@ test "letting go takes effect at once, even while the force is coming back from 
 
 test "the highest force limit is recorded when it acts, as any other is" {
   var link = Link.new(Settings { force_limit: 1_000_000, max_speed: 1, max_change: 2_000_000 })
-  for _ in 0..5 { _ = link.tick(Vector { x: 5_000_000 }, Vector {}) }
+  link.hold(Vector { x: 5_000_000 }, 5)
   expect link.receiver.take_overrides().map(entry => entry.limits) == [Limits { force: true }]
   expect link.receiver.applied == Vector { x: 1_000_000 }
 }
@@ -562,7 +544,7 @@ test "any simulated force that's well over any force limit names it" (
 ) {
   force_limit = each(limit, 1_000_000 - limit)
   var link = Link.new(Settings { ..usual, force_limit })
-  command = link.tick(force, Vector {})
+  command = link.tick(force)
 
   // Packing may move a force by 0.6% and a unit and a half.
   size = distance(force, Vector {})
@@ -588,8 +570,8 @@ test "losing the update of a step doesn't push harder than the step" {
 test "a line is drawn through updates that are up to 65,535 ticks apart, and then the guess holds" {
   (gap, later_guess) = each((65_535, 201), (65_536, 200))
   var link = Link.new(Settings { ..usual, timeout: 1 << 32 })
-  for _ in 0..gap { _ = link.tick(Vector { x: 100 }, Vector {}) }
-  for _ in 0..1000 { _ = link.tick(Vector { x: 200 }, Vector {}) }
+  link.hold(Vector { x: 100 }, gap)
+  link.hold(Vector { x: 200 }, 1000)
   expect link.receiver.tick(Vector {}).wanted == Vector { x: later_guess }
 }
 
@@ -691,7 +673,7 @@ const steady = Vector { x: 6000 }
 // `arrival`, and the heartbeats of ticks 100, 125 and 150, which were held up.
 fn link_after_holdup(arrival: Int) -> (Link, List<Message>) {
   var link = Link.new(usual), held = List<Message>()
-  for _ in 0..100 { _ = link.tick(steady, Vector {}) }
+  link.hold(steady, 100)
   for _ in 100..=150 {
     if link.sender.tick(steady, Vector {}, true) is some(message) { held.push(message) }
   }
@@ -726,7 +708,7 @@ test "so do several that arrive together" {
 
 test "a paused simulation resumes after half of the timeout, and its force comes back slowly" {
   var link = Link.new(usual)
-  for _ in 0..100 { _ = link.tick(steady, Vector {}) }
+  link.hold(steady, 100)
   for _ in 0..5000 { _ = link.receiver.tick(Vector {}) }
   for tick in 100..400 {
     if link.sender.tick(steady, Vector {}, true) is some(message) {
@@ -741,12 +723,13 @@ test "a paused simulation resumes after half of the timeout, and its force comes
 }
 
 test "a weak force comes back evenly after a long outage" {
-  var link = Link.new(Settings { ..usual, timeout: 10_000 }), commands = List<Command>()
+  var link = Link.new(Settings { ..usual, timeout: 10_000 })
   for tick in 0..30_000 {
-    link.is_up = not (1 <= tick <= 19_999)
-    commands.push(link.tick(Vector { x: 1000 }, Vector {}))
+    link.carries_updates = not (1 <= tick <= 19_999)
+    _ = link.tick(Vector { x: 1000 })
   }
 
+  commands = link.commands
   for (tick, force) in [(21_250, 250), (22_500, 500), (23_750, 750)] {
     expect (commands[tick].force.x - force).abs() <= 50 and commands[tick].limits.silence
   }
@@ -759,15 +742,15 @@ test "any steady force comes back on a straight line, after any silence" (seed: 
   timeout = 3 + any_scale(edit rng, 12)
   var link = Link.new(Settings { ..usual, timeout, repeat_after: rng.below(2) * rng.below(10) })
   force = any_vector(edit rng, min(any_scale(edit rng, 12), 100 * timeout))
-  for _ in 0..10 { _ = link.tick(force, Vector {}) }
+  link.hold(force, 10)
 
   // The outage may end partway through the fade.
   var start = link.receiver.applied, silent_ticks = 0
   (packed, outage) = (start, timeout / 2 + rng.between(3, timeout))
   loop {
-    link.is_up = link.receiver.quiet_ticks() >= outage
-    link.send(force, Vector {})
-    if link.is_up and link.receiver.quiet_ticks() == 0 { break }
+    link.carries_updates = link.receiver.quiet_ticks() >= outage
+    link.send(force)
+    if link.carries_updates and link.receiver.quiet_ticks() == 0 { break }
     command = link.receiver.tick(Vector {})
     start = command.force
     silent_ticks += Int(command.limits.silence)
@@ -780,15 +763,15 @@ test "any steady force comes back on a straight line, after any silence" (seed: 
     expect exact(command.force).minus(line).size() <= max(exact(force).size() / 20.0, 2.0)
     expect command.limits == Limits { silence: step < steps }
     expect (command.force == packed) == (step == steps or start == packed)
-    link.send(force, Vector {})
+    link.send(force)
   }
 }
 
 test "the first message after a long outage is on time" {
   var link = Link.new(usual)
   for tick in 0..5100 {
-    link.is_up = tick < 100
-    _ = link.tick(steady, Vector {})
+    link.carries_updates = tick < 100
+    _ = link.tick(steady)
   }
 
   message = link.sender.tick(steady, Vector {}, true) else panic("a heartbeat is due")
@@ -840,7 +823,7 @@ test "whatever the pauses and delays, just the right messages get in, and no oth
 
 test "a long blend is over by the next heartbeat" {
   var link = Link.new(Settings { ..usual, blend_ticks: 100 })
-  for _ in 0..1000 { _ = link.tick(Vector { x: 3000 }, Vector {}) }
+  link.hold(Vector { x: 3000 }, 1000)
   for tick in 1000..1600 {
     force = link.tick(Vector {}, Vector {}, false).force
     expect if tick < 1024 { force.x > 0 } else { force == Vector {} }
@@ -858,7 +841,7 @@ test "letting go takes just the blend's ticks or the heartbeat's, whichever is f
 
   var link = Link.new(settings)
   force = Vector { ..any_vector(edit rng, 3000), z: rng.between(1000, 3000) }
-  for _ in 0..300 + rng.below(300) { _ = link.tick(force, Vector {}) }
+  link.hold(force, 300 + rng.below(300))
   for ticks in 1..600 {
     is_limp = link.tick(Vector {}, Vector {}, false).force == Vector {}
     expect is_limp == (ticks >= blend_of(settings))
@@ -868,7 +851,7 @@ test "letting go takes just the blend's ticks or the heartbeat's, whichever is f
 test "letting go takes no longer with repeats that no report answers" {
   (blend_ticks, repeat_after, limp_from) = each((25, 4, 1024), (3, 1, 1006))
   var link = Link.new(Settings { ..usual, blend_ticks, repeat_after: each(0, repeat_after) })
-  for _ in 0..1000 { _ = link.tick(steady, Vector {}) }
+  link.hold(steady, 1000)
   for tick in 1000..1300 {
     force = link.tick(Vector {}, Vector {}, false).force
     expect if tick < limp_from { force.x > 0 } else { force == Vector {} }
@@ -891,7 +874,7 @@ test "repeats change no command after letting go, whatever is lost or left pushi
   for tick in 0..900 {
     // Once the hand has let go, some repeats are lost, but too few to make a silence.
     is_touching = tick < 500
-    repeating.is_up =
+    repeating.carries_updates =
       tick <= 500 or repeating.receiver.quiet_ticks() >= settings.timeout / 4 or rng.chance(0.7)
 
     force = if is_touching { push } else { weight }
