@@ -1,3 +1,5 @@
+// The sender alone. What walls and corners earn is tested in tests/walls.tests.
+
 import ./record { Limits }
 
 const usual = Settings { force_limit: 20_000, max_speed: 1000 }
@@ -63,39 +65,6 @@ test "a session ends before its ticks would wrap around" {
   sender.ticks = (1 << 32) - 1
   expect sender.tick(still, still, true) is not none
   expect sender.tick(still, still, false) fails :out_of_ticks
-}
-
-test "a spring earns no credit, however it's pressed" (depths: List<u8>) {
-  var sender = Sender.new(usual), last = 0
-  for depth in depths {
-    _ = sender.tick(Vector { x: 6 * Int(depth) }, Vector { x: last - depth }, depth > 0)
-    last = depth
-  }
-
-  expect sender.credited == usual.opening_credit
-}
-
-test "nor does a slanted wall, wherever it's met and left" (moves: List<(i8, i8, i8)>) {
-  var sender = Sender.new(usual), last = zero
-  for (x, y, z) in moves {
-    position = Vector { x, y, z }
-    depth = max(position.dot(Vector { x: -1, y: 2, z: -3 }), 0)
-    force = Vector { x: depth, y: -2 * depth, z: 3 * depth }
-    _ = sender.tick(force, position.minus(last), depth > 0)
-    last = position
-  }
-
-  expect sender.credited == usual.opening_credit
-}
-
-test "nor does sliding along a slanted wall that's pressed past the force limit" {
-  var sender = Sender.new(Settings { ..usual, force_limit: 8000 })
-  way = each(-1, 1)
-  for _ in 0..10 {
-    _ = sender.tick(Vector { x: 10_000, y: 20_000 }, Vector { x: 800 * way, y: -400 * way }, true)
-  }
-
-  expect sender.credited == usual.opening_credit
 }
 
 test "a motor earns the work that it does, and the next message carries it" {

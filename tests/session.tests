@@ -501,24 +501,6 @@ test "a flickering sensor doesn't make a starved wall buzz, or wear it out" {
   expect largest_step <= Zone {}.floor
 }
 
-test "a wall earns no credit by being pressed slowly and left quickly" {
-  var link = Link.new(usual), last = 0
-  for _ in 0..1000 {
-    // The wall fills all that's below 0, and the hand leaves it halfway through a tick.
-    for position in [0, -100, -200, -300, -400, -500, 500] {
-      _ = link.tick(
-        Vector { x: 2 * max(-position, 0) },
-        Vector { x: position - last },
-        position < 0,
-      )
-      last = position
-    }
-  }
-
-  expect link.gained <= usual.opening_credit
-  expect link.sender.credited == usual.opening_credit
-}
-
 test "letting go takes effect at once, even while the force is coming back from a silence" {
   var link = Link.new(Settings { ..usual, timeout: 1000 })
   for tick in 0..2250 {
@@ -575,26 +557,6 @@ test "a line is drawn through updates that are up to 65,535 ticks apart, and the
   expect link.receiver.tick(Vector {}).wanted == Vector { x: later_guess }
 }
 
-// Presses a wall of 2 for each unit of depth to 40,000 and lets it out, ten times.
-fn credit_after_hard_presses(speed_in: Int, speed_out: Int) -> Int {
-  var sender = Sender.new(usual), depths = List<Int>(), last = 0
-  for depth in 0..40_000 by speed_in { depths.push(depth) }
-  for back in 0..=40_000 by speed_out { depths.push(40_000 - back) }
-  for _ in 0..10 {
-    for depth in depths {
-      _ = sender.tick(Vector { x: 2 * depth }, Vector { x: last - depth }, depth > 0)
-      last = depth
-    }
-  }
-
-  sender.credited
-}
-
-test "a wall earns no credit by being pressed far past the force limit" {
-  (speed_in, speed_out) = each((200, 200), (800, 100), (2500, 10), (40_000, 100))
-  expect credit_after_hard_presses(speed_in, speed_out) == 50_000_000
-}
-
 test "a motor above the force limit earns what one at the limit does, and is recorded" {
   push = each(8000, 20_000)
   var link = Link.new(usual)
@@ -604,38 +566,6 @@ test "a motor above the force limit earns what one at the limit does, and is rec
 
   expect link.sender.credited == 130_000_000
   expect link.receiver.take_overrides().any(entry => entry.limits.force) == (push > 8000)
-}
-
-test "no wall earns credit, at any slant or depth, while the storage holds the push" (seed: u64) {
-  var rng = random.new(seed)
-  normal = if rng.chance(0.3) { Vector { x: 1 } } else { any_vector(edit rng, 9) }
-  (stiffness, reach) = (any_scale(edit rng, 6), any_scale(edit rng, 15))
-  slope = F64(stiffness) * distance(normal, Vector {})
-  force_limit = rng.between(0, min(stiffness * reach * span(normal), 1_000_000))
-
-  // The hand leaps and creeps, along the wall as well as into it.
-  var positions = [Vector {}] + List<Vector>(), deepest = 0
-  for at in 0..300 {
-    (last, step) = (positions[at], any_vector(edit rng, reach / 16 + 1))
-    near = Vector { x: last.x + step.x, y: last.y + step.y, z: last.z + step.z }
-    positions.push(if rng.chance(0.1) { any_vector(edit rng, reach) } else { near })
-    deepest = max(deepest, -work(normal, positions[at + 1]))
-  }
-
-  // The storage is only just enough for the work against the cut force.
-  full = slope * F64(deepest)
-  cut = min(full, F64(force_limit))
-  push = if full == 0.0 { 0.0 } else { cut * (full - cut / 2.0) * F64(stiffness) / slope.powi(2) }
-  storage = push.ceil().to_int() else panic("it's finite")
-  var sender = Sender.new(Settings { ..usual, force_limit, storage }), last = Vector {}
-  for position in positions {
-    depth = max(-work(normal, position), 0)
-    motion = Vector { x: position.x - last.x, y: position.y - last.y, z: position.z - last.z }
-    _ = sender.tick(times(normal, stiffness * depth), motion, depth > 0)
-    last = position
-  }
-
-  expect sender.credited == usual.opening_credit
 }
 
 // Returns what one tick adds to the credit.

@@ -1,124 +1,0 @@
-// What scenes earn when they go past the force limit, through the public calls alone.
-
-import deadband { Sender, Settings, Vector }
-import random
-import ./helpers/common { any_vector, usual }
-import ./helpers/link { Link }
-
-const highest = Settings { ..usual, force_limit: 1_000_000 }
-
-// These are the depths that a lap goes through, from (1000, 1000).
-const lap = [(11_000, 1000), (11_000, 11_000), (1000, 11_000), (1000, 1000)]
-const lap_backward = [(1000, 11_000), (11_000, 11_000), (11_000, 1000), (1000, 1000)]
-
-// Goes into a corner, round it and out again. At depths a and b, the handle is at (-a, -b).
-fn stir(edit link: Link, route: [(Int, Int)], laps: Int, force_at: fn(Int, Int) -> Vector) {
-  var stops: List<(Int, Int)> = [(1000, 1000)], a = 0, b = 0
-  for _ in 0..laps { stops.extend(route) }
-  stops.push((0, 0))
-
-  _ = link.tick(force_at(0, 0), Vector {}, false)
-  for (to_a, to_b) in stops {
-    while a != to_a or b != to_b {
-      motion = Vector { x: 100 * (a - to_a).sign(), y: 100 * (b - to_b).sign() }
-      a -= motion.x
-      b -= motion.y
-      _ = link.tick(force_at(a, b), motion, a > 0 or b > 0)
-    }
-  }
-}
-
-fn run_motor(edit link: Link, push: Int) {
-  for tick in 0..=100 {
-    _ = link.tick(Vector { x: push }, Vector { x: 100 * min(tick, 1) }, true)
-  }
-
-  _ = link.tick(Vector {}, Vector {}, false)
-}
-
-fn square_corner(a: Int, b: Int) -> Vector { Vector { x: 2 * a, y: b } }
-
-test "stirring in a corner past the force limit earns nothing" {
-  var link = Link.new(usual)
-  stir(edit link, lap, each(1, 100), square_corner)
-  expect link.sender.credited == 50_000_000 and link.gained <= 50_000_000
-}
-
-test "nor does it when the walls meet at a slant" {
-  var link = Link.new(usual)
-  stir(edit link, lap, each(1, 100), (a, b) => Vector { x: 3 * a + b, y: a + b })
-  expect link.sender.credited == 50_000_000 and link.gained <= 50_000_000
-}
-
-test "a wall and a weight earn just the weight's fall" {
-  var link = Link.new(each(usual, highest))
-  stir(edit link, lap_backward, 100, (a, _) => Vector { x: 2 * a, y: -3000 })
-  expect link.sender.credited == 81_990_000
-}
-
-test "what a motor wasn't paid for past the limit doesn't pay for a corner later" {
-  var link = Link.new(usual)
-  run_motor(edit link, 20_000)
-  expect link.sender.credited == 130_000_000
-  stir(edit link, lap, 100, square_corner)
-  expect link.sender.credited == 130_000_000
-}
-
-test "a motor that follows a corner is paid" {
-  var link = Link.new(usual)
-  stir(edit link, lap, 100, square_corner)
-  run_motor(edit link, 5000)
-  expect link.sender.credited == 99_970_000
-}
-
-test "a corner still earns if the storage doesn't hold the whole push, uncut" {
-  // The far end of the lap holds 181.5 mJ.
-  (storage, does_earn) = each((181_500_000, false), (100_000_000, true))
-  var link = Link.new(Settings { ..usual, storage })
-  stir(edit link, lap, 100, square_corner)
-  expect (link.sender.credited > 50_000_000) == does_earn
-}
-
-test "a motor that follows a push past the limit is unpaid until it has made up for all of it" {
-  var link = Link.new(usual)
-
-  // The hand puts in 200 mJ, or 80 as cut, and the motor then gives out 0.5 mJ a tick.
-  for tick in 0..=100 {
-    _ = link.tick(Vector { x: 20_000 }, Vector { x: -100 * min(tick, 1) }, true)
-  }
-
-  for tick in 0..500 {
-    _ = link.tick(Vector { x: 5000 }, Vector { x: 100 * min(tick, 1) }, true)
-    expect link.sender.credited == 50_000_000 + 500_000 * max(tick - 400, 0)
-  }
-}
-
-test "no springs earn credit under any limit, while the storage holds the whole push" (seed: u64) {
-  var rng = random.new(seed)
-
-  // Each spring pulls along its own direction, toward a plane through the start.
-  springs = List.filled_by(rng.between(1, 3), _ => any_vector(edit rng, 3))
-  var positions = List<Vector>(), push = 0
-  for _ in 0..300 {
-    position = any_vector(edit rng, 5000)
-    positions.push(position)
-    push = max(push, springs.sum(along => along.dot(position).pow(2)))
-  }
-
-  settings = Settings { ..usual, force_limit: rng.below(50_000), storage: push }
-  var sender = Sender.new(settings), last = Vector {}
-  _ = sender.tick(Vector {}, Vector {}, true)
-  for position in positions {
-    force = Vector {
-      x: springs.sum(along => -2 * along.dot(position) * along.x),
-      y: springs.sum(along => -2 * along.dot(position) * along.y),
-      z: springs.sum(along => -2 * along.dot(position) * along.z),
-    }
-
-    motion = Vector { x: position.x - last.x, y: position.y - last.y, z: position.z - last.z }
-    _ = sender.tick(force, motion, true)
-    last = position
-  }
-
-  expect sender.credited == usual.opening_credit
-}
