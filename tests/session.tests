@@ -1,133 +1,12 @@
 // Whole sessions, through the public calls alone. Each rule is checked from what goes in and comes
-// out, with plain arithmetic of this file's own.
+// out. Where a rule turns on the exact guess, a second receiver is asked for it.
 
-import deadband {
-  Account, Command, ForceSize, Limits, Message, Receipt, Receiver, Sender, Settings, Vector, Zone,
-}
+import deadband { Command, ForceSize, Limits, Message, Receiver, Sender, Settings, Vector, Zone }
 import random
 import ./helpers/common { any_scale, any_settings, any_vector, blend_of, flags, usual }
 import ./helpers/link { Link }
+import ./helpers/rough { Arrival, Door, Scene, Step, ask_receiver_for_guess, rough_session }
 import ./helpers/vectors { Ideal, along, distance, exact, peak, rounding, span, times, work }
-
-// A force that drifts, and sometimes jumps or changes its contact.
-type Scene {
-  scale: Int,
-  force: Vector = Vector {},
-  drift: Vector = Vector {},
-  is_touching: Bool = false,
-}
-
-fn Scene.step(edit self, edit rng: random.Rng) {
-  if rng.chance(0.02) { @is_touching = not @is_touching }
-  if rng.chance(0.1) { @drift = any_vector(edit rng, @scale / 50 + 1) }
-  @force = Vector { x: @force.x + @drift.x, y: @force.y + @drift.y, z: @force.z + @drift.z }
-  if rng.chance(0.03) or distance(@force, Vector {}) > 900_000.0 {
-    @force = any_vector(edit rng, min(@scale, 500_000))
-  }
-}
-
-// A message, by the tick that sent it and the handle's tick that it arrived before.
-data Arrival { sent: Int, arrived: Int }
-
-// A plain model of which messages get in.
-type Door { timeout: Int, accepted: Arrival? = none, run: List<Arrival> = [] }
-
-fn Door.answer(edit self, now: Arrival) -> Receipt {
-  if @accepted is some(last) {
-    if now.sent <= last.sent { return :stale }
-    if now.arrived - last.arrived >= now.sent - last.sent + @timeout {
-      if @run.any(earlier => earlier.sent >= now.sent) { return :late }
-      if @run.all(earlier => now.arrived - earlier.arrived >= @timeout) { @run.clear() }
-      @run.push(now)
-      if now.arrived - @run[0].arrived < @timeout / 2 { return :late }
-    }
-  }
-
-  @accepted = now
-  @run.clear()
-  :accepted
-}
-
-// One tick at the handle. The motion is what came before the command.
-data Step {
-  motion: Vector,
-  command: Command,
-  quiet_ticks: Int,
-  blended_ticks: Int,
-  credited: Int,
-  account: Account,
-}
-
-// Returns what a handle guesses `age` ticks after a message, if no other comes.
-fn guess_after(message: Message, age: Int) -> Vector {
-  var receiver = Receiver.new(usual)
-  expect receiver.receive(message) == :accepted
-  for _ in 0..age { _ = receiver.tick(Vector {}) }
-  receiver.tick(Vector {}).wanted
-}
-
-// Runs a link that loses, repeats and reorders messages, and goes down for long spells. The player
-// sometimes runs from the force at top speed, which drains the account fastest, and sometimes
-// pushes against it, which fills the storage. A jerk goes past the top speed.
-fn rough_session(
-  edit rng: random.Rng,
-  edit receiver: Receiver,
-  settings: Settings,
-  jerk_chance: F64 = 0.0,
-) -> List<Step> {
-  var sender = Sender.new(settings), scene = Scene { scale: settings.force_limit }
-  var sent = List<(Int, Message)>(), door = Door { timeout: settings.timeout }, steps = List<Step>()
-  var is_up = true, heading = 0, quiet_ticks = 0, last = Vector {}
-  var latest: Message? = none, blended_ticks = 0
-  top = settings.max_speed
-  for tick in 0..400 {
-    if rng.chance(0.02) { is_up = not is_up }
-    if rng.chance(0.05) { heading = rng.between(-1, 1) }
-    if rng.chance(0.01) { sender.grant(settings.force_limit * top) }
-    owed = receiver.account.delivered() - sender.credited
-    if owed > 0 and rng.chance(0.05) { sender.grant(owed + settings.force_limit * top) }
-
-    // The simulation sees another motion altogether, as it would behind a long delay.
-    scene.step(edit rng)
-    if sender.tick(scene.force, any_vector(edit rng, top / 8), scene.is_touching) is some(message) {
-      sent.push((tick, message))
-    }
-
-    if is_up and rng.chance(0.6) {
-      late_by = min(any_scale(edit rng, 3), sent.size)
-      (sent_at, message) = sent[sent.size - late_by]
-      receipt = receiver.receive(message)
-      expect receipt == door.answer(Arrival { sent: sent_at, arrived: tick })
-      if receipt == :accepted {
-        guess = latest.map(earlier => guess_after(earlier, quiet_ticks)) else Vector {}
-        if guess_after(message, 0) != guess or quiet_ticks > settings.timeout / 2 {
-          blended_ticks = 0
-        }
-
-        latest = message
-        quiet_ticks = 0
-      }
-    }
-
-    speed = if rng.chance(jerk_chance) { top + top * any_scale(edit rng, 9) / 8 } else { top }
-    motion = if heading == 0 { any_vector(edit rng, speed) } else { along(last, heading * speed) }
-
-    command = receiver.tick(motion)
-    last = command.force
-    quiet_ticks += 1
-    blended_ticks += 1
-    steps.push(Step {
-      motion,
-      command,
-      quiet_ticks,
-      blended_ticks,
-      credited: sender.credited,
-      account: receiver.account,
-    })
-  }
-
-  steps
-}
 
 test "no link and no player gets past the energy, force or time limit" (seed: u64) {
   var rng = random.new(seed)
@@ -449,7 +328,8 @@ test "whatever was lost, an update brings the line through the last two, unless 
       var (is_small, has_misled) = (is_inside_zone(exact(Vector {}), scene.force), false)
       if sent.last() is some(last) and last_message is some(earlier) {
         is_small = is_inside_zone(last.force, scene.force)
-        is_off = not is_inside_zone(exact(guess_after(earlier, tick - last.tick)), scene.force)
+        is_off =
+          not is_inside_zone(exact(ask_receiver_for_guess(earlier, tick - last.tick)), scene.force)
         has_misled = last.is_small and is_small and is_off
       }
 
