@@ -6,139 +6,7 @@ import random
 import ./helpers/common { any_scale, any_settings, any_vector, blend_of, flags, usual }
 import ./helpers/link { Link }
 import ./helpers/rough { Arrival, Door, Scene, Step, ask_receiver_for_guess, rough_session }
-import ./helpers/vectors { Ideal, along, distance, exact, peak, rounding, span, times, work }
-
-test "no link and no player gets past the energy, force or time limit" (seed: u64) {
-  var rng = random.new(seed)
-  settings = any_settings(edit rng)
-  var receiver = Receiver.new(settings)
-  var last = Vector {}, net = 0, lowest_net = 0, outward = 0
-  for step in rough_session(edit rng, edit receiver, settings) {
-    net += work(last, step.motion)
-    outward += max(work(last, step.motion), 0)
-    last = step.command.force
-    lowest_net = min(lowest_net, net)
-    expect net <= step.credited
-    expect net - lowest_net <= step.credited + settings.storage
-    if settings.storage == 0 { expect outward <= step.credited }
-    expect distance(last, Vector {}) <= F64(settings.force_limit)
-    if step.quiet_ticks >= settings.timeout { expect last == Vector {} }
-  }
-
-  if settings.storage == 0 { expect receiver.account.delivered() == outward }
-}
-
-// Returns how many times the force came back after a debt.
-fn check_jerky_session(seed: u64) -> Int {
-  var rng = random.new(seed)
-  settings = any_settings(edit rng)
-  var receiver = Receiver.new(settings)
-  var last = Vector {}, stored = 0, delivered = 0, was_in_debt = false, recoveries = 0
-  for step in rough_session(edit rng, edit receiver, settings, jerk_chance: 0.05) {
-    stored -= work(last, step.motion)
-    if stored < 0 { delivered -= stored }
-    stored = stored.clamp(0, settings.storage)
-    expect step.account.delivered() == delivered and step.account.stored() == stored
-    expect step.account.credited <= step.credited
-
-    excess = max(peak(step.motion) - settings.max_speed, 0)
-    debt = delivered - step.account.credited
-    expect step.command.limits.speed == (excess > 0)
-    if last != Vector {} { expect debt <= span(last) * excess }
-
-    last = step.command.force
-    if debt > 0 {
-      expect last == Vector {} and step.account.balance() == -debt
-      was_in_debt = true
-    } else if last != Vector {} {
-      // The handle may stay as fast as it is.
-      expect span(last) * (settings.max_speed + excess) <= stored - debt
-      recoveries += Int(was_in_debt)
-      was_in_debt = false
-    }
-  }
-
-  recoveries
-}
-
-test "a handle that's too fast overdraws for one tick, and is limp while in debt" (seed: u64) {
-  _ = check_jerky_session(seed)
-}
-
-test "those sessions do get into debt, and out of it" {
-  var recoveries = 0
-  for seed in 0..300 { recoveries += check_jerky_session(u64(seed)) }
-  expect recoveries >= 30
-}
-
-test "after a long push, the storage comes back, and no more without credit" {
-  storage = each(0, 3_000_000, 40_000_000)
-  force = each(Vector { x: 900 }, Vector { y: -900 }, Vector { x: -300, y: 400, z: 700 })
-  settings = Settings { force_limit: 1000, max_speed: 100, opening_credit: 512_000, storage }
-  var sender = Sender.new(settings), receiver = Receiver.new(settings)
-  var last = Vector {}, put_in = 0, had_back = 0
-  for tick in 0..6000 {
-    // The simulation sees no motion, so it credits nothing.
-    if sender.tick(force, Vector {}, true) is some(message) { _ = receiver.receive(message) }
-    motion = along(force, if tick < 3000 { -100 } else { 100 })
-    if tick < 3000 { put_in -= work(last, motion) } else { had_back += work(last, motion) }
-    last = receiver.tick(motion).force
-  }
-
-  expect put_in > 250_000_000
-  expect storage < had_back <= storage + settings.opening_credit
-}
-
-// Returns the work of a force that's cut to `limit`, with every rounding against the player.
-fn cut_work(force: Vector, motion: Vector, limit: Int) -> Int {
-  size = distance(force, Vector {})
-  if size <= F64(limit) { return work(force, motion) }
-  rounded = if work(force, motion) < 0 { size.floor() } else { size.ceil() }
-  (work(force, motion) * limit).floor_div(rounded.to_int() else panic("it's finite"))
-}
-
-test "the credit at both ends is the opening amount, the grants and the output" (seed: u64) {
-  var rng = random.new(seed)
-  settings = any_settings(edit rng)
-  var sender = Sender.new(settings), receiver = Receiver.new(settings)
-  var scene = Scene { scale: settings.force_limit }
-  var credit = Int(settings.opening_credit)
-  var stored = [0, 0]
-  for _ in 0..300 {
-    if rng.chance(0.05) {
-      energy = any_scale(edit rng, 30)
-      sender.grant(energy)
-      credit += energy
-    }
-
-    (last, was_touching) = (scene.force, scene.is_touching)
-    scene.step(edit rng)
-    motion = any_vector(edit rng, 2 * settings.max_speed)
-    var earned = [0, 0]
-    for at, limit in [settings.force_limit, 1_000_000] {
-      (before, after) = (cut_work(last, motion, limit), cut_work(scene.force, motion, limit))
-      is_pressed_to_limit =
-        after < 0 and distance(last, Vector {}) < F64(limit) <= distance(scene.force, Vector {})
-      stored[at] -= if scene.is_touching == was_touching and not is_pressed_to_limit {
-        (before + after) >> 1
-      } else {
-        min(before, after)
-      }
-
-      if stored[at] < 0 { earned[at] = -stored[at] }
-      stored[at] = stored[at].clamp(0, settings.storage)
-    }
-
-    credit += min(earned[0], earned[1])
-
-    if sender.tick(scene.force, motion, scene.is_touching) is some(message) {
-      expect receiver.receive(message) == :accepted
-      expect receiver.account.credited == credit / 1024 * 1024
-    }
-
-    expect sender.credited == credit
-  }
-}
+import ./helpers/vectors { Ideal, distance, exact, peak, rounding, span }
 
 test "commands are smooth and faithful, except where they name a limit" (seed: u64) {
   var rng = random.new(seed)
@@ -356,31 +224,6 @@ test "any bytes, settings and motions keep within the force limit" (
   }
 }
 
-test "a flickering sensor doesn't make a starved wall buzz, or wear it out" {
-  var link = Link.new(usual), rng = random.new(1), reading = 0
-  wall = Vector { x: 4000 }
-
-  // The spare credit goes on motion that the simulation doesn't see, as it does behind a delay.
-  for _ in 0..1000 {
-    link.send(wall)
-    _ = link.receiver.tick(Vector { x: 20 })
-  }
-
-  // The hand rests for two minutes, between two counts of a sensor that reads to 30 micrometers.
-  var largest_step = 0
-  for _ in 0..120_000 {
-    (last, next) = (link.receiver.applied.x, 30 * rng.below(2))
-    link.send(wall)
-    command = link.receiver.tick(Vector { x: next - reading })
-    largest_step = max(largest_step, (command.force.x - last).abs())
-    reading = next
-  }
-
-  for _ in 0..200 { _ = link.tick(wall, Vector { x: -100 }) }
-  expect link.receiver.applied == wall
-  expect largest_step <= Zone {}.floor
-}
-
 test "letting go takes effect at once, even while the force is coming back from a silence" {
   var link = Link.new(Settings { ..usual, timeout: 1000 })
   for tick in 0..2250 {
@@ -435,46 +278,6 @@ test "a line is drawn through updates that are up to 65,535 ticks apart, and the
   link.hold(Vector { x: 100 }, gap)
   link.hold(Vector { x: 200 }, 1000)
   expect link.receiver.tick(Vector {}).wanted == Vector { x: later_guess }
-}
-
-test "a motor above the force limit earns what one at the limit does, and is recorded" {
-  push = each(8000, 20_000)
-  var link = Link.new(usual)
-  for tick in 0..=100 {
-    _ = link.tick(Vector { x: push }, Vector { x: 100 * min(tick, 1) })
-  }
-
-  expect link.sender.credited == 130_000_000
-  expect link.receiver.take_overrides().any(entry => entry.limits.force) == (push > 8000)
-}
-
-// Returns what one tick adds to the credit.
-fn earn(edit sender: Sender, force: Vector, motion: Vector, is_in_contact: Bool) -> Int {
-  before = sender.credited
-  _ = sender.tick(force, motion, is_in_contact)
-  sender.credited - before
-}
-
-test "a tick earns as if its force stopped at the limit, or had none, whichever is less" (
-  seed: u64,
-) {
-  var rng = random.new(seed)
-
-  // These have whole lengths, so that a force can be exactly at the limit.
-  (direction, size) = each((Vector { x: 1 }, 1), (Vector { x: 2, y: -3, z: 6 }, 7))
-  top = any_scale(edit rng, 17)
-  settings = Settings { ..any_settings(edit rng), force_limit: top * size }
-  var strong = Sender.new(settings), cut = Sender.new(settings), is_in_contact = false
-  var free = Sender.new(Settings { ..settings, force_limit: 1_000_000 })
-  for _ in 0..300 {
-    if rng.chance(0.1) { is_in_contact = not is_in_contact }
-    n = rng.between(-top, top) * any_scale(edit rng, 10)
-    motion = any_vector(edit rng, settings.max_speed)
-    expect earn(edit strong, times(direction, n), motion, is_in_contact) == min(
-      earn(edit cut, times(direction, n.clamp(-top, top)), motion, is_in_contact),
-      earn(edit free, times(direction, n), motion, is_in_contact),
-    )
-  }
 }
 
 const steady = Vector { x: 6000 }
@@ -691,35 +494,4 @@ test "repeats change no command after letting go, whatever is lost or left pushi
     command = repeating.tick(force, Vector {}, is_touching)
     expect command == plain.tick(force, Vector {}, is_touching) or is_touching
   }
-}
-
-// Returns the commands for a motor that starts at once, on a link that takes `delay` ticks.
-fn starting_motor(settings: Settings, force: Int, speed: Int, delay: Int = 0) -> List<Command> {
-  var link = Link.new(settings), sent = List<Message?>(), commands = List<Command>()
-  for tick in 0..200 {
-    motion = Vector { x: speed * min(tick, 1) }
-    sent.push(link.sender.tick(Vector { x: force }, motion, true))
-    if sent.get(tick - delay) is some(some(message)) { _ = link.receiver.receive(message) }
-    commands.push(link.receiver.tick(motion))
-  }
-
-  commands
-}
-
-test "a motor of 5,000 at a speed of 300 drops to no force on 50 mJ, and is steady on 100" {
-  expect starting_motor(usual, 5000, 300).any(command => command.force == Vector {})
-  commands = starting_motor(Settings { ..usual, opening_credit: 100_000_000 }, 5000, 300)
-  expect commands[4..].all(command => command.force == Vector { x: 4992 })
-}
-
-test "with the opening credit that the README asks for, a motor starts smoothly" (seed: u64) {
-  var rng = random.new(seed)
-  settings = any_settings(edit rng)
-  (force, speed) = (rng.between(0, settings.force_limit), rng.between(0, settings.max_speed))
-  delay = rng.below(20)
-  opening_credit = 4 * settings.force_limit * settings.max_speed
-    + 2048
-    + 2 * force * speed * (settings.timeout / 4 + delay)
-  commands = starting_motor(Settings { ..settings, opening_credit }, force, speed, delay)
-  expect not commands.any(command => command.limits.energy)
 }

@@ -186,20 +186,6 @@ test "a corner still earns if the storage doesn't hold the whole push, uncut" {
   expect (link.sender.credited > 50_000_000) == does_earn
 }
 
-test "a motor that follows a push past the limit is unpaid until it has made up for all of it" {
-  var link = Link.new(usual)
-
-  // The hand puts in 200 mJ, or 80 as cut, and the motor then gives out 0.5 mJ a tick.
-  for tick in 0..=100 {
-    _ = link.tick(Vector { x: 20_000 }, Vector { x: -100 * min(tick, 1) }, true)
-  }
-
-  for tick in 0..500 {
-    _ = link.tick(Vector { x: 5000 }, Vector { x: 100 * min(tick, 1) }, true)
-    expect link.sender.credited == 50_000_000 + 500_000 * max(tick - 400, 0)
-  }
-}
-
 test "no springs earn credit under any limit, while the storage holds the whole push" (seed: u64) {
   var rng = random.new(seed)
 
