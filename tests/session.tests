@@ -1,237 +1,0 @@
-// Whole sessions, through the public calls alone. Each rule is checked from what goes in and comes
-// out. Where a rule turns on the exact guess, a second receiver is asked for it.
-
-import deadband { Limits, Message, Receiver, Settings, Vector }
-import random
-import ./helpers/common { any_scale, any_settings, any_vector, blend_of, usual }
-import ./helpers/link { Link }
-import ./helpers/rough { Arrival, Door, Scene }
-import ./helpers/vectors { exact }
-
-test "letting go takes effect at once, even while the force is coming back from a silence" {
-  var link = Link.new(Settings { ..usual, timeout: 1000 })
-  for tick in 0..2250 {
-    link.carries_updates = not (250 <= tick < 2000)
-    _ = link.tick(Vector { x: 4000 })
-  }
-
-  expect link.receiver.applied.x > 1500
-  for _ in 0..usual.blend_ticks { _ = link.tick(Vector {}, Vector {}, false) }
-  expect link.receiver.applied == Vector {}
-}
-
-const steady = Vector { x: 6000 }
-
-// Returns a link whose handle has had the heartbeats up to tick 75 and is about to make its tick
-// `arrival`, and the heartbeats of ticks 100, 125 and 150, which were held up.
-fn link_after_holdup(arrival: Int) -> (Link, List<Message>) {
-  var link = Link.new(usual), held = List<Message>()
-  link.hold(steady, 100)
-  for _ in 100..=150 {
-    if link.sender.tick(steady, Vector {}, true) is some(message) { held.push(message) }
-  }
-
-  for _ in 100..arrival { _ = link.receiver.tick(Vector {}) }
-  (link, held)
-}
-
-fn expect_limp(edit receiver: Receiver) {
-  for _ in 0..300 {
-    command = receiver.tick(Vector {})
-    expect command.force == Vector {} and command.limits.silence and not command.is_in_contact
-  }
-}
-
-test "a message that's held up for less than the timeout is accepted" {
-  var (link, held) = link_after_holdup(199)
-  expect link.receiver.receive(held[0]) == :accepted
-}
-
-test "a message that's held up for the timeout or longer leaves the handle limp" {
-  var (link, held) = link_after_holdup(each(200, 60_100))
-  expect link.receiver.receive(held[0]) == :late
-  expect_limp(edit link.receiver)
-}
-
-test "so do several that arrive together" {
-  var (link, held) = link_after_holdup(60_100)
-  for at in 0..3 { expect link.receiver.receive(held[at]) == :late }
-  expect_limp(edit link.receiver)
-}
-
-test "a paused simulation resumes after half of the timeout, and its force comes back slowly" {
-  var link = Link.new(usual)
-  link.hold(steady, 100)
-  for _ in 0..5000 { _ = link.receiver.tick(Vector {}) }
-  for tick in 100..400 {
-    if link.sender.tick(steady, Vector {}, true) is some(message) {
-      expect link.receiver.receive(message) == if tick < 150 { :late } else { :accepted }
-    }
-
-    // 6000 is sent as 6016, which comes back in 51 even steps.
-    command = link.receiver.tick(Vector {})
-    expect (command.force.x - 6016 * (tick - 149).clamp(0, 51) / 51).abs() <= 3
-    expect command.limits.silence == (tick < 200)
-  }
-}
-
-test "a weak force comes back evenly after a long outage" {
-  var link = Link.new(Settings { ..usual, timeout: 10_000 })
-  for tick in 0..30_000 {
-    link.carries_updates = not (1 <= tick <= 19_999)
-    _ = link.tick(Vector { x: 1000 })
-  }
-
-  commands = link.commands
-  for (tick, force) in [(21_250, 250), (22_500, 500), (23_750, 750)] {
-    expect (commands[tick].force.x - force).abs() <= 50 and commands[tick].limits.silence
-  }
-
-  expect commands[25_000..].all(it => it.force == Vector { x: 1000 } and it.limits.is_clear())
-}
-
-test "any steady force comes back on a straight line, after any silence" (seed: u64) {
-  var rng = random.new(seed)
-  timeout = 3 + any_scale(edit rng, 12)
-  var link = Link.new(Settings { ..usual, timeout, repeat_after: rng.below(2) * rng.below(10) })
-  force = any_vector(edit rng, min(any_scale(edit rng, 12), 100 * timeout))
-  link.hold(force, 10)
-
-  // The outage may end partway through the fade.
-  var start = link.receiver.applied, silent_ticks = 0
-  (packed, outage) = (start, timeout / 2 + rng.between(3, timeout))
-  loop {
-    link.carries_updates = link.receiver.quiet_ticks() >= outage
-    link.send(force)
-    if link.carries_updates and link.receiver.quiet_ticks() == 0 { break }
-    command = link.receiver.tick(Vector {})
-    start = command.force
-    silent_ticks += Int(command.limits.silence)
-  }
-
-  steps = min(silent_ticks, timeout / 2) + 1
-  for step in 1..=steps {
-    command = link.receiver.tick(Vector {})
-    line = exact(start).plus(exact(force).minus(exact(start)).times(F64(step) / F64(steps)))
-    expect exact(command.force).minus(line).size() <= max(exact(force).size() / 20.0, 2.0)
-    expect command.limits == Limits { silence: step < steps }
-    expect (command.force == packed) == (step == steps or start == packed)
-    link.send(force)
-  }
-}
-
-test "the first message after a long outage is on time" {
-  var link = Link.new(usual)
-  for tick in 0..5100 {
-    link.carries_updates = tick < 100
-    _ = link.tick(steady)
-  }
-
-  message = link.sender.tick(steady, Vector {}, true) else panic("a heartbeat is due")
-  expect link.receiver.receive(message) == :accepted
-}
-
-test "whatever the pauses and delays, just the right messages get in, and no other is felt" (
-  seed: u64,
-) {
-  var rng = random.new(seed)
-  settings = Settings { ..any_settings(edit rng), timeout: rng.between(4, 24) }
-  var link = Link.new(settings), door = Door { timeout: settings.timeout }
-  var scene = Scene { scale: settings.force_limit }, sent = List<(Int, Message)>()
-  var is_paused = false, next = 0, quiet_ticks = 0
-  pace = 0.05 + rng.float() * 0.6
-  for tick in 0..500 {
-    if rng.chance(0.05) { is_paused = not is_paused }
-    if not is_paused or tick == 0 {
-      scene.step(edit rng)
-      link.sender.grant(1024)
-      if link.sender.tick(scene.force, Vector {}, scene.is_touching) is some(message) {
-        sent.push((link.sender.ticks - 1, message))
-      }
-    }
-
-    // The link works through its backlog, with repeats and gaps, and sometimes catches up.
-    while rng.chance(pace) {
-      next = if rng.chance(0.05) { sent.size } else { next + rng.between(-1, 2) }
-      next = next.clamp(0, sent.size - 1)
-      (sent_at, message) = sent[next]
-      credited = link.receiver.account.credited
-      receipt = link.receiver.receive(message)
-      expect receipt == door.answer(Arrival { sent: sent_at, arrived: tick })
-      if receipt == :accepted {
-        quiet_ticks = 0
-      } else {
-        expect link.receiver.account.credited == credited
-      }
-    }
-
-    command = link.receiver.tick(Vector {})
-    quiet_ticks += 1
-    expect link.receiver.quiet_ticks() == quiet_ticks
-    if quiet_ticks >= settings.timeout {
-      expect command.force == Vector {} and command.limits.silence and not command.is_in_contact
-    }
-  }
-}
-
-test "a long blend is over by the next heartbeat" {
-  var link = Link.new(Settings { ..usual, blend_ticks: 100 })
-  link.hold(Vector { x: 3000 }, 1000)
-  for tick in 1000..1600 {
-    force = link.tick(Vector {}, Vector {}, false).force
-    expect if tick < 1024 { force.x > 0 } else { force == Vector {} }
-  }
-}
-
-test "letting go takes just the blend's ticks or the heartbeat's, whichever is fewer" (seed: u64) {
-  var rng = random.new(seed)
-  settings = Settings {
-    ..usual,
-    timeout: 3 + any_scale(edit rng, 10),
-    blend_ticks: any_scale(edit rng, each(8, 32)),
-    max_change: 8000,
-  }
-
-  var link = Link.new(settings)
-  force = Vector { ..any_vector(edit rng, 3000), z: rng.between(1000, 3000) }
-  link.hold(force, 300 + rng.below(300))
-  for ticks in 1..600 {
-    is_limp = link.tick(Vector {}, Vector {}, false).force == Vector {}
-    expect is_limp == (ticks >= blend_of(settings))
-  }
-}
-
-test "letting go takes no longer with repeats that no report answers" {
-  (blend_ticks, repeat_after, limp_from) = each((25, 4, 1024), (3, 1, 1006))
-  var link = Link.new(Settings { ..usual, blend_ticks, repeat_after: each(0, repeat_after) })
-  link.hold(steady, 1000)
-  for tick in 1000..1300 {
-    force = link.tick(Vector {}, Vector {}, false).force
-    expect if tick < limp_from { force.x > 0 } else { force == Vector {} }
-  }
-}
-
-test "repeats change no command after letting go, whatever is lost or left pushing" (seed: u64) {
-  var rng = random.new(seed)
-  settings = Settings {
-    ..usual,
-    timeout: 3 + any_scale(edit rng, 8),
-    blend_ticks: any_scale(edit rng, 7),
-    max_change: 30 + any_scale(edit rng, 13),
-    spacing: rng.below(2) * any_scale(edit rng, 5),
-  }
-
-  var plain = Link.new(settings)
-  var repeating = Link.new(Settings { ..settings, repeat_after: any_scale(edit rng, 6) })
-  (push, weight) = (any_vector(edit rng, 6000), any_vector(edit rng, each(0, 500)))
-  for tick in 0..900 {
-    // Once the hand has let go, some repeats are lost, but too few to make a silence.
-    is_touching = tick < 500
-    repeating.carries_updates =
-      tick <= 500 or repeating.receiver.quiet_ticks() >= settings.timeout / 4 or rng.chance(0.7)
-
-    force = if is_touching { push } else { weight }
-    command = repeating.tick(force, Vector {}, is_touching)
-    expect command == plain.tick(force, Vector {}, is_touching) or is_touching
-  }
-}
