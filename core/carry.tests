@@ -1,6 +1,6 @@
 type Axis = Int where -max_force <= it <= max_force
 
-test "each step is within a unit and a 512th of the line, however long it is" (
+test "each step of a return, however long, is within a unit and a 512th of the line" (
   x: Axis,
   y: Axis,
   z: Axis,

@@ -13,7 +13,7 @@ test "energy that was given isn't undone by a later push" {
   expect readings_after([15, -40], 100) == (40, 15)
 }
 
-test "only so much is stored" {
+test "a meter keeps no more of a push than the storage" {
   expect readings_after([-500, 500], 100) == (0, 400)
   expect readings_after([-30, 30, -5, 5], 0) == (0, 35)
 }

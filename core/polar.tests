@@ -7,7 +7,7 @@ fn is_close(force: Vector) -> Bool {
   F64(error.dot(error)).sqrt() <= 0.006 * F64(force.size()) + 1.5
 }
 
-test "the codes, worked by hand" {
+test "forces are packed to the codes that were worked out by hand" {
   expect pack(Vector {}) == Polar { size: 0, u: 0, v: 0 }
   expect pack(Vector { z: 200 }) == Polar { size: 200, u: 0, v: 0 }
   expect pack(Vector { z: -200 }) == Polar { size: 200, u: 511, v: 511 }
@@ -17,7 +17,7 @@ test "the codes, worked by hand" {
   expect Polar { size: 128 + 250, u: 219, v: -292 }.unpack() == Vector { x: 300, y: -400 }
 }
 
-test "a small force along an axis is exact" {
+test "a small force along an axis is packed exactly" {
   for n in -256..=256 {
     for force in [Vector { x: n }, Vector { y: n }, Vector { z: n }] {
       expect pack(force).unpack() == force
@@ -25,11 +25,11 @@ test "a small force along an axis is exact" {
   }
 }
 
-test "a force comes back within 0.6% and a unit and a half" (x: Axis, y: Axis, z: Axis) {
+test "a packed force comes back within 0.6% and a unit and a half" (x: Axis, y: Axis, z: Axis) {
   expect is_close(Vector { x, y, z })
 }
 
-test "that holds in all directions, at every scale" {
+test "a packed force is close in all directions, at every scale" {
   var rng = random.new(1)
   for bits in 0..=20 {
     top = min(1 << bits, max_force)

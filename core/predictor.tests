@@ -36,7 +36,7 @@ test "a trend is followed for twice the gap that it was seen over" {
   expect predictor.next_guesses(7) == [110, 115, 120, 125, 130, 130, 130]
 }
 
-test "a falling force stops at half, and doesn't reverse" {
+test "the guess at a falling force stops at half, and doesn't reverse" {
   var predictor = Predictor.new()
   predictor.hear(0, 200)
   predictor.hear(4, 80)

@@ -129,7 +129,7 @@ test "a run of late messages is believed after half of the timeout, rounded down
   expect receipts_after_pause([(0, 11), (3, 12), (1, 13)]) == [:late, :late, :accepted]
 }
 
-test "a gap of the timeout begins a new run" {
+test "a gap of the timeout begins a new run of late messages" {
   expect receipts_after_pause([(0, 11), (8, 12)]) == [:late, :accepted]
   expect receipts_after_pause([(0, 11), (9, 12), (4, 13)]) == [:late, :late, :accepted]
 }
@@ -141,7 +141,7 @@ test "a late message that isn't newer doesn't end a run, prolong it or begin ano
   expect receipts_after_pause([(0, 12), (9, repeat), (4, 13)]) == [:late, :late, :late]
 }
 
-test "an accepted message ends a run" {
+test "an accepted message ends a run of late ones" {
   expect receipts_after_pause([(0, 11), (0, 1010), (10, 1011), (3, 1012)])
     == [:late, :accepted, :late, :late]
 }

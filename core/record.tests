@@ -1,7 +1,7 @@
 const too_strong = Limits { force: true }
 const unpaid = Limits { energy: true }
 
-test "an entry ends at a gap, or when other limits act" {
+test "an entry in the record ends at a gap, or when other limits act" {
   var record = Record.new()
   record.note(3, too_strong, 10)
   record.note(4, too_strong, 30)

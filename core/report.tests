@@ -18,7 +18,7 @@ test "a report's format, worked by hand" {
 
 test "a report reads back exactly" (report: Report) { expect decode(encode(report)) == report }
 
-test "so does one at the end of each range" {
+test "a report at the end of each range reads back exactly" {
   report = Report {
     ..sample,
     tick: each(0, 1 << 32, 1 << 56),
@@ -48,7 +48,10 @@ test "a tick or an energy that no handle can reach is refused" {
   expect decode(bytes) is none
 }
 
-test "neither kind of message is taken for the other" (report: Report, update: Message) {
+test "a report is never taken for an update, or an update for a report" (
+  report: Report,
+  update: Message,
+) {
   expect wire.decode(encode(report)) is none
   expect decode(update) is none
 }

@@ -25,7 +25,7 @@ test "a change is sent when it leaves the zone" {
   expect sender.sent_of([1000, 1100, 900, 1133, 1134]) == [0, 4]
 }
 
-test "the same change is skipped on a strong force, or in a quick movement" {
+test "a change that's sent on a weak force is skipped on a strong one, or in a quick movement" {
   var weak = Sender.new(usual), strong = Sender.new(usual), quick = Sender.new(usual)
   expect weak.sent_of([1000, 1200]) == [0, 1]
   expect strong.sent_of([8000, 8200]) == [0]

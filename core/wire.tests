@@ -7,7 +7,7 @@ const sample = Update {
   previous: Previous { gap: 0x0c0b, is_in_contact: false, force: Polar { size: 3, u: 1, v: -510 } },
 }
 
-test "the format, worked by hand" {
+test "an update's format, worked by hand" {
   expect encode(sample)[..14] == [7, 1, 2, 3, 4, 0x01, 0x12, 0x00, 0x80, 6, 7, 8, 9, 10]
   expect encode(sample)[14..] == [11, 12, 0x06, 0x00, 0x60, 0x00]
 }

@@ -143,7 +143,7 @@ test "a steady force takes only its heartbeats, even if packing puts it outside 
   expect played(List.filled(100, force), Zone { ..narrow, floor }).updates.keys() == [0, 25, 50, 75]
 }
 
-test "a change to such a force is still sent at once" {
+test "a change is sent at once, even to a force that packing puts outside the zone" {
   forces = List.filled(60, slanted) + List.filled(40, Vector { x: 5100, y: 5000 })
   expect played(forces, narrow).updates.keys()[..4] == [0, 25, 50, 60]
 }

@@ -33,13 +33,13 @@ test "a force that shakes can overshoot by half of the latest force" {
   expect played(spaced, shaking).commands.map(command => command.force.x).max() == 4512
 }
 
-test "with a spacing of 0 or 1, which is as if it weren't set, it brings one on every tick" {
+test "a spacing of 0 or 1 is the same as none, so a shaking force is sent on every tick" {
   link = played(Settings { ..spaced, spacing: each(0, 1) }, shaking)
   expect link.updates.size == 100 and link.reports.keys() == link.updates.keys()
   expect link.commands == played(usual, shaking).commands
 }
 
-test "a steady force is sent only on the heartbeat" {
+test "with spacing, a steady force is sent only on the heartbeat" {
   expect played(spaced, _ => 3000).updates.keys() == [0, 25, 50, 75]
 }
 

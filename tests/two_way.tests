@@ -198,7 +198,7 @@ test "reports, receipts, repeats and top-ups all match the model" (seed: u64) {
   _ = check_session(seed)
 }
 
-test "those sessions do have repeats and top-ups" {
+test "the random sessions that are compared with the model do have repeats and top-ups" {
   counts = List.filled_by(100, seed => check_session(u64(seed)))
   expect counts.count(((repeats, _)) => repeats > 0) >= 30
   expect counts.count(((_, top_ups)) => top_ups > 1) >= 30
@@ -219,7 +219,7 @@ test "no forged reports get more than the allowance, or more than a shortfall" (
   }
 }
 
-test "with both settings left alone, carrying reports changes no update" (seed: u64) {
+test "with no repeats and no allowance, carrying reports changes no update" (seed: u64) {
   var rng = random.new(seed)
   settings = Settings { ..any_two_way_settings(edit rng), repeat_after: 0, allowance: 0 }
   var told = Sender.new(settings), untold = Sender.new(settings), receiver = Receiver.new(settings)
