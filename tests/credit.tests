@@ -143,3 +143,28 @@ test "with the opening credit that the README asks for, a motor starts smoothly"
   commands = starting_motor(Settings { ..settings, opening_credit }, force, speed, delay)
   expect not commands.any(command => command.limits.energy)
 }
+
+// Returns the commands for a motor of 5,000, where updates and motions each take 25 ticks to cross
+// the link. The handle moves by 300 a tick from when it's first pushed.
+fn distant_motor(opening_credit: Int) -> List<Command> {
+  var link = Link.new(Settings { ..usual, opening_credit })
+  link.carries_updates = false
+  for tick in 0..300 {
+    link.send(Vector { x: 5000 }, Vector { x: if tick >= 51 { 300 } else { 0 } })
+    if link.updates.get(tick - 25) is some(update) {
+      expect link.receiver.receive(update) == :accepted
+    }
+
+    _ = link.move_handle(Vector { x: if tick >= 26 { 300 } else { 0 } })
+  }
+
+  link.commands
+}
+
+test "if the motion crosses the link too, a motor's opening credit has to cover the round trip" {
+  // These are the README's formula for a delay of 50, and of 25.
+  (round_trip, one_way) = (distant_motor(257_002_048), distant_motor(182_002_048))
+  expect not round_trip.any(command => command.limits.energy)
+  expect round_trip[29..].all(command => command.force == Vector { x: 4992 })
+  expect one_way[91..=99].all(command => command.force == Vector {} and command.limits.energy)
+}

@@ -78,3 +78,12 @@ test "repeats change no command after letting go, whatever is lost or left pushi
     expect command == plain.tick(force, Vector {}, is_touching) or is_touching
   }
 }
+
+test "a drop to a small force isn't letting go, so the first repeat starts the blend again" {
+  (repeat_after, last_above) = each((0, 1033), (4, 1037), (20, 1053))
+  var link = Link.new(Settings { ..usual, blend_ticks: 25, repeat_after })
+  link.hold(Vector { x: 6000 }, 1010)
+  link.hold(Vector { x: 30 }, 500)
+  expect link.commands.find_last_where(command => command.force.x > 30) == last_above
+  expect link.commands[1010..].all(command => command.limits.is_clear())
+}

@@ -1,7 +1,7 @@
 // Outages and pauses, through the public calls alone: first which messages are late, and then how
-// the force comes back.
+// the force fades and comes back.
 
-import deadband { Limits, Message, Receiver, Settings, Vector }
+import deadband { Limits, Message, Override, Receiver, Settings, Vector }
 import random
 import ./helpers/common { any_scale, any_settings, any_vector, usual }
 import ./helpers/link { Link }
@@ -99,6 +99,36 @@ test "whatever the pauses and delays, just the right messages get in, and no oth
       expect command.force == Vector {} and command.limits.silence and not command.is_in_contact
     }
   }
+}
+
+test "a weak force fades by a unit a tick, and so is gone long before the timeout" {
+  var link = Link.new(Settings { ..usual, timeout: 10_000 })
+  _ = link.tick(Vector { x: 1000 })
+  link.carries_updates = false
+  link.hold(Vector { x: 1000 }, 11_000)
+
+  commands = link.commands
+  for (tick, x) in [(4999, 1000), (5000, 999), (5499, 500)] { expect commands[tick].force.x == x }
+  expect commands.find_last_where(command => command.force.x > 0) == 5998
+  expect commands[5000..].all(command => command.limits == Limits { silence: true })
+}
+
+test "a handle that starts long before the simulation brings the force in as after a silence" {
+  var link = Link.new(usual)
+  for _ in 0..100 { _ = link.move_handle() }
+  link.hold(Vector { x: 1020 }, 100)
+  for tick in 100..=150 {
+    expect link.commands[tick].force == Vector { x: 20 * (tick - 99) }
+  }
+
+  expect link.receiver.take_overrides() == [
+    Override {
+      limits: Limits { silence: true },
+      first_tick: 50,
+      last_tick: 149,
+      worst_error: 1000,
+    },
+  ]
 }
 
 test "a paused simulation resumes after half of the timeout, and its force comes back slowly" {

@@ -1,6 +1,7 @@
 // Sessions in which the sender rests after each update, through the public calls alone.
 
 import deadband { Settings, Vector }
+import math { tau }
 import random
 import ./helpers/common { usual }
 import ./helpers/link { Link }
@@ -116,6 +117,25 @@ test "a heartbeat doesn't wait for a rest, so no spacing makes the handle go lim
   link = played(Settings { ..spaced, spacing: each(25, 26, 60, 1 << 56) }, shaking)
   expect link.updates.keys() == [0, 25, 50, 75]
   expect link.commands.all(command => not command.limits.silence)
+}
+
+test "a buzz that keeps time with the rests is felt as a steady push, and names no limit" {
+  var link = Link.new(Settings { ..usual, spacing: 25 })
+  for tick in 0..1000 {
+    x = (3000.0 * (tau * F64(tick) / 25.0).cos()).round().to_int() else panic("it's finite")
+    _ = link.tick(Vector { x })
+  }
+
+  expect link.updates.size == 40
+  expect link.commands[3..].all(it => it.force == Vector { x: 3008 } and it.limits.is_clear())
+}
+
+test "with spacing, a click of one tick is felt as a longer, harder push" {
+  (spacing, sent, strongest) =
+    each((10, [0, 25, 35, 45, 55, 80], 7488), (0, [0, 25, 35, 36, 37, 62, 87], 2000))
+  link = played(Settings { ..usual, spacing }, tick => if tick == 35 { 5000 } else { 1000 })
+  expect link.updates.keys() == sent
+  expect link.commands.map(command => command.force.x).max() == strongest
 }
 
 test "however a force shakes, the link carries an update and a report a rest at most" (seed: u64) {
