@@ -3,13 +3,14 @@
 must only panic explicitly
 
 import ./account { Account }
-import ./carry { Carry }
+import ./blend { Blend }
 import ./lateness { LateRun }
 import ./polar { max_force }
 import ./predictor { Predictor, max_ticks }
 import ./press { Press }
 import ./record { Limits, Override, Record, Seen }
 import ./report { Report, ReportMessage }
+import ./reporter { Reporter }
 import ./settings { Settings }
 import ./vector { Vector, zero }
 import ./wire
@@ -29,38 +30,24 @@ pub data Command {
   limits: Limits,
 }
 
-type Timespan = Int where 0 <= it <= 1 << 32
-
 pub unique type Receiver {
   pub readonly account: Account,
   pub readonly ticks: Size = 0,
   pub readonly settings: Settings,
   predictor: Predictor,
+  blend: Blend,
   press: Press,
   record: Record,
+  reporter: Reporter,
 
   // The latest command, which the handle is applying now.
   pub readonly applied: Vector = zero,
 
-  // The ticks since the latest blend began.
-  blend_age: Size = 0,
-
-  // The ticks that it will take to undo a fade, and what the steps so far have rounded off.
-  recovery: Timespan = 0,
-  carry: Carry,
-
   // The late messages since the last one accepted, until there have been enough to believe.
   late_run: LateRun? = none,
-
-  // The report that the latest tick made, if it made one.
-  due_report: Report? = none,
-
-  // The ticks since the last report, and the limits that their commands named.
-  unreported_ticks: Timespan = 0,
-  unreported_limits: Limits = Limits {},
 } where applied.fits(max_force)
   claim if @late_run is some(run) { not run.is_believed(@settings) }
-  claim @blend_age >= @predictor.age
+  claim @blend.age >= @predictor.age
   claim @account.covers(@applied, @settings.max_speed)
   claim @applied.is_within(@settings.force_limit)
 
@@ -69,9 +56,10 @@ pub fn Receiver.new(settings: Settings) -> Receiver {
     account: Account.new(),
     settings,
     predictor: Predictor.new(),
+    blend: Blend.new(),
     press: Press.new(),
     record: Record.new(),
-    carry: Carry.new(),
+    reporter: Reporter.new(),
   }
 }
 
@@ -89,12 +77,12 @@ pub spec fn seen_in(command: Command) -> Seen {
 
 pub spec fn late_run_of(receiver: Receiver) -> LateRun? { receiver.late_run }
 
-pub spec fn blend_age_of(receiver: Receiver) -> Int { receiver.blend_age }
+pub spec fn blend_age_of(receiver: Receiver) -> Int { receiver.blend.age }
 
-pub spec fn is_recovering(receiver: Receiver) -> Bool { receiver.recovery > 0 }
+pub spec fn is_recovering(receiver: Receiver) -> Bool { receiver.blend.recovery > 0 }
 
 pub spec fn unreported_of(receiver: Receiver) -> (Int, Limits) {
-  (receiver.unreported_ticks, receiver.unreported_limits)
+  (receiver.reporter.unreported_ticks, receiver.reporter.unreported_limits)
 }
 
 // Takes one message from the link. Call it for each that has arrived, and then call `tick`.
@@ -139,7 +127,7 @@ pub fn Receiver.receive(edit self, message: [u8]) -> Receipt {
   // It starts a blend just if its force isn't the guess, or it ends a silence.
   claim if result == :accepted {
     is_news = @predictor.force() != (old @predictor).force() or now > @settings.timeout / 2
-    @blend_age == if is_news { 0 } else { old @blend_age }
+    @blend.age == if is_news { 0 } else { old @blend.age }
   }
 
   update = wire.decode(message) else return :malformed
@@ -156,7 +144,7 @@ pub fn Receiver.receive(edit self, message: [u8]) -> Receipt {
   // If a repeat started the blend again, the force would trail off long after the hand let go.
   next = Predictor.from(update)
   has_faded = @predictor.age > @settings.patience()
-  if has_faded or next.latest != @predictor.force() { @blend_age = 0 }
+  if has_faded or next.latest != @predictor.force() { @blend.restart() }
 
   @late_run = none
   @predictor = next
@@ -195,12 +183,12 @@ pub fn Receiver.tick(edit self, motion: Vector) -> Command {
   claim result.wanted == (old @predictor).force()
   claim identical(@predictor, (old @predictor).advanced())
   claim result.is_in_contact == (@predictor.is_in_contact and not has_stopped)
-  claim result.limits.silence == (has_stopped or old @recovery > 0)
-  claim @recovery
+  claim result.limits.silence == (has_stopped or old @blend.recovery > 0)
+  claim @blend.recovery
     == if has_stopped {
-      min(old @recovery + 1, @settings.timeout / 2)
+      min(old @blend.recovery + 1, @settings.timeout / 2)
     } else {
-      max(old @recovery - 1, 0)
+      max(old @blend.recovery - 1, 0)
     }
 
   // No other limit is named without cause.
@@ -215,19 +203,19 @@ pub fn Receiver.tick(edit self, motion: Vector) -> Command {
   // Unless energy, the rate or silence is named, the command is the guess, cut to the force limit.
   // During a blend it's on its way there, and never stands still. No blend outlasts a heartbeat.
   spec blend_ticks = min(old @settings.blend_ticks, old @settings.timeout / 4)
-  claim @blend_age == min(old @blend_age + 1, max_ticks)
+  claim @blend.age == min(old @blend.age + 1, max_ticks)
   claim if not (result.limits.energy or result.limits.change or result.limits.silence) {
-    if old @blend_age + 1 >= blend_ticks {
+    if old @blend.age + 1 >= blend_ticks {
       result.force == goal
         and result.limits.force == not result.wanted.is_within(@settings.force_limit)
     } else if not result.limits.force {
-      result.force.is_on_way(old @applied, result.wanted, blend_ticks - old @blend_age)
+      result.force.is_on_way(old @applied, result.wanted, blend_ticks - old @blend.age)
     }
   }
 
   // While messages are coming, only the blend or the rate limit can keep up a push that's harder
   // than the guess, or against it.
-  claim if not (has_stopped or result.limits.change) and old @blend_age + 1 >= blend_ticks {
+  claim if not (has_stopped or result.limits.change) and old @blend.age + 1 >= blend_ticks {
     result.force.is_part_of(goal)
   }
 
@@ -251,37 +239,37 @@ pub fn Receiver.tick(edit self, motion: Vector) -> Command {
   }
 
   // It goes in the next report too, which is this tick's if one is due.
-  spec is_due = old @quiet_ticks() == 0 or old @unreported_ticks + 1 >= old @settings.timeout / 4
-  claim (@due_report is not none) == is_due
-  claim if @due_report is some(made) {
+  spec is_due =
+    old @quiet_ticks() == 0 or old @reporter.unreported_ticks + 1 >= old @settings.timeout / 4
+  claim (@reporter.due is not none) == is_due
+  claim if @reporter.due is some(made) {
     made.session == @settings.session
       and made.tick == old @ticks
       and made.update == @predictor.tick
       and made.spent == @account.delivered() - @account.stored()
-      and made.limits == (old @unreported_limits).union(result.limits)
-      and @unreported_ticks == 0
-      and @unreported_limits == Limits {}
+      and made.limits == (old @reporter.unreported_limits).union(result.limits)
+      and @reporter.unreported_ticks == 0
+      and @reporter.unreported_limits == Limits {}
   } else {
-    @unreported_ticks == old @unreported_ticks + 1
-      and @unreported_limits == (old @unreported_limits).union(result.limits)
+    @reporter.unreported_ticks == old @reporter.unreported_ticks + 1
+      and @reporter.unreported_limits == (old @reporter.unreported_limits).union(result.limits)
   }
 
   wanted = @predictor.force()
   is_silent = @predictor.age >= @settings.patience()
   var limits = Limits {
     speed: not motion.fits(@settings.max_speed),
-    silence: is_silent or @recovery > 0,
+    silence: is_silent or @blend.recovery > 0,
   }
 
   var whole_step = zero
   smooth = if is_silent {
-    @carry = Carry.new()
     proof vector.part_is_shorter(@faded(), @applied)
     @faded()
   } else {
     target = wanted.limited(@settings.force_limit)
     limits.force = target != wanted
-    whole_step = @blend_step(target)
+    whole_step = @blend.step(@applied, target, @settings)
     step = whole_step.limited(@settings.max_change)
     limits.change = step != whole_step
     proof vector.part_is_shorter(whole_step, target.minus(@applied))
@@ -319,15 +307,8 @@ pub fn Receiver.tick(edit self, motion: Vector) -> Command {
   if not limits.is_clear() { @record.note(@ticks, limits, wanted.minus(force).size()) }
   is_in_contact = @predictor.is_in_contact and not is_silent
 
-  // The hand may have sunk deep into a wall that faded, so it comes back as slowly as it went.
-  @recovery = if is_silent {
-    min(@recovery + 1, @settings.patience())
-  } else {
-    max(@recovery - 1, 0)
-  }
-
-  @make_report(limits)
-  @blend_age = min(@blend_age + 1, max_ticks)
+  @note_for_report(limits)
+  @blend.advance(is_silent, @settings)
   @predictor.advance()
   @ticks = min(@ticks + 1, max_ticks)
   Command { force, wanted, is_in_contact, limits }
@@ -338,40 +319,29 @@ pub fn Receiver.tick(edit self, motion: Vector) -> Command {
 pub fn Receiver.report(self) -> ReportMessage? {
   claim never allocates
   claim if result is some(bytes) {
-    @due_report is some(made) and report.decode(bytes) == made
+    @reporter.due is some(made) and report.decode(bytes) == made
   } else {
-    @due_report is none
+    @reporter.due is none
   }
 
-  report.encode(try @due_report)
+  report.encode(try @reporter.due)
 }
 
 // Returns where limits overrode fidelity since the last call, oldest first. A run that's still
 // going carries on in a new entry. This is the only call that allocates.
 pub fn Receiver.take_overrides(edit self) -> List<Override> { @record.take_all() }
 
-// Makes this tick's report if one is due, and otherwise keeps its limits for the next.
-fn Receiver.make_report(edit self, limits: Limits) {
-  named = @unreported_limits.union(limits)
-
-  // The age is 0 on the first tick, and on any tick before which an update was accepted.
-  if @predictor.age > 0 and @unreported_ticks + 1 < @settings.heartbeat() {
-    @due_report = none
-    @unreported_ticks += 1
-    @unreported_limits = named
-    return
-  }
-
-  @due_report = Report {
+fn Receiver.note_for_report(edit self, limits: Limits) {
+  latest = Report {
     session: @settings.session,
     tick: @ticks,
     update: @predictor.tick,
     spent: @account.delivered() - @account.stored(),
-    limits: named,
+    limits,
   }
 
-  @unreported_ticks = 0
-  @unreported_limits = Limits {}
+  // The age is 0 on the first tick, and on any tick before which an update was accepted.
+  @reporter.note(latest, @predictor.age == 0, @settings)
 }
 
 // Returns the next force on a straight line that reaches zero at the timeout.
@@ -381,29 +351,4 @@ fn Receiver.faded(self) -> Vector {
 
   ticks_left = max(@settings.timeout - @predictor.age, 1)
   @applied.scaled(ticks_left - 1, ticks_left)
-}
-
-// Returns this tick's share of the way to `target`. Once an update has been blended in, that's all
-// of it, so the blending adds no lag between updates.
-fn Receiver.blend_step(edit self, target: Vector) -> Vector {
-  require target.fits(max_force)
-  claim result.is_part_of(target.minus(@applied))
-  claim if @blend_age + 1 >= @settings.blend() { @applied.plus(result).is_part_of(target) }
-  claim if @recovery == 0 {
-    @applied.plus(result).is_on_way(@applied, target, max(@settings.blend() - @blend_age, 1))
-  }
-
-  ticks_left = max(@settings.blend() - @blend_age, 1)
-  if @recovery > 0 {
-    // Only new force comes back slowly. What's no longer wanted goes at the usual pace.
-    kept = @applied.shared_with(target)
-    release = kept.minus(@applied).scaled(1, ticks_left)
-    return release.plus(@carry.step(target.minus(kept), max(ticks_left, @recovery + 1)))
-  }
-
-  gap = target.minus(@applied)
-  share = gap.scaled(1, ticks_left)
-
-  // Updates may keep starting the blend again, so a share that rounds to nothing might be lost.
-  if share == zero { gap.nearest_unit() } else { share }
 }

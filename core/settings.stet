@@ -16,6 +16,9 @@ pub type Speed = Int where 1 <= it <= 1_000_000
 // Below four ticks, there's no room for a heartbeat and a fade.
 pub type Timeout = Int where 4 <= it <= 1 << 32
 
+// A count of ticks that's no more than the longest timeout.
+pub type Timespan = Int where 0 <= it <= 1 << 32
+
 pub data Settings {
   // No command is longer than this.
   force_limit: ForceSize,
