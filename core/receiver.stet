@@ -141,10 +141,13 @@ pub fn Receiver.receive(edit self, message: [u8]) -> Receipt {
     }
   }
 
+  // This asks about the latest command, which was made a tick ago. An update that comes just before
+  // the first silent one has no fade to undo.
+  ends_silence = @is_silent_after(@quiet_ticks() - 1)
+
   // If a repeat started the blend again, the force would trail off long after the hand let go.
   next = Predictor.from(update)
-  has_faded = @predictor.age > @settings.patience()
-  if has_faded or next.latest != @predictor.force() { @blend.restart() }
+  if ends_silence or next.latest != @predictor.force() { @blend.restart() }
 
   @late_run = none
   @predictor = next
@@ -256,62 +259,19 @@ pub fn Receiver.tick(edit self, motion: Vector) -> Command {
   }
 
   wanted = @predictor.force()
-  is_silent = @predictor.age >= @settings.patience()
-  var limits = Limits {
+  is_silent = @is_silent_after(@quiet_ticks())
+  plan = if is_silent { @plan_fade() } else { @plan_step(wanted) }
+  limits = Limits {
+    ..@apply(plan, motion),
     speed: not motion.fits(@settings.max_speed),
     silence: is_silent or @blend.recovery > 0,
   }
 
-  var whole_step = zero
-  smooth = if is_silent {
-    proof vector.part_is_shorter(@faded(), @applied)
-    @faded()
-  } else {
-    target = wanted.limited(@settings.force_limit)
-    limits.force = target != wanted
-    whole_step = @blend.step(@applied, target, @settings)
-    step = whole_step.limited(@settings.max_change)
-    limits.change = step != whole_step
-    proof vector.part_is_shorter(whole_step, target.minus(@applied))
-    proof vector.limiting_is_gentle(
-      @applied,
-      @applied.plus(step),
-      @settings.force_limit,
-      @settings.max_change,
-    )
-    @applied.plus(step)
-  }
-
-  // Both ends of a step are within the limit, but rounding can leave the step itself just outside.
-  allowed = smooth.limited(@settings.force_limit)
-  if allowed != smooth { limits.force = true }
-
-  @account.settle(@applied, motion, @settings)
-  @press.follow(allowed, motion, @settings.max_speed)
-  force = @account.affordable(allowed, motion, @press, @settings)
-
-  // Energy only shortens the force, so it stays within the limit.
-  proof vector.part_is_shorter(force, allowed)
-  if force != allowed {
-    // If the whole step would have been cut to the same force, its size isn't what held it back.
-    if limits.change {
-      unslowed = @applied.plus(whole_step).limited(@settings.force_limit)
-      limits.change = @account.affordable(unslowed, motion, @press, @settings) != force
-    }
-
-    limits.energy = true
-  }
-
-  @applied = force
-
-  if not limits.is_clear() { @record.note(@ticks, limits, wanted.minus(force).size()) }
-  is_in_contact = @predictor.is_in_contact and not is_silent
-
+  if not limits.is_clear() { @record.note(@ticks, limits, wanted.minus(@applied).size()) }
   @note_for_report(limits)
-  @blend.advance(is_silent, @settings)
-  @predictor.advance()
-  @ticks = min(@ticks + 1, max_ticks)
-  Command { force, wanted, is_in_contact, limits }
+  @advance(is_silent)
+  is_in_contact = @predictor.is_in_contact and not is_silent
+  Command { force: @applied, wanted, is_in_contact, limits }
 }
 
 // Returns the report that the latest tick made, if it made one, for you to carry to the sender.
@@ -331,6 +291,72 @@ pub fn Receiver.report(self) -> ReportMessage? {
 // going carries on in a new entry. This is the only call that allocates.
 pub fn Receiver.take_overrides(edit self) -> List<Override> { @record.take_all() }
 
+// Says whether a command that's made after this many quiet ticks is part of a silence.
+fn Receiver.is_silent_after(self, quiet_ticks: Int) -> Bool { quiet_ticks >= @settings.patience() }
+
+// The next force, before the energy limit has acted on it.
+data Plan {
+  force: Vector,
+  limits: Limits = Limits {},
+
+  // Where the step would have ended without the rate limit.
+  unslowed: Vector,
+}
+
+// Plans the next force on a straight line that reaches zero at the timeout.
+fn Receiver.plan_fade(self) -> Plan {
+  claim result.force.is_part_of(@applied)
+  claim result.force.is_on_way(@applied, zero, max(@settings.timeout - @quiet_ticks(), 1))
+
+  ticks_left = max(@settings.timeout - @quiet_ticks(), 1)
+  force = @applied.scaled(ticks_left - 1, ticks_left)
+  proof vector.part_is_shorter(force, @applied)
+  Plan { force, unslowed: force }
+}
+
+// Plans the blend's next step toward `wanted`, under the force limit and the rate limit.
+fn Receiver.plan_step(edit self, wanted: Vector) -> Plan {
+  target = wanted.limited(@settings.force_limit)
+  whole_step = @blend.step(@applied, target, @settings)
+  step = whole_step.limited(@settings.max_change)
+  end = @applied.plus(step)
+  proof vector.part_is_shorter(whole_step, target.minus(@applied))
+  proof vector.limiting_is_gentle(@applied, end, @settings.force_limit, @settings.max_change)
+
+  // The last force and the target are within the limit, but rounding can leave a step between them
+  // just outside.
+  force = end.limited(@settings.force_limit)
+  Plan {
+    force,
+    limits: Limits { force: target != wanted or force != end, change: step != whole_step },
+    unslowed: @applied.plus(whole_step),
+  }
+}
+
+// Counts the last command's work, and applies as much of the plan as the account can then pay for.
+// Returns the limits that shaped that force. As a call, it would slow each tick by about 1%.
+inline fn Receiver.apply(edit self, plan: Plan, motion: Vector) -> Limits {
+  proved require plan.force.is_within(@settings.force_limit)
+
+  @account.settle(@applied, motion, @settings)
+  @press.follow(plan.force, motion, @settings.max_speed)
+  force = @account.affordable(plan.force, motion, @press, @settings)
+
+  // Energy only shortens the force, so it stays within the limit.
+  proof vector.part_is_shorter(force, plan.force)
+  @applied = force
+  if force == plan.force { return plan.limits }
+
+  // If the whole step would have been cut to the same force, its size isn't what held it back.
+  var limits = Limits { ..plan.limits, energy: true }
+  if limits.change {
+    unslowed = plan.unslowed.limited(@settings.force_limit)
+    limits.change = @account.affordable(unslowed, motion, @press, @settings) != force
+  }
+
+  limits
+}
+
 fn Receiver.note_for_report(edit self, limits: Limits) {
   latest = Report {
     session: @settings.session,
@@ -344,11 +370,8 @@ fn Receiver.note_for_report(edit self, limits: Limits) {
   @reporter.note(latest, @predictor.age == 0, @settings)
 }
 
-// Returns the next force on a straight line that reaches zero at the timeout.
-fn Receiver.faded(self) -> Vector {
-  claim result.is_part_of(@applied)
-  claim result.is_on_way(@applied, zero, max(@settings.timeout - @quiet_ticks(), 1))
-
-  ticks_left = max(@settings.timeout - @predictor.age, 1)
-  @applied.scaled(ticks_left - 1, ticks_left)
+fn Receiver.advance(edit self, is_silent: Bool) {
+  @blend.advance(is_silent, @settings)
+  @predictor.advance()
+  @ticks = min(@ticks + 1, max_ticks)
 }
