@@ -1,5 +1,7 @@
 // The handle's end of the link, which turns occasional updates into a force for every tick.
 
+part receiver_rules
+
 must only panic explicitly
 
 import ./account { Account }
@@ -159,21 +161,11 @@ pub fn Receiver.receive(edit self, message: [u8]) -> Receipt {
 // it on every tick, whether or not a message came.
 pub fn Receiver.tick(edit self, motion: Vector) -> Command {
   claim never allocates
+
+  // The limits on energy, force and time.
   claim if motion.fits(@settings.max_speed) {
     @account.delivered() <= max(old @account.delivered(), @account.credited)
   }
-
-  // The account counts the last command's work.
-  spec work = (old @applied).dot(motion)
-  claim @account.delivered() == old @account.delivered() + max(work - old @account.stored(), 0)
-  claim @account.stored() == min(max(old @account.stored() - work, 0), @settings.storage)
-
-  // A handle that's too fast can overdraw by what its extra distance was worth, and then gets
-  // nothing.
-  spec overdraft = (old @applied).work_beyond(motion, old @settings.max_speed)
-  claim @account.delivered() <= max(old @account.delivered(), @account.credited + overdraft)
-  claim if @account.balance() <= 0 { result.force == zero }
-  claim result.limits.speed == not motion.fits(@settings.max_speed)
 
   claim result.force.x * result.force.x
       + result.force.y * result.force.y
@@ -181,82 +173,17 @@ pub fn Receiver.tick(edit self, motion: Vector) -> Command {
     <= @settings.force_limit * @settings.force_limit
   claim if @quiet_ticks() >= @settings.timeout { result.force == zero }
 
-  // The command reports the guess, and silence only when there has been one.
-  spec has_stopped = old @quiet_ticks() >= old @settings.timeout / 2
-  claim result.wanted == (old @predictor).force()
-  claim identical(@predictor, (old @predictor).advanced())
-  claim result.is_in_contact == (@predictor.is_in_contact and not has_stopped)
-  claim result.limits.silence == (has_stopped or old @blend.recovery > 0)
-  claim @blend.recovery
-    == if has_stopped {
-      min(old @blend.recovery + 1, @settings.timeout / 2)
-    } else {
-      max(old @blend.recovery - 1, 0)
-    }
-
-  // No other limit is named without cause.
-  spec goal = (old @predictor).force().limited(old @settings.force_limit)
-  claim if result.limits.energy { not @account.is_ample(motion, @settings) }
-  claim if result.limits.change { not goal.is_near(old @applied, @settings.max_change) }
-  claim if result.limits.force and not result.limits.energy {
-    not result.wanted.is_within(@settings.force_limit)
-      or not result.force.is_near(zero, @settings.force_limit - 3)
-  }
-
-  // Unless energy, the rate or silence is named, the command is the guess, cut to the force limit.
-  // During a blend it's on its way there, and never stands still. No blend outlasts a heartbeat.
-  spec blend_ticks = min(old @settings.blend_ticks, old @settings.timeout / 4)
-  claim @blend.age == min(old @blend.age + 1, max_ticks)
-  claim if not (result.limits.energy or result.limits.change or result.limits.silence) {
-    if old @blend.age + 1 >= blend_ticks {
-      result.force == goal
-        and result.limits.force == not result.wanted.is_within(@settings.force_limit)
-    } else if not result.limits.force {
-      result.force.is_on_way(old @applied, result.wanted, blend_ticks - old @blend.age)
-    }
-  }
-
-  // While messages are coming, only the blend or the rate limit can keep up a push that's harder
-  // than the guess, or against it.
-  claim if not (has_stopped or result.limits.change) and old @blend.age + 1 >= blend_ticks {
-    result.force.is_part_of(goal)
-  }
-
-  // Only energy or a fade can make the force jump. A fade only weakens it, along a straight line.
-  claim if has_stopped {
-    ticks_left = max(@settings.timeout - old @quiet_ticks(), 1)
-    result.force.is_part_of(old @applied)
-      and (result.limits.energy or result.force.is_on_way(old @applied, zero, ticks_left))
-  } else if not result.limits.energy {
-    result.force.is_near(
-      old @applied,
-      @settings.max_change + if result.limits.force { 3 } else { 0 },
-    )
-  }
-
-  // Whatever the command names goes in the record.
-  claim if result.limits == Limits {} {
-    @record.listed() == (old @record).listed()
-  } else if every entry in (old @record).listed() { entry.first_tick <= old @ticks } {
-    record.is_noted((old @record).listed(), @record.listed(), old @ticks, seen_in(result))
-  }
-
-  // It goes in the next report too, which is this tick's if one is due.
-  spec is_due =
-    old @quiet_ticks() == 0 or old @reporter.unreported_ticks + 1 >= old @settings.timeout / 4
-  claim (@reporter.due is not none) == is_due
-  claim if @reporter.due is some(made) {
-    made.session == @settings.session
-      and made.tick == old @ticks
-      and made.update == @predictor.tick
-      and made.spent == @account.delivered() - @account.stored()
-      and made.limits == (old @reporter.unreported_limits).union(result.limits)
-      and @reporter.unreported_ticks == 0
-      and @reporter.unreported_limits == Limits {}
-  } else {
-    @reporter.unreported_ticks == old @reporter.unreported_ticks + 1
-      and @reporter.unreported_limits == (old @reporter.unreported_limits).union(result.limits)
-  }
+  // These are spelled out in receiver_rules.stet.
+  claim counts_work(old self, self, motion)
+  claim bounds_debt(old self, self, motion, result)
+  claim counts_tick(old self, self)
+  claim tells_guess(old self, self, result)
+  claim names_with_cause(old self, self, motion, result)
+  claim follows_guess(old self, result)
+  claim keeps_within_guess(old self, result)
+  claim is_smooth(old self, result)
+  claim is_recorded(old self, self, result)
+  claim is_reported(old self, self, result)
 
   wanted = @predictor.force()
   is_silent = @is_silent_after(@quiet_ticks())
