@@ -2,12 +2,13 @@
 
 must only panic explicitly
 
+import ./earnings { Earnings }
 import ./meter { Energy, Meter }
 import ./polar { Polar, max_force }
 import ./predictor { Predictor }
 import ./report { Report }
-import ./settings { ForceSize, Settings }
-import ./vector { Vector, cut_work, zero }
+import ./settings { Settings }
+import ./vector { Vector }
 import ./wire { Message, Previous, Update }
 import ./zone { Zone }
 
@@ -46,11 +47,7 @@ pub unique type Sender {
   // What `ticks` was when the latest report came.
   reported_at: Size = 0,
   settings: Settings,
-
-  // These meter the simulation's force as cut to the force limit, and to the highest one.
-  meter: Meter,
-  full_meter: Meter,
-  last_force: Vector = zero,
+  earnings: Earnings,
 
   // What the receiver is guessing, if it has had every update.
   mirror: Predictor,
@@ -69,8 +66,7 @@ pub fn Sender.new(settings: Settings, zone: Zone = Zone {}) -> Sender {
     credited: settings.opening_credit,
     allowance_left: settings.allowance,
     settings,
-    meter: Meter.new(),
-    full_meter: Meter.new(),
+    earnings: Earnings.new(),
     mirror: Predictor.new(),
   }
 }
@@ -80,15 +76,15 @@ pub spec fn has_settings(sender: Sender, settings: Settings) -> Bool { sender.se
 
 pub spec fn mirror_of(sender: Sender) -> Predictor { sender.mirror }
 
-pub spec fn meter_of(sender: Sender) -> Meter { sender.meter }
+pub spec fn meter_of(sender: Sender) -> Meter { sender.earnings.meter }
 
-pub spec fn full_meter_of(sender: Sender) -> Meter { sender.full_meter }
+pub spec fn full_meter_of(sender: Sender) -> Meter { sender.earnings.full_meter }
 
 pub spec fn was_small_change(sender: Sender) -> Bool { sender.was_small_change }
 
 pub spec fn ripple_until_of(sender: Sender) -> Int { sender.ripple_until }
 
-pub spec fn last_force_of(sender: Sender) -> Vector { sender.last_force }
+pub spec fn last_force_of(sender: Sender) -> Vector { sender.earnings.last_force }
 
 // Credits energy that the simulation hasn't given out yet, such as for a kick that's coming. It
 // goes with the next message.
@@ -181,14 +177,20 @@ pub fn Sender.tick(edit self, force: Vector, motion: Vector, is_in_contact: Bool
   }
 
   // The last tick's work is metered twice, and only what neither meter holds is credited.
-  spec work = (old self).work(force, motion, is_in_contact, old @settings.force_limit)
-  spec full_work = (old self).work(force, motion, is_in_contact, max_force)
+  spec has_changed = is_in_contact != old @mirror.is_in_contact
+  spec work = (old @earnings).work(force, motion, has_changed, old @settings.force_limit)
+  spec full_work = (old @earnings).work(force, motion, has_changed, max_force)
   claim if succeeds {
-    @last_force == force
-      and @meter.stored == min(max(old @meter.stored - work, 0), @settings.storage)
-      and @full_meter.stored == min(max(old @full_meter.stored - full_work, 0), @settings.storage)
+    @earnings.last_force == force
+      and @earnings.meter.stored
+        == min(max(old @earnings.meter.stored - work, 0), @settings.storage)
+      and @earnings.full_meter.stored
+        == min(max(old @earnings.full_meter.stored - full_work, 0), @settings.storage)
       and @credited
-        == old @credited + max(min(work - old @meter.stored, full_work - old @full_meter.stored), 0)
+        == old @credited + max(
+          min(work - old @earnings.meter.stored, full_work - old @earnings.full_meter.stored),
+          0,
+        )
   }
 
   claim @credited >= old @credited
@@ -223,7 +225,12 @@ pub fn Sender.tick(edit self, force: Vector, motion: Vector, is_in_contact: Bool
   }
 
   tick = u32.of(@ticks) else fail :out_of_ticks
-  @credit_work(force, motion, is_in_contact)
+
+  // The tick is counted on a copy, so that a failure changes nothing.
+  var counted = @earnings
+  earned = counted.count(force, motion, is_in_contact != @mirror.is_in_contact, @settings)
+  @credited = Energy.of(@credited + earned) else fail :out_of_credit
+  @earnings = counted
 
   to_send = @force_to_send(force, motion, is_in_contact)
   @ticks += 1
@@ -268,39 +275,6 @@ fn Sender.previous(self, tick: u32) -> Previous {
   last = @mirror.tick else return Previous {}
   gap = u16.of(Int(tick) - last) else return Previous {}
   Previous { gap, is_in_contact: @mirror.is_in_contact, force: @last_sent }
-}
-
-// Returns the simulation's work over the last tick, with its force cut to `limit`. Taking the mean
-// of the forces at its two ends is exact for a spring, which would otherwise seem to give back more
-// than it took.
-fn Sender.work(self, force: Vector, motion: Vector, is_in_contact: Bool, limit: ForceSize) -> Int {
-  (before, after) = (cut_work(@last_force, motion, limit), cut_work(force, motion, limit))
-
-  // A contact may have begun or ended anywhere in the tick, so only the lesser work is certain.
-  if is_in_contact != @mirror.is_in_contact { return min(before, after) }
-
-  // A spring that's pressed to the limit may have got there early, and taken more than the mean.
-  if after < 0 and force.reaches(limit) and not @last_force.reaches(limit) {
-    return min(before, after)
-  }
-
-  (before + after).floor_div(2)
-}
-
-// Cutting a force can make a passive scene, such as a corner, give out energy on every lap. So a
-// tick earns no more than it would have under the highest limit.
-fn Sender.credit_work(edit self, force: Vector, motion: Vector, is_in_contact: Bool)
-    fails SessionOver {
-  var cut = @meter, full = @full_meter
-  earned = min(
-    cut.count(@work(force, motion, is_in_contact, @settings.force_limit), @settings.storage),
-    full.count(@work(force, motion, is_in_contact, max_force), @settings.storage),
-  )
-
-  @credited = Energy.of(@credited + earned) else fail :out_of_credit
-  @meter = cut
-  @full_meter = full
-  @last_force = force
 }
 
 // Returns the packed force, if this tick needs an update.
