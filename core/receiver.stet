@@ -261,8 +261,8 @@ fn Receiver.plan_step(edit self, wanted: Vector) -> Plan {
 }
 
 // Counts the last command's work, and applies as much of the plan as the account can then pay for.
-// Returns the limits that shaped that force. As a call, it would slow each tick by about 1%.
-inline fn Receiver.apply(edit self, plan: Plan, motion: Vector) -> Limits {
+// Returns the limits that shaped that force.
+fn Receiver.apply(edit self, plan: Plan, motion: Vector) -> Limits {
   proved require plan.force.is_within(@settings.force_limit)
 
   @account.settle(@applied, motion, @settings)

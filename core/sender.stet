@@ -7,6 +7,7 @@ import ./meter { Energy, Meter }
 import ./polar { Polar, max_force }
 import ./predictor { Predictor }
 import ./report { Report }
+import ./ripple { Ripple }
 import ./settings { Settings }
 import ./vector { Vector }
 import ./wire { Message, Previous, Update }
@@ -48,16 +49,14 @@ pub unique type Sender {
   reported_at: Size = 0,
   settings: Settings,
   earnings: Earnings,
+  ripple: Ripple,
 
   // What the receiver is guessing, if it has had every update.
   mirror: Predictor,
-  last_sent: Polar = polar.zero,
 
-  // Whether the latest update's change was small, which means inside the zone.
-  was_small_change: Bool = false,
-
-  // Before this tick, a small change is taken for a ripple, and not for a slope.
-  ripple_until: Size = 0,
+  // The latest update's force, which the next one has to carry just as it was sent. `mirror.latest`
+  // is this unpacked, and packing that again can give other bits.
+  latest_packed: Polar = polar.zero,
 } where reported_at <= ticks, if mirror.tick is some(last) { last < ticks }
 
 pub fn Sender.new(settings: Settings, zone: Zone = Zone {}) -> Sender {
@@ -67,6 +66,7 @@ pub fn Sender.new(settings: Settings, zone: Zone = Zone {}) -> Sender {
     allowance_left: settings.allowance,
     settings,
     earnings: Earnings.new(),
+    ripple: Ripple.new(),
     mirror: Predictor.new(),
   }
 }
@@ -80,9 +80,9 @@ pub spec fn meter_of(sender: Sender) -> Meter { sender.earnings.meter }
 
 pub spec fn full_meter_of(sender: Sender) -> Meter { sender.earnings.full_meter }
 
-pub spec fn was_small_change(sender: Sender) -> Bool { sender.was_small_change }
+pub spec fn was_small_change(sender: Sender) -> Bool { sender.ripple.was_small_change }
 
-pub spec fn ripple_until_of(sender: Sender) -> Int { sender.ripple_until }
+pub spec fn ripple_until_of(sender: Sender) -> Int { sender.ripple.until }
 
 pub spec fn last_force_of(sender: Sender) -> Vector { sender.earnings.last_force }
 
@@ -207,7 +207,9 @@ pub fn Sender.tick(edit self, force: Vector, motion: Vector, is_in_contact: Bool
   }
 
   claim if succeeds {
-    (result is none) == ((old self).force_to_send(force, motion, is_in_contact) is none)
+    (result is not none)
+      == ((old self).is_update_due(is_in_contact)
+        or (old self).correction(force, motion) is not none)
   }
 
   // Every update needs confirming.
@@ -232,21 +234,26 @@ pub fn Sender.tick(edit self, force: Vector, motion: Vector, is_in_contact: Bool
   @credited = Energy.of(@credited + earned) else fail :out_of_credit
   @earnings = counted
 
-  to_send = @force_to_send(force, motion, is_in_contact)
+  to_send = if @is_update_due(is_in_contact) {
+    polar.pack_any(force)
+  } else {
+    @correction(force, motion)
+  }
+
   @ticks += 1
   var message: Message? = none
   if to_send is some(packed) {
-    is_ripple = @check_for_ripple(force, motion, tick)
+    @note_for_ripple(tick, force, motion)
     update = Update {
       session: @settings.session,
       tick,
       is_in_contact,
       force: packed,
       credit: @credited,
-      previous: if is_ripple { Previous {} } else { @previous(tick) },
+      previous: @previous(tick),
     }
 
-    @last_sent = update.force
+    @latest_packed = packed
     @is_confirmed = false
     @mirror = Predictor.from(update)
     message = wire.encode(update)
@@ -257,42 +264,42 @@ pub fn Sender.tick(edit self, force: Vector, motion: Vector, is_in_contact: Bool
   message
 }
 
-// Says whether the update on `tick` should bring no line.
-//
-// Two updates can't tell a ripple from a slow ramp. So the line through a small change is trusted
-// until it takes the guess out of a zone that the latest force is still inside. Such lines are then
-// left out for a heartbeat's ticks, and not just once, or each repeat would bring one to correct.
-fn Sender.check_for_ripple(edit self, force: Vector, motion: Vector, tick: u32) -> Bool {
-  is_small = not @is_off(@mirror.latest, force, motion)
-  has_misled = is_small and @was_small_change and @is_off(@mirror.force(), force, motion)
-  if has_misled { @ripple_until = tick + @settings.heartbeat() }
-  @was_small_change = is_small
-  is_small and tick < @ripple_until
+// Says whether this tick needs an update, whatever its force is. A rest holds none of these back,
+// since a heartbeat that waited could let the handle go limp.
+fn Sender.is_update_due(self, is_in_contact: Bool) -> Bool {
+  is_first = @ticks == 0
+  has_contact_changed = is_in_contact != @mirror.is_in_contact
+  is_heartbeat = @mirror.age >= @settings.heartbeat()
+  is_repeat = not @is_confirmed and 0 < @settings.repeat_after <= @mirror.age
+  is_first or has_contact_changed or is_heartbeat or is_repeat
 }
 
-// Returns the latest update, for the one on `tick` to carry, unless none is recent enough.
-fn Sender.previous(self, tick: u32) -> Previous {
-  last = @mirror.tick else return Previous {}
-  gap = u16.of(Int(tick) - last) else return Previous {}
-  Previous { gap, is_in_contact: @mirror.is_in_contact, force: @last_sent }
-}
-
-// Returns the packed force, if this tick needs an update.
-fn Sender.force_to_send(self, force: Vector, motion: Vector, is_in_contact: Bool) -> Polar? {
-  is_due = @ticks == 0
-    or is_in_contact != @mirror.is_in_contact
-    or @mirror.age >= @settings.heartbeat()
-    or (not @is_confirmed and 0 < @settings.repeat_after <= @mirror.age)
-  if is_due { return polar.pack_any(force) }
-
-  // A rest holds back only a change of force. A heartbeat that waited could let the handle go limp.
-  if @mirror.age < @settings.spacing { return none }
+// Returns the packed force, if the guess should be corrected now.
+fn Sender.correction(self, force: Vector, motion: Vector) -> Polar? {
+  is_resting = @mirror.age < @settings.spacing
+  if is_resting { return none }
   guess = @mirror.force()
   if not @is_off(guess, force, motion) { return none }
 
   // In a narrow zone, packing alone can leave the guess off, and no update would mend that.
   packed = polar.pack_any(force)
   if packed.unpack() == guess { none } else { packed }
+}
+
+// Tells `ripple` how the update on `tick` stands to the zone.
+fn Sender.note_for_ripple(edit self, tick: u32, force: Vector, motion: Vector) {
+  is_small = not @is_off(@mirror.latest, force, motion)
+  has_misled = is_small and @ripple.was_small_change and @is_off(@mirror.force(), force, motion)
+  @ripple.note_update(tick, is_small, has_misled, @settings)
+}
+
+// Returns the latest update, for the one on `tick` to draw a line from. There's none to go by in a
+// ripple, or if it's too old.
+fn Sender.previous(self, tick: u32) -> Previous {
+  if @ripple.includes(tick) { return Previous {} }
+  last = @mirror.tick else return Previous {}
+  gap = u16.of(Int(tick) - last) else return Previous {}
+  Previous { gap, is_in_contact: @mirror.is_in_contact, force: @latest_packed }
 }
 
 // Says whether `guess` is outside the zone of the simulation's force.

@@ -146,8 +146,9 @@ internal fn Vector.nearest_unit(self) -> Vector {
   }
 }
 
-// Shortens the vector to `limit` if it's longer, and keeps its direction.
-internal fn Vector.limited(self, limit: Component) -> Vector {
+// Shortens the vector to `limit` if it's longer, and keeps its direction. It's inline because a
+// tick calls it many times, and most calls have nothing to cut.
+internal inline fn Vector.limited(self, limit: Component) -> Vector {
   require limit >= 0
   claim result.x * result.x + result.y * result.y + result.z * result.z <= limit * limit
   claim result.fits(limit) and result.is_part_of(self)
