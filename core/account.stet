@@ -12,19 +12,19 @@ import ./press { Press }
 import ./settings { ForceSize, Settings }
 import ./vector { Vector, zero }
 
-pub type Account { pub readonly credited: Energy = 0, given: Int = 0, meter: Meter }
-  where 0 <= given <= 2 * max_work
+pub type Account { pub readonly credited: Energy = 0, total_delivered: Int = 0, meter: Meter }
+  where 0 <= total_delivered <= 2 * max_work
 
 internal fn Account.new() -> Account { Account { meter: Meter.new() } }
 
 // The energy that the handle has given to the player, apart from returning the player's own.
-pub fn Account.delivered(self) -> Int { @given }
+pub fn Account.delivered(self) -> Int { @total_delivered }
 
 // The player's own energy that the handle can still return.
 pub fn Account.stored(self) -> Energy { @meter.stored }
 
 // This is negative only after the handle has gone faster than `max_speed`.
-pub fn Account.balance(self) -> Int { @credited + @meter.stored - @given }
+pub fn Account.balance(self) -> Int { @credited + @meter.stored - @total_delivered }
 
 // Takes the sender's total, and not an amount to add.
 internal fn Account.raise_credit(edit self, total: Energy) { @credited = max(@credited, total) }
@@ -32,16 +32,14 @@ internal fn Account.raise_credit(edit self, total: Energy) { @credited = max(@cr
 // Counts the work that `force` did over `motion`.
 internal fn Account.settle(edit self, force: Vector, motion: Vector, settings: Settings) {
   require force.fits(max_force), force == zero or @balance() > 0
-  claim if (old self).covers(force, settings.max_speed) and motion.fits(settings.max_speed) {
-    @delivered() <= max(old @delivered(), @credited)
-  }
 
+  // Only motion beyond `max_speed` can overdraw the account.
   claim if (old self).covers(force, settings.max_speed) {
     @delivered() <= max(old @delivered(), @credited + force.work_beyond(motion, settings.max_speed))
   }
 
   proof vector.work_is_bounded(force, motion, settings.max_speed)
-  @given += @meter.count(force.dot(motion), settings.storage)
+  @total_delivered += @meter.count(force.dot(motion), settings.storage)
 }
 
 // Says whether the balance covers `force` over any motion that's within `speed` on each axis.

@@ -26,9 +26,6 @@ pub fn Meter.new() -> Meter { Meter {} }
 pub fn Meter.count(edit self, work: Int, storage: Energy) -> Int {
   require -max_work <= work <= max_work
 
-  // No energy goes uncounted.
-  claim result - @stored >= work - old @stored
-
   // Only what was stored comes back free, and no more than `storage` is kept.
   claim result == max(work - old @stored, 0)
   claim @stored == min(max(old @stored - work, 0), storage)
