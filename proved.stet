@@ -9,7 +9,7 @@ import ./core/receiver {
   Command, Receiver, blend_age_of, is_recovering, late_run_of, overrides_of, predictor_of, seen_in,
   unreported_of,
 }
-import ./core/record { Limits, Override, Seen, is_noted, reports }
+import ./core/record { Limits, Override, Seen, includes, is_noted }
 import ./core/report
 import ./core/sender {
   Sender, full_meter_of, has_settings, last_force_of, meter_of, mirror_of, ripple_until_of,
@@ -720,7 +720,7 @@ pub fn first_limits(settings: Settings, force: Vector) -> Limits? {
 // from `start` on.
 spec fn is_complete(entries: [Override], start: Int, log: [Seen]) -> Bool {
   every at, seen in log {
-    seen.limits == Limits {} or any entry in entries { reports(entry, start + at, seen) }
+    seen.limits == Limits {} or any entry in entries { includes(entry, start + at, seen) }
   }
 }
 

@@ -60,7 +60,8 @@ pub spec fn Record.listed(self) -> [Override] { @entries[..@size] }
 // One tick, as the caller saw it.
 pub spec data Seen { limits: Limits, error: Int }
 
-pub spec fn reports(entry: Override, tick: Int, seen: Seen) -> Bool {
+// Says whether an entry takes in this tick, with its limits and at least its error.
+pub spec fn includes(entry: Override, tick: Int, seen: Seen) -> Bool {
   entry.first_tick <= tick <= entry.last_tick
     and entry.worst_error >= seen.error
     and (entry.limits.force or not seen.limits.force)
@@ -73,7 +74,7 @@ pub spec fn reports(entry: Override, tick: Int, seen: Seen) -> Bool {
 // Says whether `after` is `before` with this tick in a new entry, or added to the last one.
 pub spec fn is_noted(before: [Override], after: [Override], tick: Int, seen: Seen) -> Bool {
   last = after.last() else return false
-  if not reports(last, tick, seen) or last.last_tick != tick { return false }
+  if not includes(last, tick, seen) or last.last_tick != tick { return false }
   if after.size == before.size + 1 {
     return after == before + [last]
       and last.first_tick == tick
