@@ -1,6 +1,15 @@
 // Laws about several calls, each stated on a function that makes them. This file is only here for
 // its proofs, and the package's users can't import it.
 
+// The handle gives no more energy than is credited, and isn't short of it at the start.
+part laws/energy
+
+// Credit has only its stated sources, and the force limit never raises it.
+part laws/credit
+
+// A plain wall earns none.
+part laws/wall
+
 import ./core/lemmas
 import ./core/meter { Energy }
 import ./core/polar { capped }
@@ -72,279 +81,6 @@ spec fn Tally.is_consistent(self, storage: Int) -> Bool {
     and @gain <= @delivered + storage - @stored
     and (storage > 0 or @outward == @delivered)
 }
-
-// The work that the commands do on the player is never more than the sender has credited. It's
-// added up here from the commands and the motions, and not read from the receiver's account.
-//
-// A handle that exceeds `max_speed` can overdraw, but only by what its extra distance was worth on
-// one tick. Debts never add up, because there's no force until credit covers them.
-pub fn energy_is_credited(settings: Settings, zone: Zone, events: [Event]) -> ProofOnly<Bool> {
-  claim result
-
-  var sender = Sender.new(settings, zone), receiver = Receiver.new(settings)
-  var sent = List<Message>(), force = zero
-  spec var tally = Tally {}
-  spec var overdraft = 0
-  for event in events {
-    invariant receiver.settings == settings and receiver.applied == force
-    invariant every message in sent { wire.credit_in(message) <= sender.credited }
-    invariant receiver.account.credited <= sender.credited
-    invariant overdraft >= 0 and tally.delivered <= receiver.account.credited + overdraft
-    invariant if tally.delivered > receiver.account.credited { tally.stored == 0 }
-    invariant tally.delivered == receiver.account.delivered()
-    invariant tally.stored == receiver.account.stored() and tally.is_consistent(settings.storage)
-
-    match event {
-      :simulate(wanted, motion, is_in_contact) => {
-        message = sender.tick(wanted, motion, is_in_contact) catch _ { continue }
-        if message is some(bytes) { sent.push(bytes) }
-      }
-      :grant(energy) => sender.grant(energy) catch _ {}
-      :hear(bytes) => _ = sender.receive(bytes)
-      :deliver(at) => if at < sent.size { _ = receiver.receive(sent[at]) }
-      :move_handle(motion) => {
-        spec overdraft = if force == zero {
-          overdraft
-        } else if motion.fits(settings.max_speed) {
-          0
-        } else {
-          force.work_beyond(motion, settings.max_speed)
-        }
-
-        spec tally = tally.after(work_of(force, motion), settings.storage)
-        force = receiver.tick(motion).force
-      }
-    }
-  }
-
-  proof_only(
-    tally.is_paid_by(sender.credited + overdraft, settings.storage)
-      and (tally.delivered <= sender.credited or force == zero)
-      and receiver.account.delivered() == tally.delivered
-      and receiver.account.stored() == tally.stored
-  )
-}
-
-// The simulation's work over a tick in which its force went from `force` to `next`.
-spec fn metered_work(
-  force: Vector,
-  next: Vector,
-  motion: Vector,
-  is_same_contact: Bool,
-  limit: ForceSize,
-) -> Int {
-  (before, after) = (cut_work(force, motion, limit), cut_work(next, motion, limit))
-  is_pressed_to_limit = after < 0 and force.size() < limit <= next.size()
-  if is_same_contact and not is_pressed_to_limit {
-    (before + after).floor_div(2)
-  } else {
-    min(before, after)
-  }
-}
-
-// The credit is the opening amount, the grants, the top-ups and what the simulation delivered, and
-// no more. Each tick delivers the lesser of its amounts under the force limit and the highest one.
-// So a simulation that by either measure only ever returns what it holds of the player's energy
-// earns nothing. All that reports add counts as a top-up, and never totals more than the allowance.
-pub fn credit_is_earned(settings: Settings, zone: Zone, events: [Event]) -> ProofOnly<Bool> {
-  claim result
-
-  var sender = Sender.new(settings, zone)
-  spec var force = zero
-  spec var was_in_contact = false
-  spec var granted = 0
-  spec var topped_up = 0
-  spec var delivered = 0
-  spec var cut = Tally {}
-  spec var full = Tally {}
-  spec var is_cut_passive = true
-  spec var is_full_passive = true
-  for event in events {
-    // The rule holds after every event, because the sender's meters keep step with the tallies.
-    invariant has_settings(sender, settings)
-    invariant sender.credited == settings.opening_credit + granted + topped_up + delivered
-
-    // Whatever a report adds comes out of the allowance, which can't go below 0.
-    invariant topped_up >= 0 and sender.allowance_left == settings.allowance - topped_up
-
-    invariant meter_of(sender).stored == cut.stored and full_meter_of(sender).stored == full.stored
-    invariant 0 <= delivered <= min(cut.outward, full.outward)
-    invariant last_force_of(sender) == force and mirror_of(sender).is_in_contact == was_in_contact
-    invariant if is_cut_passive { delivered == 0 and cut.stored == -cut.net }
-    invariant if is_full_passive { delivered == 0 and full.stored == -full.net }
-
-    match event {
-      :simulate(next, motion, is_in_contact) => {
-        _ = sender.tick(next, motion, is_in_contact) catch _ { continue }
-        spec is_same = is_in_contact == was_in_contact
-        spec cut_part = metered_work(force, next, motion, is_same, settings.force_limit)
-        spec full_part = metered_work(force, next, motion, is_same, 1_000_000)
-        spec delivered += max(min(cut_part - cut.stored, full_part - full.stored), 0)
-        spec cut = cut.after(cut_part, settings.storage)
-        spec full = full.after(full_part, settings.storage)
-        spec is_cut_passive = is_cut_passive and 0 <= -cut.net <= settings.storage
-        spec is_full_passive = is_full_passive and 0 <= -full.net <= settings.storage
-        spec force = next
-        spec was_in_contact = is_in_contact
-      }
-      :grant(energy) => {
-        sender.grant(energy) catch _ { continue }
-        spec granted += energy
-      }
-      :hear(bytes) => {
-        spec before = sender.credited
-        _ = sender.receive(bytes)
-        spec topped_up += sender.credited - before
-      }
-      :deliver(_) | :move_handle(_) => {}
-    }
-  }
-
-  spec earned = sender.credited - settings.opening_credit - granted - topped_up
-  proof_only(
-    earned == delivered
-      and earned <= min(cut.outward, full.outward)
-      and (not (is_cut_passive or is_full_passive) or earned == 0)
-      and 0 <= topped_up <= settings.allowance
-      and sender.allowance_left == settings.allowance - topped_up
-  )
-}
-
-// Whatever the scene, no tick earns more than it would have under the highest force limit.
-pub fn limit_never_raises_credit(settings: Settings, ticks: [(Vector, Vector, Bool)]) -> Bool {
-  claim if succeeds { result }
-
-  highest = Settings { ..settings, force_limit: 1_000_000 }
-  var limited = Sender.new(settings), free = Sender.new(highest)
-  for (force, motion, is_in_contact) in ticks {
-    // Both of the free sender's meters read what the limited one's second does.
-    invariant has_settings(limited, settings) and has_settings(free, highest)
-    invariant meter_of(free).stored == full_meter_of(limited).stored
-    invariant full_meter_of(free).stored == full_meter_of(limited).stored
-    invariant last_force_of(free) == last_force_of(limited)
-    invariant mirror_of(free).is_in_contact == mirror_of(limited).is_in_contact
-
-    behind = free.credited - limited.credited
-    _ = limited.tick(force, motion, is_in_contact)
-    _ = free.tick(force, motion, is_in_contact)
-    if free.credited - limited.credited < behind { return false }
-  }
-
-  true
-}
-
-// Says whether pressing a springy wall to `depth` takes at most `energy`, against a force that's
-// cut to `limit`. That's the area under a line that rises to the limit, and is level from there.
-spec fn is_pressed_within(energy: Int, stiffness: Int, depth: Int, limit: Int) -> Bool {
-  if stiffness * depth <= limit {
-    stiffness * depth * depth <= 2 * energy
-  } else {
-    limit * (2 * stiffness * depth - limit) <= 2 * stiffness * energy
-  }
-}
-
-// A springy wall earns no credit, wherever in a tick the hand meets it, leaves it or passes the
-// force limit. The wall fills all that's below 0. Its energy comes from its stiffness and depth,
-// and not from any meter.
-pub fn wall_earns_nothing(
-  settings: Settings,
-  stiffness: ForceSize,
-  positions: [Position],
-) -> ProofOnly<Bool> {
-  proved require every position in positions {
-    position >= 0
-      or (stiffness * -position <= vector.max_component
-        and is_pressed_within(settings.storage, stiffness, -position, settings.force_limit))
-  }
-
-  claim if succeeds { result }
-
-  var sender = Sender.new(settings), last: Position = 0
-  for position in positions {
-    invariant has_settings(sender, settings) and sender.credited == settings.opening_credit
-    invariant last_force_of(sender) == Vector { x: stiffness * max(-last, 0) }
-    invariant mirror_of(sender).is_in_contact == (last < 0)
-
-    // The meter never holds less than the wall does.
-    invariant last >= 0
-      or is_pressed_within(meter_of(sender).stored, stiffness, -last, settings.force_limit)
-
-    force = Vector { x: stiffness * max(-position, 0) }
-    motion = Vector { x: position - last }
-    proof cut_is_exact(last_force_of(sender), motion, settings.force_limit)
-    proof cut_is_exact(force, motion, settings.force_limit)
-    proof meter_keeps_up(stiffness, settings.force_limit, meter_of(sender).stored, -last, -position)
-    _ = sender.tick(force, motion, position < 0)
-    last = position
-  }
-
-  proof_only(sender.credited == settings.opening_credit)
-}
-
-proof fn cut_is_exact(force: Vector, motion: Vector, limit: ForceSize) {
-  require force.x >= 0, force.y == 0, force.z == 0
-  claim force.size() == force.x
-  claim cut_work(force, motion, limit) == min(force.x, limit) * motion.x
-}
-
-// What's metered on the way from one depth to another leaves enough for the second.
-proof fn meter_keeps_up(stiffness: Int, limit: Int, stored: Int, from: Int, to: Int) {
-  require stiffness >= 0, limit >= 0, stored >= 0
-  require from <= 0 or is_pressed_within(stored, stiffness, from, limit)
-
-  spec first = stiffness * max(from, 0)
-  spec second = stiffness * max(to, 0)
-  spec before = min(first, limit) * (from - to)
-  spec after = min(second, limit) * (from - to)
-  spec work = if (from > 0) != (to > 0) or (after < 0 and first < limit <= second) {
-    min(before, after)
-  } else {
-    (before + after).floor_div(2)
-  }
-
-  claim work <= stored
-  claim to <= 0 or is_pressed_within(stored - work, stiffness, to, limit)
-
-  // It's easier in terms of forces, so each depth and energy is multiplied by the stiffness.
-  if stiffness > 0 and to > 0 {
-    end = min(second, limit)
-    area_is_energy(stored, stiffness, max(from, 0), limit)
-    area_is_energy(stored - work, stiffness, to, limit)
-    if from <= 0 {
-      lemmas.product_grows(from - to, -to, end)
-      lemmas.product_grows(work, end * -to, stiffness)
-    } else if first < limit <= second {
-      lemmas.product_grows(work, after, stiffness)
-      lemmas.square_grows(0, limit - first)
-    } else {
-      lemmas.product_grows(2 * work, before + after, stiffness)
-      mean_is_within_area(first, second, limit)
-    }
-
-    prove 2 * stiffness * work <= area(first, limit) - area(second, limit)
-  }
-}
-
-// A wall's energy when it pushes with `force`, times twice its stiffness.
-spec fn area(force: Int, limit: Int) -> Int {
-  if force <= limit { force * force } else { limit * (2 * force - limit) }
-}
-
-// The mean of two cut forces never favors the player, unless the force rose to the limit.
-proof fn mean_is_within_area(first: Int, second: Int, limit: Int) {
-  require not (first < limit <= second)
-  claim (min(first, limit) + min(second, limit)) * (first - second)
-    <= area(first, limit) - area(second, limit)
-}
-
-proof fn area_is_energy(energy: Int, stiffness: Int, depth: Int, limit: Int) {
-  require stiffness > 0, depth >= 0, limit >= 0
-  claim is_pressed_within(energy, stiffness, depth, limit)
-    == (area(stiffness * depth, limit) <= 2 * stiffness * energy)
-  claim area(stiffness * depth, limit) >= 0
-}
-
-pub type Position = Int where -500_000_000 <= it <= 500_000_000
 
 // Whatever state a receiver is in, its force is zero by the timeout and stays so, until it accepts
 // a message. Before each tick it may be given bytes that it doesn't accept.
@@ -702,18 +438,6 @@ pub fn loss_leaves_no_trace(
   }
 
   true
-}
-
-// With the opening credit that the README asks for, the first command isn't short of energy.
-pub fn first_limits(settings: Settings, force: Vector) -> Limits? {
-  claim if succeeds
-      and settings.opening_credit >= 4 * settings.force_limit * settings.max_speed + 2048 {
-    result is some(limits) and not limits.energy
-  }
-
-  var sender = Sender.new(settings), receiver = Receiver.new(settings)
-  _ = receiver.receive(try sender.tick(force, zero, true))
-  receiver.tick(zero).limits
 }
 
 // Every tick that named a limit is in an entry, with its limits and its error. `log` has the ticks
