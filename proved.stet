@@ -10,6 +10,12 @@ part laws/credit
 // A plain wall earns none.
 part laws/wall
 
+// The force goes in a silence, stays gone for late messages, and goes when the player lets go.
+part laws/force
+
+// The record has every tick that named a limit.
+part laws/record
+
 import ./core/lemmas
 import ./core/meter { Energy }
 import ./core/polar { capped }
@@ -37,6 +43,9 @@ pub type Event =
   | deliver(Size)
   | move_handle(Vector)
   | hear(List<u8>)
+
+// What the handle's end alone can be given, in any order.
+pub type Call = receive(List<u8>) | tick(Vector)
 
 spec fn work_of(force: Vector, motion: Vector) -> Int {
   force.x * motion.x + force.y * motion.y + force.z * motion.z
@@ -80,99 +89,6 @@ spec fn Tally.is_consistent(self, storage: Int) -> Bool {
     and @net <= @delivered - @stored
     and @gain <= @delivered + storage - @stored
     and (storage > 0 or @outward == @delivered)
-}
-
-// Whatever state a receiver is in, its force is zero by the timeout and stays so, until it accepts
-// a message. Before each tick it may be given bytes that it doesn't accept.
-pub fn force_after_silence(edit receiver: Receiver, ticks: [(List<u8>, Vector)]) -> Vector? {
-  claim if ticks.size >= old receiver.settings.timeout and result is some(last) { last == zero }
-
-  var force = zero
-  for at, (bytes, motion) in ticks {
-    invariant receiver.quiet_ticks() >= at
-    invariant at < receiver.settings.timeout or force == zero
-
-    if receiver.receive(bytes) == :accepted { return none }
-    force = receiver.tick(motion).force
-  }
-
-  force
-}
-
-// Says whether a message that comes `ticks` after another has lost `timeout` or more on the way.
-spec fn is_held_up(message: [u8], other: [u8], ticks: Int, timeout: Int) -> Bool {
-  wire.decode(message) is some(update)
-    and wire.decode(other) is some(earlier)
-    and ticks - (Int(update.tick) - earlier.tick) >= timeout
-}
-
-// Whatever state a receiver was in before its last good message, a late one doesn't make it push
-// once it has gone limp, and nor do any number that arrive together.
-pub fn force_after_late_messages(
-  edit receiver: Receiver,
-  last_good: Message,
-  silence: [Vector],
-  late: [Message],
-  motion: Vector,
-) -> Vector? {
-  spec timeout = old receiver.settings.timeout
-  spec are_late = every message in late { is_held_up(message, last_good, silence.size, timeout) }
-  claim if silence.size >= timeout and are_late and result is some(force) { force == zero }
-
-  if receiver.receive(last_good) != :accepted { return none }
-  spec last_tick = predictor_of(receiver).tick
-  for at, moved in silence {
-    // The good message ended any run, and ticks alone don't begin one.
-    invariant receiver.quiet_ticks() == at and predictor_of(receiver).tick == last_tick
-    invariant late_run_of(receiver) is none
-
-    _ = receiver.tick(moved)
-  }
-
-  for message in late {
-    // No time passes, so a run can begin but can't grow long.
-    invariant if are_late {
-      receiver.quiet_ticks() == silence.size
-        and predictor_of(receiver).tick == last_tick
-        and if late_run_of(receiver) is some(run) { run.began_at == silence.size }
-    }
-
-    _ = receiver.receive(message)
-  }
-
-  receiver.tick(motion).force
-}
-
-spec fn brings_no_force(message: [u8]) -> Bool {
-  if wire.decode(message) is some(update) { update.force.unpack() == zero } else { true }
-}
-
-// Whatever state a receiver is in, once it's told that the force is zero, it lets go within one
-// blend however often that's repeated, unless the rate limit holds it back and says so.
-pub fn command_after_letting_go(
-  edit receiver: Receiver,
-  first: Message,
-  ticks: [(List<u8>, Vector)],
-) -> Command? {
-  proved require brings_no_force(first), every (bytes, _) in ticks { brings_no_force(bytes) }
-  proved require ticks.size == min(receiver.settings.blend_ticks, receiver.settings.timeout / 4)
-  claim if result is some(last) { last.force == zero or last.limits.change }
-
-  if receiver.receive(first) != :accepted { return none }
-  var command: Command? = none
-  for at, (bytes, motion) in ticks {
-    // The guess stays at zero, so nothing starts the blend again.
-    invariant predictor_of(receiver).latest == zero and predictor_of(receiver).is_level()
-    invariant receiver.quiet_ticks() <= at <= blend_age_of(receiver)
-    invariant if at == ticks.size and command is some(last) {
-      last.force == zero or last.limits.change
-    }
-
-    _ = receiver.receive(bytes)
-    command = receiver.tick(motion)
-  }
-
-  command
 }
 
 // Whatever state a sender is in, and whatever the forces are, a change of contact sends an update.
@@ -440,62 +356,6 @@ pub fn loss_leaves_no_trace(
   true
 }
 
-// Every tick that named a limit is in an entry, with its limits and its error. `log` has the ticks
-// from `start` on.
-spec fn is_complete(entries: [Override], start: Int, log: [Seen]) -> Bool {
-  every at, seen in log {
-    seen.limits == Limits {} or any entry in entries { includes(entry, start + at, seen) }
-  }
-}
-
-// The entries are in order, and each names just the limits of its ticks, unless it's the last of a
-// full record.
-spec fn is_truthful(entries: [Override], start: Int, log: [Seen]) -> Bool {
-  every at, entry in entries {
-    start <= entry.first_tick <= entry.last_tick < start + log.size
-      and (at == 0 or entries[at - 1].last_tick < entry.first_tick)
-      and entry.limits != Limits {}
-      and if entry.is_merged {
-        at == 127
-      } else {
-        every i in entry.first_tick - start..entry.last_tick - start + 1 {
-          log[i].limits == entry.limits
-        }
-      }
-  }
-}
-
-// Whatever state a receiver is in, `take_overrides` tells of just the limits that the commands have
-// named since it was last called.
-pub fn limits_are_recorded(edit receiver: Receiver, calls: [Call]) -> ProofOnly<Bool> {
-  require receiver.ticks + calls.size <= max_ticks
-  claim result
-
-  _ = receiver.take_overrides()
-  spec start = receiver.ticks
-  spec var log: [Seen] = []
-  for at, call in calls {
-    invariant receiver.ticks == start + log.size and log.size <= at
-    invariant is_complete(overrides_of(receiver), start, log)
-    invariant is_truthful(overrides_of(receiver), start, log)
-
-    match call {
-      :receive(bytes) => _ = receiver.receive(bytes)
-      :tick(motion) => {
-        spec before = overrides_of(receiver)
-        command = receiver.tick(motion)
-        proof noting_keeps_record(before, overrides_of(receiver), start, log, seen_in(command))
-        spec log = log + [seen_in(command)]
-      }
-    }
-  }
-
-  entries = receiver.take_overrides()
-  proof_only(is_complete(entries, start, log) and is_truthful(entries, start, log))
-}
-
-pub type Call = receive(List<u8>) | tick(Vector)
-
 // Whatever a receiver is given, it makes a report just when one is due, and the bytes tell the
 // truth. What's spent is added up here from the commands and the motions.
 pub fn reports_are_true(settings: Settings, calls: [Call]) -> ProofOnly<Bool> {
@@ -563,22 +423,4 @@ spec fn either(a: Limits, b: Limits) -> Limits {
     speed: a.speed or b.speed,
     silence: a.silence or b.silence,
   }
-}
-
-proof fn noting_keeps_record(
-  before: [Override],
-  after: [Override],
-  start: Int,
-  log: [Seen],
-  seen: Seen,
-) {
-  require is_complete(before, start, log), is_truthful(before, start, log)
-  require if seen.limits == Limits {} {
-    after == before
-  } else {
-    is_noted(before, after, start + log.size, seen)
-  }
-
-  claim is_complete(after, start, log + [seen])
-  claim is_truthful(after, start, log + [seen])
 }
