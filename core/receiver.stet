@@ -188,16 +188,14 @@ pub fn Receiver.tick(edit self, motion: Vector) -> Command {
   wanted = @predictor.force()
   is_silent = @is_silent_after(@quiet_ticks())
   plan = if is_silent { @plan_fade() } else { @plan_step(wanted) }
-  limits = Limits {
-    ..@apply(plan, motion),
-    speed: not motion.fits(@settings.max_speed),
-    silence: is_silent or @blend.recovery > 0,
-  }
+  var limits = @apply(plan, motion)
+  limits.speed = not motion.fits(@settings.max_speed)
+  limits.silence = is_silent or @blend.recovery > 0
 
   if not limits.is_clear() { @record.note(@ticks, limits, wanted.minus(@applied).size()) }
   @note_for_report(limits)
-  @advance(is_silent)
   is_in_contact = @predictor.is_in_contact and not is_silent
+  @advance(is_silent)
   Command { force: @applied, wanted, is_in_contact, limits }
 }
 

@@ -177,20 +177,16 @@ pub fn Sender.tick(edit self, force: Vector, motion: Vector, is_in_contact: Bool
   }
 
   // The last tick's work is metered twice, and only what neither meter holds is credited.
-  spec has_changed = is_in_contact != old @mirror.is_in_contact
-  spec work = (old @earnings).work(force, motion, has_changed, old @settings.force_limit)
-  spec full_work = (old @earnings).work(force, motion, has_changed, max_force)
+  spec before = old @earnings
+  spec has_contact_changed = is_in_contact != old @mirror.is_in_contact
+  spec work = before.work(force, motion, has_contact_changed, old @settings.force_limit)
+  spec full_work = before.work(force, motion, has_contact_changed, max_force)
   claim if succeeds {
+    (left, full_left) = (before.meter.stored - work, before.full_meter.stored - full_work)
     @earnings.last_force == force
-      and @earnings.meter.stored
-        == min(max(old @earnings.meter.stored - work, 0), @settings.storage)
-      and @earnings.full_meter.stored
-        == min(max(old @earnings.full_meter.stored - full_work, 0), @settings.storage)
-      and @credited
-        == old @credited + max(
-          min(work - old @earnings.meter.stored, full_work - old @earnings.full_meter.stored),
-          0,
-        )
+      and @earnings.meter.stored == min(max(left, 0), @settings.storage)
+      and @earnings.full_meter.stored == min(max(full_left, 0), @settings.storage)
+      and @credited == old @credited + max(min(-left, -full_left), 0)
   }
 
   claim @credited >= old @credited
