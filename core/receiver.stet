@@ -179,7 +179,8 @@ pub fn Receiver.tick(edit self, motion: Vector) -> Command {
   claim counts_tick(old self, self)
   claim tells_guess(old self, self, result)
   claim names_with_cause(old self, self, motion, result)
-  claim follows_guess(old self, result)
+  claim reaches_guess(old self, result)
+  claim nears_guess(old self, result)
   claim keeps_within_guess(old self, result)
   claim is_smooth(old self, result)
   claim is_recorded(old self, self, result)
@@ -241,6 +242,14 @@ fn Receiver.plan_fade(self) -> Plan {
 
 // Plans the blend's next step toward `wanted`, under the force limit and the rate limit.
 fn Receiver.plan_step(edit self, wanted: Vector) -> Plan {
+  // The step that ends a blend goes all the way, unless the rate limit or a return slows it.
+  claim if @blend.age + 1 >= @settings.blend()
+      and @blend.recovery == 0
+      and not result.limits.change {
+    result.force == wanted.limited(@settings.force_limit)
+      and result.limits.force == not wanted.is_within(@settings.force_limit)
+  }
+
   target = wanted.limited(@settings.force_limit)
   whole_step = @blend.step(@applied, target, @settings)
   step = whole_step.limited(@settings.max_change)

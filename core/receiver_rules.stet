@@ -69,16 +69,23 @@ spec fn names_with_cause(
     }
 }
 
-// Unless energy, the rate or silence is named, the command is the guess, cut to the force limit.
-// During a blend it's on its way there, and never stands still.
-spec fn follows_guess(before: Receiver, command: Command) -> Bool {
-  limits = command.limits
-  if limits.energy or limits.change or limits.silence { return true }
-  if blend_left(before) <= 1 {
+// Says whether only the force limit and the blend can be holding a command back.
+spec fn is_free(command: Command) -> Bool {
+  not (command.limits.energy or command.limits.change or command.limits.silence)
+}
+
+// Once the blend has ended, a free command is the guess, cut to the force limit.
+spec fn reaches_guess(before: Receiver, command: Command) -> Bool {
+  if is_free(command) and blend_left(before) <= 1 {
     command.force == goal_of(before)
-      and limits.force == not command.wanted.is_within(before.settings.force_limit)
-  } else {
-    limits.force or command.force.is_on_way(before.applied, command.wanted, blend_left(before))
+      and command.limits.force == not command.wanted.is_within(before.settings.force_limit)
+  }
+}
+
+// During a blend, a free command is on its way to the guess, and never stands still.
+spec fn nears_guess(before: Receiver, command: Command) -> Bool {
+  if is_free(command) and blend_left(before) > 1 and not command.limits.force {
+    command.force.is_on_way(before.applied, command.wanted, blend_left(before))
   }
 }
 
