@@ -1,11 +1,22 @@
 # deadband
-A Stet package that links a force-feedback handle to a remote simulation over a narrow connection.
-The sender skips forces that the player shouldn't notice, and packs the rest into 20-byte messages.
-The receiver predicts between them, and gives a smooth integer force on every tick, within a force
-limit and an energy account. It reports back in 22 bytes, so that the sender can repeat a lost update
-or top up its energy. You carry the bytes and keep the time: the package does no I/O.
+This Stet package links a force-feedback handle to a remote simulation over a narrow connection. It was
+made for rehabilitation games. The simulation works out a force a thousand times a second, and the
+package sends only the changes that the player should notice, which is often about one force in twenty.
+At the handle, it fills in the gaps with a smooth force that can't push too hard or give the player
+energy that nobody meant to give.
 
-Add it to a program with `stet add PATH/TO/THIS/FOLDER lab/deadband`.
+You carry the bytes and keep the time, since the package does no I/O. It has been run against a
+simulated hand, and not on a real device.
+
+## Your first session
+Make a program, and add the package to it:
+
+    stet new game tool empty
+    cd game
+    stet add PATH/TO/THIS/FOLDER lab/deadband
+
+Put this in src/main.stet. It runs both ends in one loop, where a real program would have its link
+between them. Forces are in millinewtons, distances are in micrometers, and a *tick* is a millisecond.
 
 ```stet
 import lab/deadband { Receiver, Sender, Settings, Vector }
@@ -13,7 +24,7 @@ import lab/deadband { Receiver, Sender, Settings, Vector }
 fn main() {
   // Both ends need the same settings. These are 8 N and 1 m/s.
   settings = Settings { force_limit: 8000, max_speed: 1000 }
-  var sender = Sender.new(settings), receiver = Receiver.new(settings)
+  var sender = Sender.new(settings), receiver = Receiver.new(settings), sent = 0
 
   for tick in 0..1000 {
     // The player presses into a wall. This is how far the handle moved in the last tick.
@@ -22,29 +33,99 @@ fn main() {
     // At the simulation:
     if sender.tick(Vector { x: 10 * tick }, motion, is_in_contact: true) is some(message) {
       // Send it, and at the handle pass on whatever has arrived.
+      sent += 1
       _ = receiver.receive(message)
     }
 
     // At the handle, on every tick, whether or not a message came:
     command = receiver.tick(motion)
-    if tick % 300 == 0 { Console.print("apply {command.force.x} mN") }
+    if tick % 300 == 0 { Console.print("tick {tick}: apply {command.force.x} mN") }
 
     // Carry any report back to the simulation.
     if receiver.report() is some(report) { _ = sender.receive(report) }
   }
 
+  Console.print("sent {sent} messages in 1000 ticks")
   for entry in receiver.take_overrides() {
-    Console.print("ticks {entry.first_tick} to {entry.last_tick}: {entry.limits}")
+    if entry.limits.force {
+      Console.print("ticks {entry.first_tick} to {entry.last_tick}: cut to the force limit")
+    }
   }
 }
 ```
 
-The demo puts a simulated hand in the loop, on a link that's slow, lossy and briefly down:
+`stet run` then prints this:
+
+```text
+tick 0: apply 0 mN
+tick 300: apply 3013 mN
+tick 600: apply 6005 mN
+tick 900: apply 8000 mN
+sent 43 messages in 1000 ticks
+ticks 798 to 800: cut to the force limit
+ticks 802 to 999: cut to the force limit
+```
+
+The handle follows the wall's force closely, until that passes the limit of 8 N.
+
+The demo puts a simulated hand in the loop, on a link that's slow, lossy and briefly down. It sends
+about 50 messages a second in place of 1,000, and then compares several settings. Run it, or the
+benchmark, from this folder:
 
     stet build demo/main.stet -o tmp/demo && tmp/demo
+    stet build bench/main.stet -o tmp/bench && tmp/bench
 
-It sends about 50 updates a second in place of 1,000, and then compares runs with and without repeats,
-an allowance and spacing. In bench/main.stet, both ends together take about 150 ns a tick.
+In the benchmark, both ends together have been measured at 78 to 230 ns a tick. The low end is for the
+usual settings, and the high end is for a message on nearly every tick. A busy machine takes longer.
+
+## How it works
+- An **update** is a 20-byte message from the sender, with a force and whether the handle is in contact
+  with anything. The first tick sends one, and so does each tick that makes or breaks contact.
+- The **guess** is what the receiver takes the simulation's force to be. Between updates, it follows the
+  line through the last two. The sender works out the same guess.
+- The **zone** is how far off the guess can be before the player should notice. It's wider for strong
+  forces and quick movements. When the guess leaves it, the sender sends an update.
+- A **heartbeat** is an update that's sent because none has been for 25 ticks, which is a quarter of
+  `timeout`. So if nothing arrives for long, the link must be broken. That's a **silence**, and the force
+  fades to zero.
+- A **command** is the force that you apply for one tick. It moves to each new guess over a few ticks,
+  which is a **blend**, and it keeps within limits on its size, its rate of change and its energy. The
+  **record** lists the ticks on which a limit acted.
+- **Credit** is the energy that the handle may give the player, beyond returning their own push.
+  A session opens with some, a simulated motor earns more, and the game can **grant** more.
+- A **report** is a 22-byte message back from the handle. If you ask for it, the sender uses reports to
+  **repeat** an update that may be lost, and to **top up** the credit from an **allowance**.
+- A **rest** is a pause after each update, during which a change of force sends no other. There's none
+  unless you set `spacing`, which is for a link too narrow for a force that shakes.
+
+## What you can rely on
+These are proved for every input. The first assumes that the link doesn't alter updates, that neither
+end restarts, and that your motions are true.
+- While the handle keeps within `max_speed`, it never gives the player more than their own energy and
+  the credit.
+- No command is stronger than `force_limit`.
+- Making or breaking contact sends an update on that very tick, for as long as the session lasts.
+- If updates stop arriving, the force is zero within `timeout` ticks.
+- The record has every tick whose command says that a limit acted.
+- No call into the package can panic, and the calls that you make on every tick don't allocate.
+
+How closely the commands follow the simulation's force is only tested. That includes the precision of
+an update, how the guess moves, and how evenly the force comes back after a silence. The exact terms are
+under [What's proved](#whats-proved) and [What's only tested](#whats-only-tested).
+
+## Before a player takes the handle
+- **The link must carry at least the heartbeats,** which are 40 updates a second by default. Otherwise
+  a queue grows unseen, and the handle can push long after the simulation has stopped. On a link that
+  carries 25 a second, a push of one minute goes on for 36 seconds more, and no limit is recorded.
+- **The sender believes the motion that it's given,** so one false reading can earn joules. A single
+  jump of a meter under 6 N credits 6 J. Check your sensor's readings before you pass them on.
+- **Grant energy before you guide a passive hand,** with `sender.grant(energy)`. Earlier play may have
+  used up the credit, and a hand that doesn't move earns none, so the pull might never start.
+- **A motor that keeps running needs grants or an allowance.** The opening credit only gets it started.
+- **A motor's opening credit has to cover the link's delay,** and that's the round trip if the motion
+  has to cross the link too. [Energy](#energy) has the formula.
+- **With `spacing`, a buzz can be felt as a steady push, and a click as a long, harder one.**
+  [Spacing](#spacing) has an example of each.
 
 ## Settings
 Any units will do. The defaults suit millinewtons, micrometers and a tick of 1 ms, which makes energy
@@ -52,25 +133,27 @@ nanojoules. A `Vector` has `x`, `y` and `z`, each within a billion of zero.
 
 | `Settings` | Default | Meaning |
 |-|-|-|
-| `force_limit` | | The longest command, up to 1,000,000 |
-| `max_speed` | | The farthest that the handle can move on one axis in a tick. **The energy rule depends on it** |
-| `timeout` | 100 | The force is zero by this many ticks after a message arrives. It fades from half of it, and the sender sends a heartbeat after a quarter |
-| `opening_credit` | 50 mJ | The energy that a session starts with. To have the whole force from the start, give `4 * force_limit * max_speed + 2048` or more |
-| `storage` | 1 J | How much of the player's own energy can be given back without credit |
-| `blend_ticks` | 3 | The ticks that an update's step is spread over, or the heartbeat's `timeout / 4` if that's fewer. An update starts it again, unless it brings just the force that the handle was guessing and ends no silence |
-| `max_change` | 1000 | The largest step between commands. The fade and the energy limit can exceed it, and rounding at the force limit can add up to 3 |
-| `session` | 0 | If either end restarts, make both again with a new number, since credit is a total for the session |
-| `repeat_after` | 0 | If the latest update is unconfirmed this many ticks after it was sent, another is sent. 0 means never |
-| `allowance` | 0 | The most energy that the sender may add by itself in the whole session. **It's real energy, given to the player** |
-| `spacing` | 0 | After each update, a change of force brings no other until this many ticks later. 0 or 1 means no rest |
+| `force_limit` | | No command is longer than this. It can be up to 1,000,000. |
+| `max_speed` | | This is the farthest that the handle can move on one axis in a tick. **The energy rule depends on it.** |
+| `timeout` | 100 | The force is zero by this many ticks after a message arrives. It fades from half of it, and the sender sends a heartbeat after a quarter. |
+| `opening_credit` | 50 mJ | A session starts with this much energy. To have the whole force from the start, give `4 * force_limit * max_speed + 2048` or more. |
+| `storage` | 1 J | This much of the player's own energy can be given back without credit. |
+| `blend_ticks` | 3 | An update's step is spread over this many ticks, or the heartbeat's `timeout / 4` if that's fewer. An update starts the blend again, unless it brings just the force that the handle was guessing and ends no silence. |
+| `max_change` | 1000 | This is the largest step between commands, which is called the rate limit. The fade and the energy limit can exceed it, and rounding at the force limit can add up to 3. |
+| `session` | 0 | If either end restarts, make both again with a new number, since credit is a total for the session. |
+| `repeat_after` | 0 | If no report has confirmed the latest update this many ticks after it was sent, another is sent. With 0, it never is. |
+| `allowance` | 0 | The sender may add at most this much energy by itself in the whole session. **It's real energy, given to the player.** |
+| `spacing` | 0 | After each update, a change of force brings no other until this many ticks later. With 0 or 1, there's no rest. |
 
+### The zone
 Unless the sender is resting, an update is sent when the receiver's guess would be off by more than
 
     floor + force * (share + fast_share * min(speed / max_speed, 1)) / 1000
 
 Those three are the fields of `Zone`, and start at 20, 100 and 150. Pass one to `Sender.new`, or set
-`sender.zone` at any time. However narrow it is, it brings no update whose packed force is just what the
-handle is already guessing. So in a very narrow zone, the guess can be off by packing's error.
+`sender.zone` at any time. However narrow it is, it brings no update whose force is just what the handle is
+already guessing. An update *packs* its force as a size and a direction, which rounds it a little. So in
+a very narrow zone, the guess can be off by packing's error.
 
 The guess follows the line through the last two updates, so a steady ramp needs only heartbeats. If that
 line was only a ripple, and takes the guess out of the zone, the update that corrects it tells the
@@ -84,7 +167,7 @@ A force that shakes by more than the zone can take an update on every tick, and 
 back. With `spacing`, the sender rests after each update: with 5, an update on tick 25 holds a change
 back until tick 30. Nothing is queued. From then, that tick's force is compared with the guess as usual,
 so a change that has come and gone is never sent. Work is still metered during a rest, and its credit
-travels with the next update. Like the zone, a rest isn't a limit, and the record doesn't name it.
+travels with the next update. Like the zone, a rest isn't a limit, and the record doesn't list it.
 
 **Choose the smallest number that the link can carry.** That's the ticks in a second over the updates
 that it can take in one, rounded up. An update is 20 bytes out and 22 back, so a link with room for 200
@@ -93,7 +176,7 @@ wait for a rest,** though each starts a new one. So a contact that chatters isn'
 the repeats from a short `repeat_after`. At `timeout / 4` or more, the heartbeat always comes first, so
 a change of force never brings an update of its own.
 
-What it costs:
+Spacing has these costs:
 - **A change is felt later,** by up to `spacing - 1` ticks.
 - **A sudden step can overshoot.** The guess takes the step for a slope, and runs on uncorrected through
   the next rest, by up to half of the latest force. With 5, a step from 1,000 to 2,000 just after an
@@ -101,6 +184,10 @@ What it costs:
 - **A buzz is felt less truly.** With fewer than two updates to a cycle, it's felt as a slower wobble,
   or not at all. It can overshoot on every swing: with 5, a force that flips between 1,000 and 3,000 on
   each tick is felt at up to 4,512. The lag can also use up energy, as the link's delay does.
+- **A buzz can become a steady push,** if every update catches it at the same point. With 25, a 40 Hz
+  buzz between -3,000 and 3,000 is felt as a steady 3,008, and no limit is recorded.
+- **A click can become a long, harder push.** With 10, one tick of 5,000 on a steady 1,000 is followed as
+  a slope through the whole rest, and reaches 7,488. With no spacing, it reaches 2,000.
 
 In the demo, 5 takes a 40 Hz buzz from 358 updates a second to 199. The mean error grows from 0.9 N to
 1.2 N, and the handle is short of energy for 4% of the time. A smooth press hardly changes, even at 10.
@@ -136,16 +223,22 @@ to the opening credit that the table asks for, and more if heartbeats may be los
 for a motor of 5,000 at a speed of 300, with the example's settings and no delay. It's a little
 generous: that motor drops to no force on the default 50 mJ, and is steady on 100.
 
+**If the motion has to cross the link too, the delay is the round trip.** With 25 ticks each way, that
+motor is steady on the 257 mJ for a delay of 50. On the 182 mJ for 25, it has no force for nine ticks.
+Either way, the formula covers only the start, and a motor that keeps running needs grants or an allowance.
+
 A handle that exceeds `max_speed` can overdraw the account for a tick, and is then limp until credit
 covers the debt. A wall earns none, so that takes a grant or a top-up.
 
-`receiver.account` has `credited`, `delivered()`, `stored()` and `balance()`.
+You can read the handle's side from `receiver.account`, which has `credited`, `delivered()`, `stored()`
+and `balance()`.
 
 ## Where limits overrode fidelity
 Each `Command` has the `force` to apply, the `wanted` force before any limit, `is_in_contact`, and
 the `limits` that acted: `force`, `change`, `energy`, `speed` (the handle exceeded `max_speed`) and
-`silence`. `take_overrides()` returns the runs of such ticks since you last asked, with each one's
-worst error. After 128 runs, the rest are merged into the last, which is marked `is_merged`.
+`silence`. A command *names* the limits that are set there. `take_overrides()` returns the runs of such
+ticks since you last asked, with each one's worst error. After 128 runs, any others are merged into the
+last, which is marked `is_merged`.
 
 ## Reports
 Call `receiver.report()` after every tick, and give any bytes to `sender.receive`. There's a report
@@ -158,21 +251,21 @@ fits, and only an accepted report changes anything.
 
 | Receipt | When |
 |-|-|
-| `:malformed` | It isn't a report. core/report.stet describes the format |
-| `:other_session` | It's from another session |
-| `:malformed` | It names an update from after the sender's latest |
-| `:stale` | Its tick is no newer than that of the last one accepted |
-| `:accepted` | Otherwise |
+| `:malformed` | It isn't a report. core/report.stet describes the format. |
+| `:other_session` | It's from another session. |
+| `:malformed` | It names an update from after the sender's latest. |
+| `:stale` | Its tick is no newer than that of the last one accepted. |
+| `:accepted` | None of the above fits. |
 
 The game can read these from the sender. The first three are none until a report is accepted.
 
 | `Sender` | Meaning |
 |-|-|
-| `report` | The latest accepted `Report`. It has the `session`, the handle's `tick`, the sender's tick for the `update` that the handle last accepted (if any), the energy `spent` (delivered less stored, so it may be negative), and all the `limits` that commands have named since the handle's report before |
-| `ticks_since_report()` | The sender's ticks since that came |
-| `expected_balance()` | All that the sender has credited, less that report's `spent` |
-| `is_confirmed` | Whether an accepted report has named the latest update. It's false before the first update, and no later report undoes it |
-| `allowance_left` | What top-ups haven't used of the allowance |
+| `report` | This is the latest accepted `Report`. It has the `session`, the handle's `tick`, the sender's tick for the `update` that the handle last accepted (if any), the energy `spent` (delivered less stored, so it may be negative), and all the `limits` that commands have named since the handle's report before. |
+| `ticks_since_report()` | This counts the sender's ticks since that report came. |
+| `expected_balance()` | This is all that the sender has credited, less that report's `spent`. |
+| `is_confirmed` | This says whether an accepted report has named the latest update. It's false before the first update, and no later report undoes it. |
+| `allowance_left` | This is what top-ups haven't used of the allowance. |
 
 Reports have no checksum or authentication. A forged one can use up the allowance, confirm an update
 that was lost, or make the real ones stale.
@@ -218,16 +311,18 @@ the one before, and arrives less than `timeout` after it. One that isn't newer l
 is, even after a longer gap. A newer one after such a gap begins a new run, and any accepted message
 ends it.
 
-The two ends share no clock, so this can't see:
-- How late a session's first accepted message is, or a delay that has been there from the start.
-- A delay that grows by less than `timeout` from one accepted message to the next, however long it
-  gets. A message that's held up by just under `timeout` can still wake a limp handle.
-- Old messages that trickle in over `timeout / 2` ticks or more, which look like a simulation that
-  has resumed. Two are enough, and later ones are then measured from the one that was accepted.
-- Time during which `Receiver.tick` wasn't called.
+The two ends share no clock, so some delays go unseen:
+- The receiver can't tell how late a session's first accepted message is, or see a delay that has been
+  there from the start.
+- It misses a delay that grows by less than `timeout` from one accepted message to the next, however long
+  that gets. A message that's held up by just under `timeout` can still wake a limp handle.
+- Old messages that trickle in over `timeout / 2` ticks or more look like a simulation that has resumed.
+  Two are enough, and later ones are then measured from the one that was accepted.
+- Time during which `Receiver.tick` wasn't called isn't counted.
 
 ## What's proved
-The laws about whole sessions are in proved.stet, and the rest are on the functions in core/.
+The laws about whole sessions are in laws/, and proved.stet is their index. The other claims are on the
+functions in core/.
 
 **Energy.** These hold however the sender's messages are lost, repeated or reordered. They assume
 that none is altered or forged, that neither end restarts within a session, that each command is
@@ -248,8 +343,8 @@ applied until the next, and that your motions are true.
   pressed. A slanted one is only tested. A wall whose force you round can earn a little, and one that's
   met while something else keeps `is_in_contact` true can earn much more. Any wall can draw top-ups.
 
-**Force.** These hold whatever bytes and motions the receiver is given. The *guess* is a command's
-`wanted` force, and a command *names* the limits that are set in its `limits`.
+**Force.** These hold whatever bytes and motions the receiver is given. The guess is a command's
+`wanted` force.
 - No command is longer than `force_limit`.
 - With no message accepted, the force is zero by the `timeout`th tick, and stays zero.
 - A command is within `max_change` of the last, or 3 more if it names `force`, unless it names
@@ -263,11 +358,13 @@ applied until the next, and that your motions are true.
   cut to the force limit. And no command pushes harder than the guess on any axis, or against it,
   unless it names `change` or is fading.
 - A limit is named only with cause:
-  - `force`, if the guess is over the limit, the command is within 3 of it, or `energy` is named too.
-  - `change`, if the guess, cut to the force limit, is more than `max_change` from the last command.
-  - `energy`, if the balance is below `opening_credit / 2 + 2 * force_limit * speed`, where `speed` is
-    `max_speed` or the handle's own, whichever is higher.
-  - `speed` and `silence`, just when they apply.
+  - `force` is named only if the guess is over the limit, the command is within 3 of it, or `energy` is
+    named too.
+  - `change` is named only if the guess, cut to the force limit, is more than `max_change` from the last
+    command.
+  - `energy` is named only if the balance is below `opening_credit / 2 + 2 * force_limit * speed`, where
+    `speed` is `max_speed` or the handle's own, whichever is higher.
+  - `speed` and `silence` are named just when they apply.
 - With the opening credit that the table asks for, the first command isn't short of energy.
 - `take_overrides` has every tick whose command named a limit, with those limits and at least its
   error. That's its distance from the guess, and not from the simulation's force. The entries are in
@@ -314,30 +411,34 @@ Neither end's `tick` or `receive` allocates, and nor does `Receiver.report`. `ta
 running out of memory isn't covered.
 
 ## What's only tested
-- That a packed force is within 0.6% and a unit and a half. The proofs follow the packed force from
-  the sender to the command, but don't say that it's near the simulation's.
-- How the guess moves between updates, and so that it follows a ramp. It's proved to start at the
+Tests check these on chosen and random inputs, but no proof covers them.
+- A packed force is within 0.6% and a unit and a half. The proofs follow the packed force from the sender
+  to the command, but don't say that it's near the simulation's.
+- The guess moves along its line between updates, and so follows a ramp. It's proved only to start at the
   update, to depend on that message alone, and to be the same at both ends of a perfect link.
-- That the opening credit which is given for a motor covers its first 200 ticks.
-- That a motor above the force limit earns just what one at the limit would, unless it follows a push.
-- That a corner, or any set of springs, earns nothing while `storage` holds the uncut push.
-- That a force or a step that's cut keeps its direction, and that the rate and energy limits take no
-  more than they must.
-- That a force whose spare credit has run out doesn't buzz under a resting hand, and comes back when
-  it's pressed. That needs sensor noise to be well under `max_speed / 8`.
-- That repeats change no command after contact breaks, even if the rate limit acts or some force is left.
-- That a force comes back slowly after a silence, and on a straight line, however weak it is.
-- How a run of late messages is kept track of, and so that a paused simulation does resume.
-- That `ticks_since_report()` counts up from the 0 that an accepted report gives it.
-- That a `repeat_after` of the round trip adds no updates on a good link, and what a shorter one costs.
-- That with `repeat_after` and `allowance` at 0, carrying reports changes no update.
-- That on a perfect link, `spacing` holds the reports down with the updates, and how far a step or
-  a shake overshoots.
-- That each limit is named when several act on one tick, and that `force` is named for any simulated
-  force that's well over the limit.
+- The opening credit that's given for a motor covers its first 200 ticks. The round trip is tested with
+  one motor and one delay.
+- A motor above the force limit earns just what one at the limit would, unless it follows a push.
+- A corner, or any set of springs, earns nothing while `storage` holds the uncut push.
+- A force or a step that's cut keeps its direction, and the rate and energy limits take no more than
+  they must.
+- A force whose spare credit has run out doesn't buzz under a still hand, and comes back when it's
+  pressed. That needs sensor noise to be well under `max_speed / 8`.
+- Repeats change no command after contact breaks, even if the rate limit acts or some force is left.
+- A force comes back slowly after a silence, and on a straight line, however weak it is.
+- A run of late messages is kept track of as "The link" says, so a paused simulation does resume.
+- `ticks_since_report()` counts up from the 0 that an accepted report gives it.
+- A `repeat_after` of the round trip adds no updates on a good link, and a shorter one adds many.
+- With `repeat_after` and `allowance` at 0, carrying reports changes no update.
+- On a perfect link, `spacing` holds the reports down with the updates. A step, a shake, a buzz and
+  a click are felt as "Spacing" says.
+- Each limit is named when several act on one tick, and `force` is named for any simulated force that's
+  well over the limit.
 
 ## What's checked at run time
 The ranges of settings and vectors are checked in your code, where you build them, and a value that's
 outside panics there. In the handle's loop, test a raw reading with `Component.of(n)` first.
 
-The package has been run against a simulated hand, and not on a real device.
+## Working on the package
+AGENTS.md says where the code, the laws and the tests are, and how to check a change. NOTES.md has the
+rules that must always hold, and the finer ones that this page leaves out.
