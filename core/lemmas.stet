@@ -123,6 +123,7 @@ proof fn scaling_keeps_within(small: Point, large: Point, radius: Int, large_rad
   require n >= 1, radius >= 0, large == small.times(n), large_radius == radius * n
   claim small.is_within(radius) == large.is_within(large_radius)
 
+  // Both squares are multiplied by n * n, which keeps their order.
   if small.is_within(radius) {
     product_grows(small.square(), radius * radius, n * n)
   } else {
@@ -134,6 +135,7 @@ pub proof fn triangle(a: Point, b: Point, a_radius: Int, b_radius: Int) {
   require a.is_within(a_radius), b.is_within(b_radius)
   claim a.minus(b).is_within(a_radius + b_radius)
 
+  // The dot product is at most the product of the radii.
   cauchy_schwarz(a, b)
   product_grows(a.square(), a_radius * a_radius, b.square())
   product_grows(b.square(), b_radius * b_radius, a_radius * a_radius)

@@ -57,6 +57,8 @@ pub fn Polar.unpack(self) -> Vector {
 
   // The length has ten extra bits, so that its rounding doesn't add to the size's error.
   length = ((x * x + y * y + z * z) * 1024 * 1024).isqrt()
+
+  // No axis is longer than the whole.
   proof root_bounds(x * 1024, length)
   proof root_bounds(y * 1024, length)
   proof root_bounds(z * 1024, length)

@@ -236,7 +236,6 @@ fn Receiver.plan_fade(self) -> Plan {
 
   ticks_left = max(@settings.timeout - @quiet_ticks(), 1)
   force = @applied.scaled(ticks_left - 1, ticks_left)
-  proof vector.part_is_shorter(force, @applied)
   Plan { force, unslowed: force }
 }
 

@@ -249,6 +249,7 @@ proof fn size_is_near_peak(v: Vector, size: Int) {
   require size >= 1, (size - 1) * (size - 1) < v.dot(v)
   claim size <= 2 * v.peak()
 
+  // No axis has a larger square than the peak does.
   square_grows(v.x.abs(), v.peak())
 }
 

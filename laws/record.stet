@@ -37,6 +37,7 @@ pub fn limits_are_recorded(edit receiver: Receiver, calls: [Call]) -> ProofOnly<
   spec start = receiver.ticks
   spec var log: [Seen] = []
   for at, call in calls {
+    // The record is right after every call, since each tick is noted as `is_noted` says.
     invariant receiver.ticks == start + log.size and log.size <= at
     invariant is_complete(overrides_of(receiver), start, log)
     invariant is_truthful(overrides_of(receiver), start, log)
@@ -44,6 +45,7 @@ pub fn limits_are_recorded(edit receiver: Receiver, calls: [Call]) -> ProofOnly<
     match call {
       :receive(bytes) => _ = receiver.receive(bytes)
       :tick(motion) => {
+        // The lemma below takes the record across one tick.
         spec before = overrides_of(receiver)
         command = receiver.tick(motion)
         proof noting_keeps_record(before, overrides_of(receiver), start, log, seen_in(command))
@@ -56,6 +58,7 @@ pub fn limits_are_recorded(edit receiver: Receiver, calls: [Call]) -> ProofOnly<
   proof_only(is_complete(entries, start, log) and is_truthful(entries, start, log))
 }
 
+// Noting one more tick keeps a record complete and truthful.
 proof fn noting_keeps_record(
   before: [Override],
   after: [Override],

@@ -33,6 +33,7 @@ pub fn noticeable_changes_are_sent(settings: Settings, inputs: [Input]) -> Proof
   spec var is_sent_when_due = true
   spec var is_followed = true
   for at, Input { heard, zone, force, motion, is_in_contact } in inputs {
+    // The rule holds after every tick, because the mirror is the handle's own predictor.
     invariant is_sent_when_due
     invariant is_followed
     invariant has_settings(sender, settings)
@@ -73,11 +74,14 @@ pub fn noticeable_changes_are_sent(settings: Settings, inputs: [Input]) -> Proof
     spec is_sent_when_due = is_sent_when_due and (message is not none) == is_due
     if message is some(bytes) {
       receipt = receiver.receive(bytes)
+
+      // The update gets in, and its force becomes the guess.
       prove receipt == :accepted
       prove predictor_of(receiver).force() == polar.pack_any(force).unpack()
       spec is_followed = is_followed and receipt == :accepted
     }
 
+    // With or without an update, the handle is up to date.
     prove receiver.quiet_ticks() == if is_due { 0 } else { quiet_ticks }
     prove predictor_of(receiver).is_in_contact == is_in_contact
     command = receiver.tick(motion)

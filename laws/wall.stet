@@ -32,6 +32,7 @@ pub fn wall_earns_nothing(
 
   var sender = Sender.new(settings), last: Position = 0
   for position in positions {
+    // Nothing has been earned so far, and the sender last saw the wall at `last`.
     invariant has_settings(sender, settings) and sender.credited == settings.opening_credit
     invariant last_force_of(sender) == Vector { x: stiffness * max(-last, 0) }
     invariant mirror_of(sender).is_in_contact == (last < 0)
