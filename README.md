@@ -151,9 +151,9 @@ Unless the sender is resting, an update is sent when the receiver's guess would 
     floor + force * (share + fast_share * min(speed / max_speed, 1)) / 1000
 
 Those three are the fields of `Zone`, and start at 20, 100 and 150. Pass one to `Sender.new`, or set
-`sender.zone` at any time. However narrow it is, it brings no update whose force is just what the handle is
-already guessing. An update *packs* its force as a size and a direction, which rounds it a little. So in
-a very narrow zone, the guess can be off by packing's error.
+`sender.zone` at any time. However narrow it is, it brings no update whose force is just what the handle
+is already guessing. An update *packs* its force as a size and a direction, which rounds it a little. So
+in a very narrow zone, the guess can be off by packing's error.
 
 The guess follows the line through the last two updates, so a steady ramp needs only heartbeats. If that
 line was only a ripple, and takes the guess out of the zone, the update that corrects it tells the
@@ -225,7 +225,8 @@ generous: that motor drops to no force on the default 50 mJ, and is steady on 10
 
 **If the motion has to cross the link too, the delay is the round trip.** With 25 ticks each way, that
 motor is steady on the 257 mJ for a delay of 50. On the 182 mJ for 25, it has no force for nine ticks.
-Either way, the formula covers only the start, and a motor that keeps running needs grants or an allowance.
+Either way, the formula covers only the start, and a motor that keeps running needs grants or an
+allowance.
 
 A handle that exceeds `max_speed` can overdraw the account for a tick, and is then limp until credit
 covers the debt. A wall earns none, so that takes a grant or a top-up.
@@ -299,9 +300,9 @@ since top-ups feed the very bouncing that the energy limit was holding back. The
 all of 200 mJ in three presses.
 
 ## The link
-`Receiver.receive` returns `:accepted`, `:stale`, `:late`, `:other_session` or `:malformed`. The link may lose,
-delay, repeat or reorder messages, but there's no checksum, so it mustn't alter them. core/wire.stet
-describes the format.
+`Receiver.receive` returns `:accepted`, `:stale`, `:late`, `:other_session` or `:malformed`. The link
+may lose, delay, repeat or reorder messages, but there's no checksum, so it mustn't alter them.
+core/wire.stet describes the format.
 
 A newer message is late if the handle has counted at least `timeout` more ticks than the sender has
 since the last one that was accepted. It brings no force, contact or credit, and doesn't end the

@@ -58,7 +58,7 @@ pub data Step {
 // Returns what a new receiver guesses `age` ticks after a message, if no other comes.
 //
 // This asks the package, since the rules for blends and ripples turn on its guess to the unit. So
-// it can't show that a guess is right. `ideal_guess` checks that with arithmetic of its own.
+// it can't show that a guess is right. guesses.tests checks that with arithmetic of its own.
 pub fn ask_receiver_for_guess(message: Message, age: Int) -> Vector {
   var receiver = Receiver.new(usual)
   expect receiver.receive(message) == :accepted
