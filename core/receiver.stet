@@ -269,7 +269,8 @@ fn Receiver.plan_step(edit self, wanted: Vector) -> Plan {
 // Counts the last command's work, and applies as much of the plan as the account can then pay for.
 // Returns the limits that shaped that force.
 fn Receiver.apply(edit self, plan: Plan, motion: Vector) -> Limits {
-  proved require plan.force.is_within(@settings.force_limit)
+  // As a `proved require`, this would keep a user's program from proving `must not panic`.
+  require plan.force.is_within(@settings.force_limit)
 
   @account.settle(@applied, motion, @settings)
   @press.follow(plan.force, motion, @settings.max_speed)
